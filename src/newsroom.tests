@@ -1,0 +1,13 @@
+// Helpers for tests that run the real server on a simulated network, disk and clock.
+import server/scenarios { TestClient, anonymous, as_user }
+import ./main
+
+pub fn with_server(scene: fn()) {
+  settings: List<Text> = ["EDITOR_NAME=editor", "EDITOR_PASSWORD=editor password"]
+  scenarios.run(main.main, settings: settings, scene)
+}
+
+pub fn log_in(name: Str) -> TestClient {
+  as_user(name)
+    .with_login(anonymous().post("/login", "name={name}&password={name}+password", :form))
+}

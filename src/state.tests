@@ -1,0 +1,29 @@
+// These tests break each rule in `State.rules` on purpose. The routes never do, so nothing else
+// would notice if a rule were weakened or removed.
+
+// Returns whether the rules let this member make this edit.
+fn is_allowed(before: State, user_id: Str, make_edit: fn(edit State)) -> Bool {
+  role = if user_id == "editor" { editor_role } else { 0 }
+  var after = copy before, tx = saved_state.fake_tx(user_id, Moment.epoch(), role)
+  make_edit(edit after)
+  saved_state.run_rules(before, after, edit tx)
+  tx.broken_rule is none
+}
+
+fn add_table(edit state: State, id: Str) {
+  state.tables.put(id, CensusTable { title: "Vacant homes", areas: Frozen.of(Set()) })
+}
+
+test "only an editor changes the census tables" {
+  expect is_allowed(State {}, "editor", state => add_table(edit state, "t"))
+  expect not is_allowed(State {}, "ann", state => add_table(edit state, "t"))
+}
+
+test "there are at most 1,000 tables" {
+  expect is_allowed(State {}, "editor", state => for i in 0..1_000 { add_table(edit state, "{i}") })
+  expect not is_allowed(
+    State {},
+    "editor",
+    state => for i in 0..1_001 { add_table(edit state, "{i}") },
+  )
+}

@@ -1,0 +1,36 @@
+// The routes for census tables, which editors declare and everyone in the newsroom can read.
+import error
+import json { Json }
+import server/http { Request, Response, SignedIn, Staff }
+import server/verbs { Verbs }
+import ./figures { AreaId, max_areas }
+import ./state { CensusTable, TableId, Title, database }
+
+pub fn add_routes(edit router: http.Router<Text>) {
+  router.read("GET /tables/:table_id", show)
+  router.with(http.Options { max_body: 1 << 20 }, group => {
+    group.write("PUT /tables/:table_id", declare)
+  })
+}
+
+type CityAreas = List<AreaId> where 1 <= it.size <= max_areas
+data Declaration is Json { title: Title, areas: CityAreas }
+
+data TableSummary is Json { id: Text, title: Text }
+data TableDetail is Json { id: Text, title: Text, areas: List<Text> }
+
+fn declare(editor: Staff<Text>, request: Request, table_id: TableId, new: Declaration) -> Response {
+  declared = CensusTable { title: new.title, areas: Frozen.of(Set.of(new.areas)) }
+  database.write(request, editor, (state, _) => {
+    status: u16 = if state.tables.has(table_id) { 200 } else { 201 }
+    state.tables.put(table_id, declared)
+    http.json_of(status, TableSummary { id: table_id, title: new.title })
+  })
+}
+
+fn show(_: SignedIn<Text>, request: Request, table_id: TableId) -> TableDetail {
+  database.read(request, state => {
+    found = error.found(state.tables.get(table_id))
+    TableDetail { id: table_id, title: found.title, areas: found.areas.map(area => area) }
+  })
+}
