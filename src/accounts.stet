@@ -1,21 +1,92 @@
-// Logging in and out.
-import server/http { Anyone, NoLimit, Request, Response, SignedIn }
+// The newsroom's members. Nobody joins by themselves: an editor invites each reporter.
+import json { Json }
+import server/account
+import server/auth
+import server/http { Anyone, NoLimit, Request, Response, SignedIn, Staff }
 import server/members
+import server/password_reset
 import server/verbs { Verbs }
-import ./state { database }
+import ./state { database, editor_role }
 
 pub fn add_routes(edit router: http.Router<Text>) {
   router.write("POST /logout", log_out)
+  router.read("GET /members", list)
+  router.write("POST /members", invite)
+  router.write("DELETE /members/:id", remove)
 
   // These hash a password, so they get a longer time limit.
-  router.with(members.slow, group => { group.write("POST /login", log_in) })
+  router.with(members.slow, group => {
+    group.write("POST /join", join)
+    group.write("POST /login", log_in)
+    group.write("PUT /me/password", change_password)
+  })
 }
 
-// server/members limits this itself.
+data MemberView is Json { id: Text, name: Text, is_editor: Bool, has_joined: Bool }
+data MemberList is Json { members: List<MemberView> }
+
+fn view_of(member: members.Member) -> MemberView {
+  MemberView {
+    id: member.id,
+    name: member.name,
+    is_editor: member.role >= editor_role,
+    has_joined: not member.invited,
+  }
+}
+
+fn list(_: Staff<Text>) -> MemberList {
+  MemberList { members: database.members().list().items.map(view_of) }
+}
+
+data Invitation is Json { name: Text }
+
+// The editor hands the code over, and so never learns the reporter's password.
+fn invite(editor: Staff<Text>, request: Request, invitation: Invitation) -> Response {
+  code = auth.new_token()
+  database.write(request, editor, (_, tx) => {
+    permission = members.as_staff(editor)
+    member = password_reset.invite_by_hand(edit tx, invitation.name, code, permission, database)
+    http.json_of(201, view_of(member)).with_token("code", code)
+  })
+}
+
+fn remove(editor: Staff<Text>, request: Request, id: Str) -> Response {
+  database.write(request, editor, (_, tx) => {
+    members.remove_account(edit tx, id, members.as_staff(editor), database)
+    http.empty(204)
+  })
+}
+
+data Joining is Json { code: Text, password: account.Password }
+
+// server/members limits this and `log_in` itself.
+fn join(_: Anyone<NoLimit>, request: Request, joining: Joining) -> Response {
+  password_reset.finish(
+    request,
+    joining.code,
+    joining.password,
+    database,
+    (_, _) => http.empty(204),
+  )
+}
+
 fn log_in(_: Anyone<NoLimit>, request: Request) -> Response {
   members.log_in_by_name(request, database)
 }
 
 fn log_out(caller: SignedIn<Text>, request: Request) -> Response {
   members.log_out(request, caller, database)
+}
+
+data PasswordChange is Json { password: account.Password, new_password: account.Password }
+
+fn change_password(caller: SignedIn<Text>, request: Request, change: PasswordChange) -> Response {
+  members.new_password(
+    request,
+    caller,
+    change.password,
+    change.new_password,
+    database,
+    (_, member) => { member.to_response() },
+  )
 }

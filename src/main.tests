@@ -1,33 +1,41 @@
-// These tests run the real server on a simulated network, disk and clock.
-import server/scenarios { anonymous, kill, start }
-import ./newsroom { log_in, with_server }
+// Tests of the whole server, which find each route by themselves.
+import json
+import server/access_test { Customer }
+import server/request_search
+import server/scenarios
+import ./newsroom { hire, log_in, with_server }
 
 with scenarios
 
-test "a table lists each area once, and survives a crash" {
-  with_server(() => {
-    editor = log_in("editor")
-    declaration = `{"title":"Vacant homes","areas":["a","b","a"]}`
-    expect anonymous().put("/tables/vacancy", declaration).status() == 401
-    expect editor.put("/tables/vacancy", declaration).status() == 201
-    expect editor.put("/tables/vacancy", declaration).status() == 200
+// Each reporter is a customer, whose desk is kept apart from the others'.
+fn set_up_reporter(name: Str) -> Customer {
+  editor = log_in("editor")
+  _ = editor.put("/tables/vacancy", `{"title":"Vacant homes","areas":["a","b","c"]}`)
+  _ = hire(editor, name)
 
-    kill()
-    start([])
-    expect editor.get("/tables/vacancy").json_at("areas") == `["a","b"]`
-    expect editor.get("/tables/other").status() == 404
-  })
+  password = "{name} password"
+  change = json.object().put("password", password).put("new_password", password).finish()
+  _ = log_in(name).put("/me/password", change)
+
+  (reporter, spare) = (log_in(name), log_in(name))
+  Customer {
+    people: [reporter],
+    staff: [editor],
+    staff_only: ["/members/*", "PUT DELETE /tables/*"],
+    leavers: [(spare, spare.new_request("POST", "/logout", ""))],
+  }
 }
 
-test "a table needs a title and well-formed areas" {
-  with_server(() => {
-    editor = log_in("editor")
-    for bad in [
-      `{"title":" ","areas":["a"]}`,
-      `{"title":"T","areas":[]}`,
-      `{"title":"T","areas":["a "]}`,
-    ] {
-      expect editor.put("/tables/vacancy", bad).status() == 400
-    }
-  })
+test "each route keeps reporters apart" {
+  set_time_limit(5m)
+  access_test.run(with_server, set_up_reporter, [
+    :shared("GET /tables/*"),
+    // An invitation is for whoever holds its code. accounts.tests has how one ends.
+    :shared_input("POST /join", "code"),
+    :outlives_removal("POST /join"),
+  ])
+}
+
+test "no sequence of requests breaks a rule" (seed: request_search.Seed) {
+  request_search.run(with_server, seed, set_up_reporter)
 }

@@ -1,5 +1,6 @@
 // Helpers for tests that run the real server on a simulated network, disk and clock.
-import server/scenarios { TestClient, anonymous, as_user }
+import json
+import server/scenarios { Reply, TestClient, anonymous, as_user }
 import ./main
 
 pub fn with_server(scene: fn()) {
@@ -10,4 +11,19 @@ pub fn with_server(scene: fn()) {
 pub fn log_in(name: Str) -> TestClient {
   as_user(name)
     .with_login(anonymous().post("/login", "name={name}&password={name}+password", :form))
+}
+
+pub fn invite(editor: TestClient, name: Str) -> Reply {
+  editor.post("/members", json.object().put("name", name).finish())
+}
+
+pub fn join(code: Str, name: Str) -> Reply {
+  anonymous()
+    .post("/join", json.object().put("code", code).put("password", "{name} password").finish())
+}
+
+// Invites a reporter, who joins and logs in.
+pub fn hire(editor: TestClient, name: Str) -> TestClient {
+  expect join(invite(editor, name).text_at("code"), name).status() == 204
+  log_in(name)
 }

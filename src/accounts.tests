@@ -1,0 +1,53 @@
+import server/scenarios { anonymous }
+import ./newsroom
+
+with scenarios
+
+test "only an editor's invitation lets someone in, and it works once" {
+  newsroom.with_server(() => {
+    editor = newsroom.log_in("editor")
+    expect newsroom.join("made up", "ann").status() == 403
+
+    code = newsroom.invite(editor, "ann").text_at("code")
+    expect editor.get("/members").json_at("members.1.has_joined") == "false"
+    expect newsroom.join(code, "ann").status() == 204
+    expect newsroom.join(code, "someone else").status() == 403
+
+    ann = newsroom.log_in("ann")
+    expect newsroom.invite(ann, "bo").status() == 403
+    expect ann.put("/tables/vacancy", `{"title":"Vacant homes","areas":["a"]}`).status() == 403
+  })
+}
+
+test "an editor can remove a reporter, but not themselves" {
+  newsroom.with_server(() => {
+    editor = newsroom.log_in("editor")
+    ann = newsroom.hire(editor, "ann")
+    listed = editor.get("/members")
+    expect editor.delete("/members/{listed.text_at("members.0.id")}").status() == 403
+    expect editor.delete("/members/{listed.text_at("members.1.id")}").status() == 204
+    expect ann.get("/tables/vacancy").status() == 401
+  })
+}
+
+test "removing someone who hasn't joined ends their invitation" {
+  newsroom.with_server(() => {
+    editor = newsroom.log_in("editor")
+    invitation = newsroom.invite(editor, "ann")
+    expect editor.delete("/members/{invitation.text_at("id")}").status() == 204
+    expect newsroom.join(invitation.text_at("code"), "ann").status() == 403
+  })
+}
+
+test "changing a password takes the old one" {
+  newsroom.with_server(() => {
+    editor = newsroom.log_in("editor")
+    wrong = `{"password":"a wrong guess","new_password":"something longer"}`
+    expect editor.put("/me/password", wrong).status() == 403
+
+    right = `{"password":"editor password","new_password":"something longer"}`
+    expect editor.put("/me/password", right).status() == 200
+    expect anonymous().post("/login", `{"name":"editor","password":"something longer"}`).status()
+      == 200
+  })
+}
