@@ -12,3 +12,30 @@ pub const max_areas = 10_000
 
 // A set, so that no area can be in it twice.
 pub type Areas = Set<AreaId> where it.size <= max_areas
+
+// A whole number, since only counts can be added across areas. The limit keeps a whole city's total
+// under 2^53, where every JSON reader still has it exactly.
+pub type Count = Int where 0 <= it <= 100_000_000_000
+
+// One area's figures as they were posted, where none means missing. `base` is what the estimate is
+// a share of, such as all the homes in an area if the estimate is its vacant ones.
+pub data Row {
+  estimate: Count? = none,
+  margin: Count? = none,
+  base: Count? = none,
+  base_margin: Count? = none,
+}
+
+pub type Rows = Map<Text, Row>
+
+pub type Column = estimate | base
+
+pub data Figure { value: Count, margin: Count }
+
+// A value without its margin can't be tested, so it counts as missing too.
+pub fn Row.figure(self, column: Column) -> Figure? {
+  match column {
+    :estimate => Figure { value: try @estimate, margin: try @margin }
+    :base => Figure { value: try @base, margin: try @base_margin }
+  }
+}
