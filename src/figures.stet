@@ -1,4 +1,5 @@
 // Small areas, and the figures that a census table gives for them.
+import json { Json }
 
 const area_letters = ascii_set_where(c => c is 'a'..='z' | 'A'..='Z' | '0'..='9' | '.' | '-' | '_')
 
@@ -26,7 +27,9 @@ pub data Row {
   base_margin: Count? = none,
 }
 
-pub type Rows = Map<Text, Row>
+pub Row is Json { writes_null = true }
+
+pub type Rows = Map<AreaId, Row>
 
 pub type Column = estimate | base
 

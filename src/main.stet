@@ -10,12 +10,14 @@ import server/http
 import server/members
 import server/saved_state
 import ./accounts
+import ./releases
 import ./state { database, editor_role }
 import ./tables
 
 fn add_routes(edit router: http.Router<Text>) {
   accounts.add_routes(edit router)
   tables.add_routes(edit router)
+  releases.add_routes(edit router)
   router.health("/healthz", () => true)
 }
 
@@ -33,7 +35,7 @@ fn main() {
   http_config = http.Config {
     max_body: 65_536,
     staff_role: editor_role,
-    logged_params: ["id", "table_id"],
+    logged_params: ["id", "table_id", "year"],
   }
 
   // Check the settings first, since opening the data may upgrade it, and that can't be undone.

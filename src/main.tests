@@ -3,14 +3,14 @@ import json
 import server/access_test { Customer }
 import server/request_search
 import server/scenarios
-import ./newsroom { hire, log_in, with_server }
+import ./newsroom { hire, log_in, open_newsroom, publish, with_server }
 
 with scenarios
 
 // Each reporter is a customer, whose desk is kept apart from the others'.
 fn set_up_reporter(name: Str) -> Customer {
-  editor = log_in("editor")
-  _ = editor.put("/tables/vacancy", `{"title":"Vacant homes","areas":["a","b","c"]}`)
+  editor = open_newsroom()
+  publish(editor, 2019, [("a", 80), ("b", 80), ("c", 80)])
   _ = hire(editor, name)
 
   password = "{name} password"

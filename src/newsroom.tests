@@ -27,3 +27,31 @@ pub fn hire(editor: TestClient, name: Str) -> TestClient {
   expect join(invite(editor, name).text_at("code"), name).status() == 204
   log_in(name)
 }
+
+// Logs the editor in, and declares a table for a city of the areas a, b and c.
+pub fn open_newsroom() -> TestClient {
+  editor = log_in("editor")
+  expect editor.put("/tables/vacancy", `{"title":"Vacant homes","areas":["a","b","c"]}`).status()
+    < 300
+  editor
+}
+
+// A release in which area a has a margin of 6, and the others 8. Each has exactly 1,000 homes.
+pub fn release(estimates: [(Str, Int)]) -> Text {
+  rows = estimates.map(((area, estimate)) => {
+    json.object()
+      .put("area", area)
+      .put("estimate", estimate)
+      .put("margin", if area == "a" { 6 } else { 8 })
+      .put("base", 1_000)
+      .put("base_margin", 0)
+      .finish()
+  })
+
+  "\{\"rows\":[{rows.join(",")}]}"
+}
+
+// Posts or reissues the vacancy table, and expects that to work.
+pub fn publish(editor: TestClient, year: Int, estimates: [(Str, Int)]) {
+  expect editor.put("/tables/vacancy/releases/{year}", release(estimates)).status() is 200 | 201
+}

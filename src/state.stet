@@ -1,7 +1,8 @@
 // The stored data, and the rules that every change to it follows.
 import server/saved_state { Tx }
 import server/store
-import ./figures { Areas }
+import ./figures { Areas, Rows }
+import ./readings { Reading }
 
 // Reporters have role 0.
 pub const editor_role = 1
@@ -16,8 +17,22 @@ pub type Title = Text
 // `areas` is the whole city, at the level that this table is published for.
 pub data CensusTable { title: Title, areas: Frozen<Areas> }
 
-pub type State { pub tables: store.Table<Text, CensusTable> = store.Table() }
+pub type Year = Int where 1000 <= it <= 9999
+
+// One year's figures. `issue` starts at 1, and goes up with each reissue.
+pub data Release { issue: Int, posted_at: Moment, rows: Rows, citywide_rate: Reading }
+
+pub type State {
+  pub tables: store.Table<Text, CensusTable> = store.Table(),
+  pub releases: store.Table<(Text, Int), Frozen<Release>> = store.Table(),  // by table and year
+}
+
 pub State is store.Tables
+
+// The years that a table has releases for, oldest first.
+pub fn State.years(self, table_id: Str) -> List<Int> {
+  @releases.all().under(table_id).keys().map(((_, year)) => year)
+}
 
 pub const database = saved_state.Database<State>.new()
 
@@ -27,16 +42,26 @@ pub State is saved_state.Stored {
   // This runs after every change. If a rule is broken, nothing is saved.
   fn rules(before: State, after: State, edit tx: Tx) {
     // A new table won't compile until it's listed here.
-    State { tables } = after
+    State { tables, releases } = after
 
     by_editor = tx.role >= editor_role
     only_editors = tables.all_changes(before.tables, (_, _, _) => by_editor)
+      and releases.all_changes(before.releases, (_, _, _) => by_editor)
     tx.guard_rule("only an editor changes the census tables", only_editors)
 
     tx.guard_rule(
       "there are at most 1,000 tables",
       tables.size() <= 1_000,
       message: "There are too many tables.",
+    )
+
+    tx.guard_rule(
+      "a table has at most 50 releases",
+      releases.all_changes(
+        before.releases,
+        ((table_id, _), _, _) => releases.count_under(table_id) <= 50,
+      ),
+      message: "This table has too many releases.",
     )
   }
 }

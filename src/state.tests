@@ -14,9 +14,22 @@ fn add_table(edit state: State, id: Str) {
   state.tables.put(id, CensusTable { title: "Vacant homes", areas: Frozen.of(Set()) })
 }
 
+fn add_release(edit state: State, year: Int, issue: Int = 1) {
+  release = Release {
+    issue,
+    posted_at: Moment.epoch(),
+    rows: Map(),
+    citywide_rate: :unknown(:zero_base),
+  }
+
+  state.releases.put(("t", year), Frozen.of(release))
+}
+
 test "only an editor changes the census tables" {
   expect is_allowed(State {}, "editor", state => add_table(edit state, "t"))
   expect not is_allowed(State {}, "ann", state => add_table(edit state, "t"))
+  expect is_allowed(State {}, "editor", state => add_release(edit state, 2024))
+  expect not is_allowed(State {}, "ann", state => add_release(edit state, 2024))
 }
 
 test "there are at most 1,000 tables" {
@@ -25,5 +38,18 @@ test "there are at most 1,000 tables" {
     State {},
     "editor",
     state => for i in 0..1_001 { add_table(edit state, "{i}") },
+  )
+}
+
+test "a table has at most 50 releases" {
+  expect is_allowed(
+    State {},
+    "editor",
+    state => for year in 2000..2050 { add_release(edit state, year) },
+  )
+  expect not is_allowed(
+    State {},
+    "editor",
+    state => for year in 2000..2051 { add_release(edit state, year) },
   )
 }

@@ -1,5 +1,5 @@
 // Adds a column up over a set of areas.
-import ./figures { Areas, Column, Rows }
+import ./figures { AreaId, Areas, Column, Rows }
 
 pub type Sum = Int where 0 <= it <= 1_000_000_000_000_000
 pub type SumOfSquares = i128 where 0 <= it <= 100_000_000_000_000_000_000_000_000
@@ -35,7 +35,7 @@ pub fn missing_areas(rows: Rows, areas: Areas, column: Column) -> List<Text> {
 
 spec fn square(n: Int) -> Int { n * n }
 
-spec fn posted_value(rows: Rows, area: Str, column: Column) -> Int? {
+spec fn posted_value(rows: Rows, area: AreaId, column: Column) -> Int? {
   row = try rows.get(area)
   match column {
     :estimate => row.estimate
@@ -43,7 +43,7 @@ spec fn posted_value(rows: Rows, area: Str, column: Column) -> Int? {
   }
 }
 
-spec fn posted_margin(rows: Rows, area: Str, column: Column) -> Int? {
+spec fn posted_margin(rows: Rows, area: AreaId, column: Column) -> Int? {
   row = try rows.get(area)
   match column {
     :estimate => row.margin

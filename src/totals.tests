@@ -1,4 +1,4 @@
-import ./figures { Row }
+import ./figures { AreaId, Row }
 
 fn sample() -> Rows {
   Map.of_pairs([
@@ -37,7 +37,7 @@ test "one missing figure leaves no total" {
 test "the largest city is added exactly" {
   areas: Areas = Set.of(List.filled_by(10_000, i => "{i}"))
   largest = Row { estimate: 100_000_000_000, margin: 100_000_000_000 }
-  var rows = Map<Text, Row>()
+  var rows = Map<AreaId, Row>()
   for area in areas { rows[area] = largest }
   expect add_up(rows, areas, :estimate)
     == Total { value: 1_000_000_000_000_000, squared_margin: 100_000_000_000_000_000_000_000_000 }

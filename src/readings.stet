@@ -1,0 +1,34 @@
+// What a release says about a set of areas: their count or rate, or why it can't say.
+import ./figures { Areas, Column, Rows }
+import ./significance { Quantity }
+import ./totals { add_up, missing_areas }
+
+pub type Measure = count | rate
+
+// `examples` has the first few of the `count` areas that lack a figure in this column.
+pub data Missing { column: Column, count: Int, examples: List<Text> }
+
+pub type Unknown = missing(Missing) | zero_base
+pub type Reading = known(Quantity) | unknown(Unknown)
+
+pub fn reading_of(rows: Rows, areas: Areas, measure: Measure) -> Reading {
+  claim (result is :known(_))
+    == (add_up(rows, areas, :estimate) is not none
+      and (measure is :count or (add_up(rows, areas, :base) is some(base) and base.value > 0)))
+
+  claim if result is :known(quantity) {
+    add_up(rows, areas, :estimate) == quantity.estimate
+      and quantity.base == if measure is :rate { add_up(rows, areas, :base) } else { none }
+  }
+
+  estimate = add_up(rows, areas, :estimate) else return :unknown(lacking(rows, areas, :estimate))
+  if measure is :count { return :known(Quantity { estimate }) }
+
+  base = add_up(rows, areas, :base) else return :unknown(lacking(rows, areas, :base))
+  if base.value == 0 { :unknown(:zero_base) } else { :known(Quantity { estimate, base }) }
+}
+
+fn lacking(rows: Rows, areas: Areas, column: Column) -> Unknown {
+  missing = missing_areas(rows, areas, column)
+  :missing(Missing { column, count: missing.size, examples: copy missing.first_items(5) })
+}

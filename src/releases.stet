@@ -1,0 +1,122 @@
+// The routes for a table's figures. A table has one release for each year, which can be reissued.
+import error
+import format
+import json { Json }
+import server/http { Request, Response, SignedIn, Staff }
+import server/verbs { Verbs }
+import ./figures { AreaId, Areas, Count, Row, Rows, max_areas }
+import ./readings { Reading, reading_of }
+import ./state { Release, TableId, Year, database }
+import ./working { ReadingView }
+
+pub fn add_routes(edit router: http.Router<Text>) {
+  router.read("GET /tables/:table_id/releases/:year", show)
+  router.with(http.Options { max_body: 4 << 20, cpu: 10s }, group => {
+    group.write("PUT /tables/:table_id/releases/:year", post)
+  })
+}
+
+// A figure that's null or left out is missing.
+pub data AreaRow { area: AreaId, figures: format.Flat<Row> }
+pub AreaRow is Json
+
+// The city's own published figures, which usually have a narrower margin than the sum of its areas.
+data Citywide is Json { estimate: Count, margin: Count, base: Count, base_margin: Count }
+
+type PostedRows = List<AreaRow> where 1 <= it.size <= max_areas
+data Posting is Json { rows: PostedRows, citywide: Citywide? }
+
+data Receipt is Json { year: Int, issue: Int, citywide_rate: ReadingView }
+
+data ReleaseView is Json {
+  year: Int,
+  issue: Int,
+  posted_at: Moment,
+  citywide_rate: ReadingView,
+  rows: List<AreaRow>,
+}
+
+fn invalid(field: Str, reason: error.Sentence) -> error.Error {
+  error.with_field(error.bad_request(reason), field)
+}
+
+// A base is the whole that its estimate is part of, so a smaller one means swapped columns.
+fn check_base(row: Row, field: Str) {
+  if row.estimate is some(estimate) and row.base is some(base) and estimate > base {
+    fail invalid("{field}.base", "is less than the estimate")
+  }
+}
+
+// Returns a row for every area of the city. One that wasn't posted has all of its figures missing.
+fn rows_of(posted: [AreaRow], city: Areas) -> Rows {
+  var rows = Map<AreaId, Row>()
+  for index, row in posted {
+    if not city.has(row.area) {
+      fail invalid("rows[{index}].area", "isn't one of the table's areas")
+    }
+
+    if rows.has(row.area) { fail invalid("rows[{index}].area", "is listed twice") }
+    check_base(row.figures.value, "rows[{index}]")
+    rows[row.area] = row.figures.value
+  }
+
+  for area in city { _ = rows.get_or_insert(area, Row {}) }
+
+  rows
+}
+
+fn published_rate(citywide: Citywide) -> Reading {
+  Citywide { estimate, margin, base, base_margin } = citywide
+  row = Row { estimate, margin, base, base_margin }
+  check_base(row, "citywide")
+  reading_of(Map.of_pairs([("city", row)]), Set.of(["city"]), :rate)
+}
+
+fn post(
+  editor: Staff<Text>,
+  request: Request,
+  table_id: TableId,
+  year: Year,
+  posting: Posting,
+) -> Response {
+  database.write(request, editor, (state, tx) => {
+    city = error.found(state.tables.get(table_id)).areas
+    rows = rows_of(posting.rows, city.value)
+    citywide_rate = match posting.citywide {
+      some(citywide) => published_rate(citywide)
+      none => reading_of(rows, city.value, :rate)
+    }
+
+    previous = state.releases.get((table_id, year))
+    if previous is some(same) and same.rows == rows and same.citywide_rate == citywide_rate {
+      return receipt(200, year, same.value)
+    }
+
+    issue = (previous?.issue else 0) + 1
+    release = Frozen.of(Release { issue, posted_at: tx.now, rows, citywide_rate })
+    state.releases.put((table_id, year), release)
+    receipt(if previous is none { 201 } else { 200 }, year, release.value)
+  })
+}
+
+fn receipt(status: u16, year: Year, release: Release) -> Response {
+  citywide_rate = working.reading_view(release.citywide_rate)
+  http.json_of(status, Receipt { year, issue: release.issue, citywide_rate })
+}
+
+pub fn area_rows(rows: Rows, areas: [AreaId]) -> List<AreaRow> {
+  areas.map(area => AreaRow { area, figures: format.Flat { value: rows.get(area) else Row {} } })
+}
+
+fn show(_: SignedIn<Text>, request: Request, table_id: TableId, year: Year) -> ReleaseView {
+  database.read(request, state => {
+    release = error.found(state.releases.get((table_id, year)))
+    ReleaseView {
+      year,
+      issue: release.issue,
+      posted_at: release.posted_at,
+      citywide_rate: working.reading_view(release.citywide_rate),
+      rows: area_rows(release.rows, release.rows.keys()),
+    }
+  })
+}

@@ -1,0 +1,64 @@
+import server/scenarios
+import ./newsroom { open_newsroom, publish, release, with_server }
+
+with scenarios
+
+const path = "/tables/vacancy/releases/2024"
+
+test "only different figures make a new issue" {
+  with_server(() => {
+    editor = open_newsroom()
+    first = editor.put(path, release([("a", 10), ("b", 20), ("c", 60)]))
+    expect first.status() == 201 and first.int_at("issue") == 1
+    expect first.json_at("citywide_rate.total.value") == "3"
+
+    reordered = editor.put(path, release([("c", 60), ("a", 10), ("b", 20)]))
+    expect reordered.status() == 200 and reordered.int_at("issue") == 1
+
+    expect editor.put(path, release([("a", 11), ("b", 20), ("c", 60)])).int_at("issue") == 2
+    expect editor.get(path).int_at("rows.0.estimate") == 11
+    expect editor.get("/tables").json_at("tables.0.years") == "[2024]"
+  })
+}
+
+test "an area that's left out is missing, so the city has no rate" {
+  with_server(() => {
+    editor = open_newsroom()
+    publish(editor, 2024, [("a", 10), ("b", 20)])
+    shown = editor.get(path)
+    expect shown.json_at("rows.2.estimate") == "null"
+    expect shown.json_at("citywide_rate")
+      == `{"unavailable":"the estimate or its margin is missing for 1 area (c)"}`
+  })
+}
+
+test "a published citywide figure takes the place of the sum" {
+  with_server(() => {
+    body =
+      `{"rows":[{"area":"a"}],"citywide":{"estimate":50,"margin":3,"base":100,"base_margin":8}}`
+    reply = open_newsroom().put(path, body)
+    expect reply.json_at("citywide_rate.total.value") == "50"
+    expect reply.json_at("citywide_rate.total.margin") == "5"
+  })
+}
+
+test "a bad row is refused by name, and nothing is saved" {
+  with_server(() => {
+    editor = open_newsroom()
+    for (row, field) in [
+      (`{"area":"a"}`, "area"),
+      (`{"area":"elsewhere"}`, "area"),
+      (`{"area":"b","estimate":-666666666,"margin":1}`, "estimate"),
+      (`{"area":"b","estimate":1.5,"margin":1}`, "estimate"),
+      (`{"area":"b","estimate":1,"margin":-1}`, "margin"),
+      (`{"area":"b","estimate":9,"margin":1,"base":8}`, "base"),
+      (`{"area":"b","estimat":9}`, "estimat"),
+    ] {
+      reply = editor.put(path, "\{\"rows\":[\{\"area\":\"a\"},{row}]}")
+      expect reply.status() == 400 and reply.text_at("field") == "rows[1].{field}"
+    }
+
+    expect editor.get(path).status() == 404
+    expect editor.put("/tables/other/releases/2024", release([("a", 1)])).status() == 404
+  })
+}
