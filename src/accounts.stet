@@ -6,7 +6,7 @@ import server/http { Anyone, NoLimit, Request, Response, SignedIn, Staff }
 import server/members
 import server/password_reset
 import server/verbs { Verbs }
-import ./state { database, editor_role }
+import ./state { State, database, editor_role }
 
 pub fn add_routes(edit router: http.Router<Text>) {
   router.write("POST /logout", log_out)
@@ -20,6 +20,8 @@ pub fn add_routes(edit router: http.Router<Text>) {
     group.write("POST /login", log_in)
     group.write("PUT /me/password", change_password)
   })
+
+  members.on_removed(edit router, database, State.remove_member)
 }
 
 data MemberView is Json { id: Text, name: Text, is_editor: Bool, has_joined: Bool }

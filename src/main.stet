@@ -10,6 +10,7 @@ import server/http
 import server/members
 import server/saved_state
 import ./accounts
+import ./beats
 import ./releases
 import ./state { database, editor_role }
 import ./tables
@@ -18,6 +19,7 @@ fn add_routes(edit router: http.Router<Text>) {
   accounts.add_routes(edit router)
   tables.add_routes(edit router)
   releases.add_routes(edit router)
+  beats.add_routes(edit router)
   router.health("/healthz", () => true)
 }
 

@@ -3,7 +3,7 @@ import json
 import server/access_test { Customer }
 import server/request_search
 import server/scenarios
-import ./newsroom { hire, log_in, open_newsroom, publish, with_server }
+import ./newsroom { draw, hire, log_in, open_newsroom, publish, with_server }
 
 with scenarios
 
@@ -18,6 +18,8 @@ fn set_up_reporter(name: Str) -> Customer {
   _ = log_in(name).put("/me/password", change)
 
   (reporter, spare) = (log_in(name), log_in(name))
+  beat = draw(reporter, "{name} side", ["a", "b"])
+  _ = reporter.get("/beats/{beat}/totals/vacancy/2019")
   Customer {
     people: [reporter],
     staff: [editor],

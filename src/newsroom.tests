@@ -55,3 +55,12 @@ pub fn release(estimates: [(Str, Int)]) -> Text {
 pub fn publish(editor: TestClient, year: Int, estimates: [(Str, Int)]) {
   expect editor.put("/tables/vacancy/releases/{year}", release(estimates)).status() is 200 | 201
 }
+
+pub fn drawing(name: Str, areas: [Str]) -> Text {
+  json.object().put("name", name).put("areas", areas.map(area => "{area}")).finish()
+}
+
+// Returns the new beat's id.
+pub fn draw(reporter: TestClient, name: Str, areas: [Str]) -> Text {
+  reporter.post("/beats", drawing(name, areas)).text_at("id")
+}

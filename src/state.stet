@@ -22,9 +22,14 @@ pub type Year = Int where 1000 <= it <= 9999
 // One year's figures. `issue` starts at 1, and goes up with each reissue.
 pub data Release { issue: Int, posted_at: Moment, rows: Rows, citywide_rate: Reading }
 
+pub data Beat { name: Title, areas: Frozen<Areas> }
+
 pub type State {
   pub tables: store.Table<Text, CensusTable> = store.Table(),
   pub releases: store.Table<(Text, Int), Frozen<Release>> = store.Table(),  // by table and year
+
+  // The keys of these begin with the reporter's id.
+  pub beats: store.Table<(Text, Text), Beat> = store.Table(),
 }
 
 pub State is store.Tables
@@ -32,6 +37,12 @@ pub State is store.Tables
 // The years that a table has releases for, oldest first.
 pub fn State.years(self, table_id: Str) -> List<Int> {
   @releases.all().under(table_id).keys().map(((_, year)) => year)
+}
+
+// Deletes a removed member's rows. The library calls it as that member.
+pub fn State.remove_member(edit self, edit tx: Tx, _member_id: Str) {
+  State { tables: _, releases: _, beats: _ } = self  // A new table won't compile until it's listed.
+  _ = @beats.remove_range(:under(tx.user_id))
 }
 
 pub const database = saved_state.Database<State>.new()
@@ -42,12 +53,15 @@ pub State is saved_state.Stored {
   // This runs after every change. If a rule is broken, nothing is saved.
   fn rules(before: State, after: State, edit tx: Tx) {
     // A new table won't compile until it's listed here.
-    State { tables, releases } = after
+    State { tables, releases, beats } = after
 
     by_editor = tx.role >= editor_role
     only_editors = tables.all_changes(before.tables, (_, _, _) => by_editor)
       and releases.all_changes(before.releases, (_, _, _) => by_editor)
     tx.guard_rule("only an editor changes the census tables", only_editors)
+
+    only_own = beats.all_changes(before.beats, ((reporter, _), _, _) => reporter == tx.user_id)
+    tx.guard_rule("reporters change only their own beats", only_own)
 
     tx.guard_rule(
       "there are at most 1,000 tables",
@@ -62,6 +76,12 @@ pub State is saved_state.Stored {
         ((table_id, _), _, _) => releases.count_under(table_id) <= 50,
       ),
       message: "This table has too many releases.",
+    )
+
+    tx.guard_rule(
+      "a reporter has at most 100 beats",
+      beats.count_under(tx.user_id) <= 100,
+      message: "You have too many beats.",
     )
   }
 }

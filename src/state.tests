@@ -53,3 +53,32 @@ test "a table has at most 50 releases" {
     state => for year in 2000..2051 { add_release(edit state, year) },
   )
 }
+
+fn add_beat(edit state: State, reporter: Str, id: Str) {
+  state.beats.put((reporter, id), Beat { name: "Eastside", areas: Frozen.of(Set()) })
+}
+
+test "reporters change only their own beats" {
+  expect is_allowed(State {}, "ann", state => add_beat(edit state, "ann", "b"))
+  expect not is_allowed(State {}, each("bo", "editor"), state => add_beat(edit state, "ann", "b"))
+}
+
+test "a reporter has at most 100 beats" {
+  expect is_allowed(
+    State {},
+    "ann",
+    state => for i in 0..100 { add_beat(edit state, "ann", "{i}") },
+  )
+  expect not is_allowed(
+    State {},
+    "ann",
+    state => for i in 0..101 { add_beat(edit state, "ann", "{i}") },
+  )
+}
+
+test "a removed member's rows are deleted, and nobody else's are" {
+  var state = State {}, tx = saved_state.fake_tx("ann", Moment.epoch())
+  for reporter in ["ann", "bo"] { add_beat(edit state, reporter, "b") }
+  state.remove_member(edit tx, "ann")
+  expect state.beats.all().keys() == [("bo", "b")]
+}

@@ -1,0 +1,100 @@
+// The routes for a reporter's beats. Each key begins with the caller's id, so someone else's beat
+// gets 404, as if it didn't exist.
+import error
+import json { Json }
+import server/http { Request, Response, SignedIn }
+import server/verbs { Verbs }
+import ./figures { AreaId }
+import ./readings { reading_of }
+import ./releases { AreaRow }
+import ./state { Beat, TableId, Title, Year, database }
+import ./working { ReadingView }
+
+pub fn add_routes(edit router: http.Router<Text>) {
+  router.read("GET /beats", list)
+  router.read("GET /beats/:id", show)
+  router.read("GET /beats/:id/totals/:table_id/:year", show_totals)
+  router.write("DELETE /beats/:id", delete)
+  router.with(http.Options { max_body: 256 << 10 }, group => {
+    group.write("POST /beats", create)
+    group.write("PUT /beats/:id", redraw)
+  })
+}
+
+type BeatAreas = List<AreaId> where 1 <= it.size <= 2_500
+data Drawing is Json { name: Title, areas: BeatAreas }
+
+// The areas are sorted, so that one territory is always shown the same way.
+fn Drawing.beat(self) -> Beat {
+  Beat { name: @name, areas: Frozen.of(Set.of(@areas.sorted())) }
+}
+
+data BeatSummary is Json { id: Text, name: Text, area_count: Int }
+data BeatList is Json { beats: List<BeatSummary> }
+data BeatDetail is Json { id: Text, name: Text, areas: List<AreaId> }
+
+fn summary(id: Str, beat: Beat) -> BeatSummary {
+  BeatSummary { id, name: beat.name, area_count: beat.areas.size }
+}
+
+fn create(caller: SignedIn<Text>, request: Request, drawing: Drawing) -> Response {
+  beat = drawing.beat()
+  database.write(request, caller, (state, tx) => {
+    id = tx.new_id()
+    state.beats.insert((tx.user_id, id), beat)
+    http.json_of(201, summary(id, beat))
+  })
+}
+
+fn redraw(caller: SignedIn<Text>, request: Request, id: Str, drawing: Drawing) -> Response {
+  beat = drawing.beat()
+  database.write(request, caller, (state, tx) => {
+    _ = error.found(state.beats.get((tx.user_id, id)))
+    state.beats.put((tx.user_id, id), beat)
+    http.json_of(200, summary(id, beat))
+  })
+}
+
+fn delete(caller: SignedIn<Text>, request: Request, id: Str) -> Response {
+  database.write(request, caller, (state, tx) => {
+    _ = error.found(state.beats.get((tx.user_id, id)))
+    state.beats.remove((tx.user_id, id))
+    http.empty(204)
+  })
+}
+
+fn list(caller: SignedIn<Text>, request: Request) -> BeatList {
+  database.read(request, state => {
+    own = state.beats.all().under(caller.id).to_list()
+    BeatList { beats: own.map((((_, id), beat)) => summary(id, beat)) }
+  })
+}
+
+fn show(caller: SignedIn<Text>, request: Request, id: Str) -> BeatDetail {
+  database.read(request, state => {
+    beat = error.found(state.beats.get((caller.id, id)))
+    BeatDetail { id, name: beat.name, areas: beat.areas.keys() }
+  })
+}
+
+data Totals is Json { issue: Int, count: ReadingView, rate: ReadingView, rows: List<AreaRow> }
+
+// Shows the rows behind a beat's totals, so that a reporter can check the sums by hand.
+fn show_totals(
+  caller: SignedIn<Text>,
+  request: Request,
+  id: Str,
+  table_id: TableId,
+  year: Year,
+) -> Totals {
+  database.read(request, state => {
+    areas = error.found(state.beats.get((caller.id, id))).areas
+    release = error.found(state.releases.get((table_id, year)))
+    Totals {
+      issue: release.issue,
+      count: working.reading_view(reading_of(release.rows, areas.value, :count)),
+      rate: working.reading_view(reading_of(release.rows, areas.value, :rate)),
+      rows: releases.area_rows(release.rows, areas.keys()),
+    }
+  })
+}
