@@ -1,0 +1,68 @@
+// Decides whether two readings make a lead for what a reporter watches.
+import server/store
+import ./readings { Measure, Reading, Unknown }
+import ./significance { Comparison, Direction, gap, is_beyond_margin }
+
+pub type Against = earlier_year | city
+
+// A `direction` of none takes a difference either way.
+pub table Watch | measure: Measure | against: Against | direction: Direction? {
+  count_rising  | :count           | :earlier_year    | :higher
+  count_falling | :count           | :earlier_year    | :lower
+  count_change  | :count           | :earlier_year    | none
+  rate_rising   | :rate            | :earlier_year    | :higher
+  rate_falling  | :rate            | :earlier_year    | :lower
+  rate_change   | :rate            | :earlier_year    | none
+  above_city    | :rate            | :city            | :higher
+  below_city    | :rate            | :city            | :lower
+  city_gap      | :rate            | :city            | none
+}
+
+// Every lead holds one of these, and only `judge` can make one. The `where` also tests one that's
+// read back from the disk.
+pub type Evidence { pub readonly comparison: Comparison, pub readonly direction: Direction }
+  where comparison.direction() == direction
+
+pub Evidence is store.Row
+
+pub type Verdict =
+  | lead(Evidence)
+  | within_margin(Comparison)
+  | other_direction(Comparison)
+  | no_beat_total(Unknown)
+  | no_reference_total(Unknown)
+  | no_earlier_release
+  | no_release
+
+pub fn judge(watch: Watch, beat: Reading, reference: Reading) -> Verdict {
+  claim (result is :lead(_))
+    == (beat is :known(ours)
+      and reference is :known(theirs)
+      and is_wanted(watch, Comparison { beat: ours, reference: theirs }))
+
+  claim if result is :lead(evidence) {
+    beat == :known(evidence.comparison.beat) and reference == :known(evidence.comparison.reference)
+  }
+
+  claim if result is :lead(evidence) {
+    (evidence.direction is :higher) == (gap(evidence.comparison) > 0)
+  }
+
+  comparison = match (beat, reference) {
+    (:unknown(why), _) => return :no_beat_total(why)
+    (_, :unknown(why)) => return :no_reference_total(why)
+    (:known(ours), :known(theirs)) => Comparison { beat: ours, reference: theirs }
+  }
+
+  direction = comparison.direction() else return :within_margin(comparison)
+  if watch.direction is some(wanted) and wanted != direction { return :other_direction(comparison) }
+  :lead(Evidence { comparison, direction })
+}
+
+spec fn is_wanted(watch: Watch, comparison: Comparison) -> Bool {
+  is_beyond_margin(comparison) and match watch {
+    :count_rising | :rate_rising | :above_city => gap(comparison) > 0
+    :count_falling | :rate_falling | :below_city => gap(comparison) < 0
+    :count_change | :rate_change | :city_gap => true
+  }
+}
