@@ -58,7 +58,7 @@ fn redraw(caller: SignedIn<Text>, request: Request, id: Str, drawing: Drawing) -
 fn delete(caller: SignedIn<Text>, request: Request, id: Str) -> Response {
   database.write(request, caller, (state, tx) => {
     _ = error.found(state.beats.get((tx.user_id, id)))
-    state.beats.remove((tx.user_id, id))
+    state.remove_beat(tx.user_id, id)
     http.empty(204)
   })
 }

@@ -11,6 +11,7 @@ import server/members
 import server/saved_state
 import ./accounts
 import ./beats
+import ./interests
 import ./releases
 import ./state { database, editor_role }
 import ./tables
@@ -20,6 +21,7 @@ fn add_routes(edit router: http.Router<Text>) {
   tables.add_routes(edit router)
   releases.add_routes(edit router)
   beats.add_routes(edit router)
+  interests.add_routes(edit router)
   router.health("/healthz", () => true)
 }
 

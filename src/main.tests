@@ -3,7 +3,7 @@ import json
 import server/access_test { Customer }
 import server/request_search
 import server/scenarios
-import ./newsroom { draw, hire, log_in, open_newsroom, publish, with_server }
+import ./newsroom { draw, hire, log_in, open_newsroom, publish, watch, with_server }
 
 with scenarios
 
@@ -20,6 +20,7 @@ fn set_up_reporter(name: Str) -> Customer {
   (reporter, spare) = (log_in(name), log_in(name))
   beat = draw(reporter, "{name} side", ["a", "b"])
   _ = reporter.get("/beats/{beat}/totals/vacancy/2019")
+  _ = watch(reporter, beat, "rate_rising")
   Customer {
     people: [reporter],
     staff: [editor],

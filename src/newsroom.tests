@@ -64,3 +64,20 @@ pub fn drawing(name: Str, areas: [Str]) -> Text {
 pub fn draw(reporter: TestClient, name: Str, areas: [Str]) -> Text {
   reporter.post("/beats", drawing(name, areas)).text_at("id")
 }
+
+pub fn try_to_watch(
+  reporter: TestClient,
+  beat: Str,
+  kind: Str,
+  table_id: Str = "vacancy",
+) -> Reply {
+  reporter.post(
+    "/interests",
+    json.object().put("beat_id", beat).put("table_id", table_id).put("watch", kind).finish(),
+  )
+}
+
+// Returns the id of a new interest in the vacancy table.
+pub fn watch(reporter: TestClient, beat: Str, kind: Str) -> Text {
+  try_to_watch(reporter, beat, kind).text_at("id")
+}

@@ -3,6 +3,7 @@ import server/saved_state { Tx }
 import server/store
 import ./figures { Areas, Rows }
 import ./readings { Reading }
+import ./verdicts { Watch }
 
 // Reporters have role 0.
 pub const editor_role = 1
@@ -24,12 +25,30 @@ pub data Release { issue: Int, posted_at: Moment, rows: Rows, citywide_rate: Rea
 
 pub data Beat { name: Title, areas: Frozen<Areas> }
 
+pub data Interest { beat_id: Text, table_id: TableId, watch: Watch }
+
+pub data InterestIndexes {
+  beat: store.Index<(Text, Text)>,
+  census_table: store.Index<Text>,
+  question: store.Index<(Text, Text, Text, Text)>,
+}
+
+pub InterestIndexes is store.Indexes<(Text, Text), Interest> {
+  fn add_keys(edit self, key: (Text, Text), interest: Interest) {
+    @beat.add((key.0, interest.beat_id))
+    @census_table.add(interest.table_id)
+    @question.add_unique((key.0, interest.beat_id, interest.table_id, interest.watch.name))
+  }
+}
+
 pub type State {
   pub tables: store.Table<Text, CensusTable> = store.Table(),
   pub releases: store.Table<(Text, Int), Frozen<Release>> = store.Table(),  // by table and year
 
   // The keys of these begin with the reporter's id.
   pub beats: store.Table<(Text, Text), Beat> = store.Table(),
+  pub interests: store.Table<(Text, Text), Interest, store.InMemory, InterestIndexes> =
+    store.Table(),
 }
 
 pub State is store.Tables
@@ -39,9 +58,23 @@ pub fn State.years(self, table_id: Str) -> List<Int> {
   @releases.all().under(table_id).keys().map(((_, year)) => year)
 }
 
+pub fn State.remove_interest(edit self, reporter: Str, id: Str) {
+  @interests.remove((reporter, id))
+}
+
+pub fn State.remove_beat(edit self, reporter: Str, id: Str) {
+  for (_, interest_id) in @interests.all_with_key(it => it.beat, (reporter, id)).keys() {
+    @remove_interest(reporter, interest_id)
+  }
+
+  @beats.remove((reporter, id))
+}
+
 // Deletes a removed member's rows. The library calls it as that member.
 pub fn State.remove_member(edit self, edit tx: Tx, _member_id: Str) {
-  State { tables: _, releases: _, beats: _ } = self  // A new table won't compile until it's listed.
+  // A new table won't compile until it's listed here.
+  State { tables: _, releases: _, beats: _, interests: _ } = self
+  _ = @interests.remove_range(:under(tx.user_id))
   _ = @beats.remove_range(:under(tx.user_id))
 }
 
@@ -53,7 +86,7 @@ pub State is saved_state.Stored {
   // This runs after every change. If a rule is broken, nothing is saved.
   fn rules(before: State, after: State, edit tx: Tx) {
     // A new table won't compile until it's listed here.
-    State { tables, releases, beats } = after
+    State { tables, releases, beats, interests } = after
 
     by_editor = tx.role >= editor_role
     only_editors = tables.all_changes(before.tables, (_, _, _) => by_editor)
@@ -61,7 +94,8 @@ pub State is saved_state.Stored {
     tx.guard_rule("only an editor changes the census tables", only_editors)
 
     only_own = beats.all_changes(before.beats, ((reporter, _), _, _) => reporter == tx.user_id)
-    tx.guard_rule("reporters change only their own beats", only_own)
+      and interests.all_changes(before.interests, ((reporter, _), _, _) => reporter == tx.user_id)
+    tx.guard_rule("reporters change only their own beats and interests", only_own)
 
     tx.guard_rule(
       "there are at most 1,000 tables",
@@ -82,6 +116,33 @@ pub State is saved_state.Stored {
       "a reporter has at most 100 beats",
       beats.count_under(tx.user_id) <= 100,
       message: "You have too many beats.",
+    )
+
+    tx.guard_rule(
+      "a reporter has at most 500 interests",
+      interests.count_under(tx.user_id) <= 500,
+      message: "You have too many interests.",
+    )
+
+    // These two bound the work of redrawing a beat and of posting a release.
+    tx.guard_rule(
+      "a beat has at most 50 interests",
+      interests.all_new_values(
+        before.interests,
+        row => row.beat_id,
+        id => interests.count_by(it => it.beat, (tx.user_id, id)) <= 50,
+      ),
+      message: "This beat has too many interests.",
+    )
+
+    tx.guard_rule(
+      "a table has at most 1,000 interests",
+      interests.all_new_values(
+        before.interests,
+        row => row.table_id,
+        id => interests.count_by(it => it.census_table, id) <= 1_000,
+      ),
+      message: "This table has too many interests.",
     )
   }
 }

@@ -58,7 +58,19 @@ fn add_beat(edit state: State, reporter: Str, id: Str) {
   state.beats.put((reporter, id), Beat { name: "Eastside", areas: Frozen.of(Set()) })
 }
 
-test "reporters change only their own beats" {
+fn add_interest(
+  edit state: State,
+  reporter: Str,
+  id: Str,
+  beat_id: Str = "b",
+  table_id: TableId = "t",
+) {
+  state.interests.put((reporter, id), Interest { beat_id, table_id, watch: :rate_rising })
+}
+
+test "reporters change only their own beats and interests" {
+  expect is_allowed(State {}, "ann", state => add_interest(edit state, "ann", "i"))
+  expect not is_allowed(State {}, "editor", state => add_interest(edit state, "ann", "i"))
   expect is_allowed(State {}, "ann", state => add_beat(edit state, "ann", "b"))
   expect not is_allowed(State {}, each("bo", "editor"), state => add_beat(edit state, "ann", "b"))
 }
@@ -76,9 +88,29 @@ test "a reporter has at most 100 beats" {
   )
 }
 
+test "interests are limited for each reporter, beat and table" {
+  extra = each(0, 1)
+  expect (extra == 0) == is_allowed(State {}, "ann", state => {
+    for i in 0..500 + extra { add_interest(edit state, "ann", "{i}", beat_id: "{i}") }
+  })
+
+  expect (extra == 0) == is_allowed(State {}, "ann", state => {
+    for i in 0..50 + extra { add_interest(edit state, "ann", "{i}", table_id: "{i}") }
+  })
+
+  var crowded = State {}
+  for i in 0..999 + extra { add_interest(edit crowded, "reporter {i}", "i") }
+  expect (extra == 0) == is_allowed(crowded, "ann", state => add_interest(edit state, "ann", "i"))
+}
+
 test "a removed member's rows are deleted, and nobody else's are" {
   var state = State {}, tx = saved_state.fake_tx("ann", Moment.epoch())
-  for reporter in ["ann", "bo"] { add_beat(edit state, reporter, "b") }
+  for reporter in ["ann", "bo"] {
+    add_beat(edit state, reporter, "b")
+    add_interest(edit state, reporter, "i")
+  }
+
   state.remove_member(edit tx, "ann")
   expect state.beats.all().keys() == [("bo", "b")]
+  expect state.interests.all().keys() == [("bo", "i")]
 }

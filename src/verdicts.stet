@@ -1,4 +1,5 @@
 // Decides whether two readings make a lead for what a reporter watches.
+import json
 import server/store
 import ./readings { Measure, Reading, Unknown }
 import ./significance { Comparison, Direction, gap, is_beyond_margin }
@@ -17,6 +18,8 @@ pub table Watch | measure: Measure | against: Against | direction: Direction? {
   below_city    | :rate            | :city            | :lower
   city_gap      | :rate            | :city            | none
 }
+
+pub Watch is json.Json
 
 // Every lead holds one of these, and only `judge` can make one. The `where` also tests one that's
 // read back from the disk.

@@ -2,13 +2,20 @@
 import json { Json }
 import ./fraction { Fraction }
 import ./readings { Reading, Unknown }
-import ./significance { Quantity }
+import ./significance { Comparison, Quantity }
 import ./totals { Total }
 
 pub data TotalView is Json { sum: Int, squared_margin: i128, margin: F64 }
 
 // For a rate, `value` is a percentage and `margin` is in points.
 pub data QuantityView is Json { value: F64, margin: F64, estimate: TotalView, base: TotalView? }
+
+pub data ComparisonView is Json {
+  beat: QuantityView,
+  reference: QuantityView,
+  difference: F64,
+  combined_margin: F64,
+}
 
 // Just one of these is set.
 pub data ReadingView is Json { total: QuantityView? = none, unavailable: Text? = none }
@@ -36,6 +43,16 @@ fn quantity_view(quantity: Quantity) -> QuantityView {
   }
 }
 
+pub fn comparison_view(comparison: Comparison) -> ComparisonView {
+  scale = scale_of(comparison.beat)
+  ComparisonView {
+    beat: quantity_view(comparison.beat),
+    reference: quantity_view(comparison.reference),
+    difference: comparison.difference().times(scale).to_float(),
+    combined_margin: scaled_root(comparison.squared_margin(), scale),
+  }
+}
+
 pub fn reading_view(reading: Reading) -> ReadingView {
   match reading {
     :known(quantity) => ReadingView { total: quantity_view(quantity) }
@@ -43,7 +60,7 @@ pub fn reading_view(reading: Reading) -> ReadingView {
   }
 }
 
-fn explain(why: Unknown) -> Text {
+pub fn explain(why: Unknown) -> Text {
   match why {
     :zero_base => "the base is zero, so there is no rate"
     :missing(missing) => {
@@ -52,4 +69,33 @@ fn explain(why: Unknown) -> Text {
       "the {missing.column.name} or its margin is missing for {areas}"
     }
   }
+}
+
+// Says how a quantity and its margin were worked out.
+pub fn describe(quantity: QuantityView) -> Text {
+  estimate = quantity.estimate
+  counted = "the estimate is {describe_total(estimate)}"
+  base = quantity.base else return counted
+
+  share = rounded(quantity.value / 100.0)
+  formula = "100 × √({estimate.squared_margin} + {share}² × {base.squared_margin}) / {base.sum}"
+  rate = "{rounded(quantity.value)}% ± {rounded(quantity.margin)} ({formula})"
+  "{counted} and the base is {describe_total(base)}, so the rate is {rate}"
+}
+
+fn describe_total(total: TotalView) -> Text {
+  "{total.sum} ± {rounded(total.margin)} (√{total.squared_margin})"
+}
+
+// Rounds to two places, or to as many as it takes to show three digits of a small number.
+pub fn rounded(number: F64) -> Text {
+  var places = 2, shifted = number.abs()
+  while 0.0 < shifted < 1.0 {
+    places += 1
+    shifted *= 10.0
+  }
+
+  var text = number.to_fixed(places)
+  while text.ends_with("0") { _ = text.pop() }
+  text.trim_suffix(".")
 }

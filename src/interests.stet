@@ -1,0 +1,82 @@
+// The routes for a reporter's interests, each of which watches one table for one beat.
+import error
+import json { Json }
+import server/http { Request, Response, SignedIn }
+import server/verbs { Verbs }
+import ./findings
+import ./state { Interest, State, TableId, database }
+import ./stories { FindingView }
+import ./verdicts { Watch }
+
+pub fn add_routes(edit router: http.Router<Text>) {
+  router.read("GET /interests", list)
+  router.read("GET /interests/:id", show)
+  router.write("POST /interests", create)
+  router.write("DELETE /interests/:id", delete)
+}
+
+data NewInterest is Json { beat_id: Text, table_id: TableId, watch: Watch }
+
+// `latest` is what the table's newest release says, whether or not that's a lead.
+data InterestView is Json {
+  id: Text,
+  beat_id: Text,
+  table_id: Text,
+  watch: Watch,
+  latest: FindingView? = none,
+}
+
+data InterestList is Json { interests: List<InterestView> }
+
+fn brief_view(id: Str, interest: Interest) -> InterestView {
+  InterestView { id, beat_id: interest.beat_id, table_id: interest.table_id, watch: interest.watch }
+}
+
+fn full_view(state: State, reporter: Str, id: Str, interest: Interest) -> InterestView {
+  latest = state.years(interest.table_id).last().map(year => {
+    finding = findings.find(state, reporter, interest, year)
+    stories.finding_view(finding, stories.names_of(state, reporter, interest))
+  })
+
+  InterestView { ..brief_view(id, interest), latest }
+}
+
+fn create(caller: SignedIn<Text>, request: Request, new: NewInterest) -> Response {
+  interest = Interest { beat_id: new.beat_id, table_id: new.table_id, watch: new.watch }
+  database.write(request, caller, (state, tx) => {
+    if not state.beats.has((tx.user_id, new.beat_id)) {
+      fail error.not_found("you have no such beat")
+    }
+
+    if not state.tables.has(new.table_id) { fail error.not_found("there is no such table") }
+
+    id = tx.new_id()
+    if state.interests.has_conflict((tx.user_id, id), interest) {
+      fail error.conflict("you already have that interest", code: "duplicate")
+    }
+
+    state.interests.insert((tx.user_id, id), interest)
+    http.json_of(201, full_view(state, tx.user_id, id, interest))
+  })
+}
+
+fn delete(caller: SignedIn<Text>, request: Request, id: Str) -> Response {
+  database.write(request, caller, (state, tx) => {
+    _ = error.found(state.interests.get((tx.user_id, id)))
+    state.remove_interest(tx.user_id, id)
+    http.empty(204)
+  })
+}
+
+fn list(caller: SignedIn<Text>, request: Request) -> InterestList {
+  database.read(request, state => {
+    own = state.interests.all().under(caller.id).to_list()
+    InterestList { interests: own.map((((_, id), interest)) => brief_view(id, interest)) }
+  })
+}
+
+fn show(caller: SignedIn<Text>, request: Request, id: Str) -> InterestView {
+  database.read(request, state => {
+    full_view(state, caller.id, id, error.found(state.interests.get((caller.id, id))))
+  })
+}

@@ -1,0 +1,72 @@
+import json
+import server/scenarios
+import ./newsroom { draw, hire, open_newsroom, publish, try_to_watch, watch, with_server }
+
+with scenarios
+
+test "an interest shows the working for its latest finding" {
+  with_server(() => {
+    editor = open_newsroom()
+    publish(editor, 2014, [("a", 900), ("b", 900), ("c", 900)])
+    publish(editor, 2024, [("a", 100), ("b", 200), ("c", 60)])
+    publish(editor, 2019, [("a", 80), ("b", 80), ("c", 80)])
+    ann = hire(editor, "ann")
+    beat = draw(ann, "Eastside", ["a", "b"])
+
+    rising = try_to_watch(ann, beat, "rate_rising")
+    expect rising.text_at("latest.summary")
+      == "Vacant homes in Eastside rose from 8% in 2019 to 15% in 2024."
+    expect json.decode<List<Text>>(rising.json_at("latest.working")) == [
+      "For Eastside in 2024, the estimate is 300 ± 10 (√100) and the base is 2000 ± 0 (√0), so the rate is 15% ± 0.5 (100 × √(100 + 0.15² × 0) / 2000).",
+      "For Eastside in 2019, the estimate is 160 ± 10 (√100) and the base is 2000 ± 0 (√0), so the rate is 8% ± 0.5 (100 × √(100 + 0.08² × 0) / 2000).",
+      "The difference is 15% − 8% = 7 points.",
+      "The combined margin is √(0.5² + 0.5²) = 0.707 points.",
+    ]
+
+    expect try_to_watch(ann, beat, "count_change").text_at("latest.summary")
+      == "Vacant homes in Eastside rose from 160 in 2019 to 300 in 2024."
+    expect try_to_watch(ann, beat, "city_gap").text_at("latest.summary")
+      == "Vacant homes in Eastside stood at 15% in 2024, above the citywide 12%."
+    expect try_to_watch(ann, beat, "below_city").text_at("latest.status") == "other_direction"
+  })
+}
+
+test "an interest says why it has no lead" {
+  with_server(() => {
+    editor = open_newsroom()
+    ann = hire(editor, "ann")
+    path = "/interests/{watch(ann, draw(ann, "Eastside", ["a", "b"]), "count_rising")}"
+    expect not ann.get(path).contains("latest")
+
+    publish(editor, 2024, [("a", 100), ("b", 200)])
+    expect ann.get(path).text_at("latest.summary")
+      == "There is no release before 2024 to compare with."
+
+    publish(editor, 2019, [("a", 100)])
+    expect ann.get(path).text_at("latest.summary")
+      == "For Eastside in 2019, the estimate or its margin is missing for 1 area (b)."
+
+    publish(editor, 2019, [("a", 100), ("b", 186)])
+    expect ann.get(path).text_at("latest.status") == "within_margin"
+  })
+}
+
+test "an interest needs the caller's own beat and a table, and goes with its beat" {
+  with_server(() => {
+    editor = open_newsroom()
+    ann = hire(editor, "ann")
+    beat = draw(ann, "Eastside", ["a"])
+    expect try_to_watch(editor, beat, "city_gap").status() == 404
+    expect try_to_watch(ann, beat, "city_gap", "other").status() == 404
+    expect try_to_watch(ann, beat, "sideways").status() == 400
+
+    first = watch(ann, beat, "city_gap")
+    expect try_to_watch(ann, beat, "city_gap").status() == 409
+    _ = watch(ann, beat, "rate_rising")
+    expect ann.delete("/interests/{first}").status() == 204
+    expect ann.get("/interests").int_at("interests.size") == 1
+
+    expect ann.delete("/beats/{beat}").status() == 204
+    expect ann.get("/interests").int_at("interests.size") == 0
+  })
+}
