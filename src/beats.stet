@@ -4,6 +4,7 @@ import error
 import json { Json }
 import server/http { Request, Response, SignedIn }
 import server/verbs { Verbs }
+import ./delivery
 import ./figures { AreaId }
 import ./readings { reading_of }
 import ./releases { AreaRow }
@@ -51,6 +52,7 @@ fn redraw(caller: SignedIn<Text>, request: Request, id: Str, drawing: Drawing) -
   database.write(request, caller, (state, tx) => {
     _ = error.found(state.beats.get((tx.user_id, id)))
     state.beats.put((tx.user_id, id), beat)
+    delivery.beat_changed(edit state, tx.user_id, id)
     http.json_of(200, summary(id, beat))
   })
 }

@@ -29,6 +29,12 @@ pub fn Fraction.times(self, other: Fraction) -> Fraction {
   Fraction { top: @top.mul(other.top), bottom: @bottom.mul(other.bottom) }
 }
 
+// Returns none unless `other` is above zero.
+pub fn Fraction.over(self, other: Fraction) -> Fraction? {
+  if other.top.sign() <= 0 { return none }
+  Fraction { top: @top.mul(other.bottom), bottom: @bottom.mul(other.top) }
+}
+
 pub fn Fraction.exceeds(self, other: Fraction) -> Bool {
   @top.mul(other.bottom).compare(other.top.mul(@bottom)) > 0
 }

@@ -3,6 +3,7 @@ import error
 import json { Json }
 import server/http { Request, Response, SignedIn }
 import server/verbs { Verbs }
+import ./delivery
 import ./findings
 import ./state { Interest, State, TableId, database }
 import ./stories { FindingView }
@@ -56,6 +57,7 @@ fn create(caller: SignedIn<Text>, request: Request, new: NewInterest) -> Respons
     }
 
     state.interests.insert((tx.user_id, id), interest)
+    delivery.check_interest(edit state, tx.user_id, id)
     http.json_of(201, full_view(state, tx.user_id, id, interest))
   })
 }

@@ -11,6 +11,7 @@ import server/members
 import server/saved_state
 import ./accounts
 import ./beats
+import ./inbox
 import ./interests
 import ./releases
 import ./state { database, editor_role }
@@ -22,6 +23,7 @@ fn add_routes(edit router: http.Router<Text>) {
   releases.add_routes(edit router)
   beats.add_routes(edit router)
   interests.add_routes(edit router)
+  inbox.add_routes(edit router)
   router.health("/healthz", () => true)
 }
 

@@ -11,6 +11,7 @@ with scenarios
 fn set_up_reporter(name: Str) -> Customer {
   editor = open_newsroom()
   publish(editor, 2019, [("a", 80), ("b", 80), ("c", 80)])
+  publish(editor, 2024, [("a", 100), ("b", 200), ("c", 60)])
   _ = hire(editor, name)
 
   password = "{name} password"

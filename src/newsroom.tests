@@ -81,3 +81,25 @@ pub fn try_to_watch(
 pub fn watch(reporter: TestClient, beat: Str, kind: Str) -> Text {
   try_to_watch(reporter, beat, kind).text_at("id")
 }
+
+// One field of each lead in an inbox, in order.
+pub fn of_leads(inbox: Reply, field: Str) -> List<Text> {
+  var found = List<Text>()
+  for index in 0..inbox.int_at("leads.size") { found.push(inbox.text_at("leads.{index}.{field}")) }
+  found
+}
+
+pub data Desk { editor: TestClient, ann: TestClient, beat: Text, interest: Text }
+
+// Ann covers the areas a and b, and has a lead that their vacancy rose from 8% in 2019 to 15% in
+// 2024.
+pub fn desk_with_a_lead(kind: Str = "rate_rising") -> Desk {
+  editor = open_newsroom()
+  ann = hire(editor, "ann")
+  beat = draw(ann, "Eastside", ["a", "b"])
+  interest = watch(ann, beat, kind)
+  publish(editor, 2019, [("a", 80), ("b", 80), ("c", 80)])
+  publish(editor, 2024, [("a", 100), ("b", 200), ("c", 60)])
+  expect of_leads(ann.get("/inbox"), "interest_id") == [interest]
+  Desk { editor, ann, beat, interest }
+}

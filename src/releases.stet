@@ -4,6 +4,7 @@ import format
 import json { Json }
 import server/http { Request, Response, SignedIn, Staff }
 import server/verbs { Verbs }
+import ./delivery
 import ./figures { AreaId, Areas, Count, Row, Rows, max_areas }
 import ./readings { Reading, reading_of }
 import ./state { Release, TableId, Year, database }
@@ -95,6 +96,7 @@ fn post(
     issue = (previous?.issue else 0) + 1
     release = Frozen.of(Release { issue, posted_at: tx.now, rows, citywide_rate })
     state.releases.put((table_id, year), release)
+    delivery.release_changed(edit state, table_id, year)
     receipt(if previous is none { 201 } else { 200 }, year, release.value)
   })
 }

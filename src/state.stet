@@ -2,6 +2,7 @@
 import server/saved_state { Tx }
 import server/store
 import ./figures { Areas, Rows }
+import ./findings { Finding, current_sources }
 import ./readings { Reading }
 import ./verdicts { Watch }
 
@@ -41,6 +42,14 @@ pub InterestIndexes is store.Indexes<(Text, Text), Interest> {
   }
 }
 
+pub data LeadIndexes { release: store.Index<(Text, Int)> }
+
+pub LeadIndexes is store.Indexes<(Text, Text, Int), Finding> {
+  fn add_keys(edit self, _key: (Text, Text, Int), lead: Finding) {
+    @release.add((lead.sources.table_id, lead.sources.year))
+  }
+}
+
 pub type State {
   pub tables: store.Table<Text, CensusTable> = store.Table(),
   pub releases: store.Table<(Text, Int), Frozen<Release>> = store.Table(),  // by table and year
@@ -49,6 +58,10 @@ pub type State {
   pub beats: store.Table<(Text, Text), Beat> = store.Table(),
   pub interests: store.Table<(Text, Text), Interest, store.InMemory, InterestIndexes> =
     store.Table(),
+
+  // By reporter, interest and year, the current finding wherever there has ever been a lead. A lead
+  // is standing while its verdict is `:lead`, and is otherwise withdrawn.
+  pub leads: store.Table<(Text, Text, Int), Finding, store.InMemory, LeadIndexes> = store.Table(),
 }
 
 pub State is store.Tables
@@ -59,6 +72,7 @@ pub fn State.years(self, table_id: Str) -> List<Int> {
 }
 
 pub fn State.remove_interest(edit self, reporter: Str, id: Str) {
+  _ = @leads.remove_range(:under((reporter, id)))
   @interests.remove((reporter, id))
 }
 
@@ -73,9 +87,18 @@ pub fn State.remove_beat(edit self, reporter: Str, id: Str) {
 // Deletes a removed member's rows. The library calls it as that member.
 pub fn State.remove_member(edit self, edit tx: Tx, _member_id: Str) {
   // A new table won't compile until it's listed here.
-  State { tables: _, releases: _, beats: _, interests: _ } = self
+  State { tables: _, releases: _, beats: _, interests: _, leads: _ } = self
+  _ = @leads.remove_range(:under(tx.user_id))
   _ = @interests.remove_range(:under(tx.user_id))
   _ = @beats.remove_range(:under(tx.user_id))
+}
+
+// Whether the leads that could rest on this release, which are its own and the next one's, all cite
+// the issues that are now current.
+fn State.leads_are_current(self, table_id: Str, year: Int) -> Bool {
+  next = @years(table_id).first_where(other => other > year) else year
+  leads = @leads.all_by(it => it.release).from((table_id, year)).through((table_id, next)).values()
+  leads.all(lead => lead.sources == current_sources(self, table_id, lead.sources.year, lead.watch))
 }
 
 pub const database = saved_state.Database<State>.new()
@@ -86,7 +109,7 @@ pub State is saved_state.Stored {
   // This runs after every change. If a rule is broken, nothing is saved.
   fn rules(before: State, after: State, edit tx: Tx) {
     // A new table won't compile until it's listed here.
-    State { tables, releases, beats, interests } = after
+    State { tables, releases, beats, interests, leads: _ } = after
 
     by_editor = tx.role >= editor_role
     only_editors = tables.all_changes(before.tables, (_, _, _) => by_editor)
@@ -96,6 +119,12 @@ pub State is saved_state.Stored {
     only_own = beats.all_changes(before.beats, ((reporter, _), _, _) => reporter == tx.user_id)
       and interests.all_changes(before.interests, ((reporter, _), _, _) => reporter == tx.user_id)
     tx.guard_rule("reporters change only their own beats and interests", only_own)
+
+    all_checked = releases.all_changes(
+      before.releases,
+      ((table_id, year), _, _) => after.leads_are_current(table_id, year),
+    )
+    tx.guard_rule("no lead rests on figures that have been replaced", all_checked)
 
     tx.guard_rule(
       "there are at most 1,000 tables",

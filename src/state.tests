@@ -103,14 +103,43 @@ test "interests are limited for each reporter, beat and table" {
   expect (extra == 0) == is_allowed(crowded, "ann", state => add_interest(edit state, "ann", "i"))
 }
 
+// Gives a reporter a finding for 2024, which compares it with 2019.
+fn add_lead(edit state: State, reporter: Str) {
+  sources = current_sources(state, "t", 2024, :rate_rising)
+  state.leads.put((reporter, "i", 2024), Finding {
+    watch: :rate_rising,
+    sources,
+    verdict: :no_beat_total(:zero_base),
+  })
+}
+
+fn with_a_lead() -> State {
+  var state = State {}
+  for year in [2019, 2024] { add_release(edit state, year) }
+  add_interest(edit state, "ann", "i")
+  add_lead(edit state, "ann")
+  state
+}
+
+test "no lead rests on figures that have been replaced" {
+  year = each(2019, 2020, 2024)
+  expect not is_allowed(with_a_lead(), "editor", state => add_release(edit state, year, issue: 2))
+  expect is_allowed(with_a_lead(), "editor", state => {
+    add_release(edit state, year, issue: 2)
+    add_lead(edit state, "ann")
+  })
+}
+
 test "a removed member's rows are deleted, and nobody else's are" {
   var state = State {}, tx = saved_state.fake_tx("ann", Moment.epoch())
   for reporter in ["ann", "bo"] {
     add_beat(edit state, reporter, "b")
     add_interest(edit state, reporter, "i")
+    add_lead(edit state, reporter)
   }
 
   state.remove_member(edit tx, "ann")
   expect state.beats.all().keys() == [("bo", "b")]
   expect state.interests.all().keys() == [("bo", "i")]
+  expect state.leads.all().keys() == [("bo", "i", 2024)]
 }

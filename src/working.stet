@@ -53,6 +53,14 @@ pub fn comparison_view(comparison: Comparison) -> ComparisonView {
   }
 }
 
+// How many times its combined margin the difference is, or none if there's no margin at all.
+pub fn strength(comparison: Comparison) -> F64? {
+  difference = comparison.difference()
+  difference.times(difference)
+    .over(comparison.squared_margin())
+    .map(square => square.to_float().sqrt())
+}
+
 pub fn reading_view(reading: Reading) -> ReadingView {
   match reading {
     :known(quantity) => ReadingView { total: quantity_view(quantity) }
