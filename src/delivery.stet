@@ -1,11 +1,15 @@
 // Keeps every reporter's leads in step with the figures. Each of these runs in the same change as
 // the edit that calls for it, so nobody ever sees a lead that's out of date.
-import ./findings
+import server/saved_state { Tx }
+import ./corrections { Cause, Correction }
+import ./findings { Edition }
 import ./state { State }
 
 // Call this once a table's release for `year` has changed.
-pub fn release_changed(edit state: State, table_id: Str, year: Int) {
+pub fn release_changed(edit state: State, edit tx: Tx, table_id: Str, year: Int) {
   years = state.years(table_id)
+  release = state.releases.get((table_id, year)) else panic("the caller posted this release")
+  cause: Cause = :release(Edition { year, issue: release.issue })
 
   // The next release is compared with this one, so its leads may change too.
   var affected: List<Int> = [year]
@@ -15,30 +19,40 @@ pub fn release_changed(edit state: State, table_id: Str, year: Int) {
     for each_year in affected {
       // Only the newest release is news. An older one is still checked if it ever gave a lead.
       if years.last() == each_year or state.leads.has((reporter, id, each_year)) {
-        check_lead(edit state, reporter, id, each_year)
+        check_lead(edit state, edit tx, reporter, id, each_year, cause)
       }
     }
   }
 }
 
-pub fn beat_changed(edit state: State, reporter: Str, beat_id: Str) {
+pub fn beat_changed(edit state: State, edit tx: Tx, reporter: Str, beat_id: Str) {
   for (_, id) in state.interests.all_with_key(it => it.beat, (reporter, beat_id)).keys() {
-    check_interest(edit state, reporter, id)
+    check_interest(edit state, edit tx, reporter, id)
   }
 }
 
 // Checks an interest against its table's newest release, and every year that has given it a lead.
-pub fn check_interest(edit state: State, reporter: Str, id: Str) {
+// A new interest has no leads yet, so only a redrawn beat causes a correction here.
+pub fn check_interest(edit state: State, edit tx: Tx, reporter: Str, id: Str) {
   interest = state.interests.get((reporter, id)) else panic("the caller found this interest")
   var years = state.leads.all().under((reporter, id)).keys().map(((_, _, year)) => year)
   if state.years(interest.table_id).last() is some(newest) { _ = years.push_unique(newest) }
-  for year in years { check_lead(edit state, reporter, id, year) }
+  for year in years {
+    check_lead(edit state, edit tx, reporter, id, year, :redrawn_beat)
+  }
 }
 
-fn check_lead(edit state: State, reporter: Str, id: Str, year: Int) {
+fn check_lead(edit state: State, edit tx: Tx, reporter: Str, id: Str, year: Int, cause: Cause) {
   interest = state.interests.get((reporter, id)) else panic("the caller found this interest")
   now = findings.find(state, reporter, interest, year)
-  if now.verdict is :lead(_) or state.leads.has((reporter, id, year)) {
-    state.leads.put((reporter, id, year), now)
+  if state.leads.get((reporter, id, year)) is some(was) {
+    if corrections.kind_of(was, now) is some(kind) {
+      correction = Correction { at: tx.now, kind, cause, interest_id: id, was, now }
+      state.corrections.insert((reporter, tx.new_id()), correction)
+    }
+  } else if now.verdict is not :lead(_) {
+    return
   }
+
+  state.leads.put((reporter, id, year), now)
 }

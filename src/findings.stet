@@ -11,7 +11,8 @@ pub data Edition is json.Json { year: Int, issue: Int }
 // the closest earlier release, for a watch that compares years.
 pub data Sources { table_id: Text, year: Int, issue: Int?, earlier: Edition? }
 
-pub data Finding { watch: Watch, sources: Sources, verdict: Verdict }
+// It has the beat's name as it was then, since a correction outlasts the beat that it's about.
+pub data Finding { beat_name: Text, watch: Watch, sources: Sources, verdict: Verdict }
 
 pub fn current_sources(state: State, table_id: Str, year: Int, watch: Watch) -> Sources {
   var earlier: Edition? = none
@@ -29,7 +30,7 @@ pub fn find(state: State, reporter: Str, interest: Interest, year: Int) -> Findi
   beat = state.beats.get((reporter, beat_id)) else panic("an interest is deleted with its beat")
   sources = current_sources(state, table_id, year, watch)
   release = state.releases.get((table_id, year))
-    else return Finding { watch, sources, verdict: :no_release }
+    else return Finding { beat_name: beat.name, watch, sources, verdict: :no_release }
 
   earlier = if sources.earlier is some(edition) {
     state.releases.get((table_id, edition.year))
@@ -37,7 +38,12 @@ pub fn find(state: State, reporter: Str, interest: Interest, year: Int) -> Findi
     none
   }
 
-  Finding { watch, sources, verdict: assess(watch, beat.areas.value, release.value, earlier) }
+  Finding {
+    beat_name: beat.name,
+    watch,
+    sources,
+    verdict: assess(watch, beat.areas.value, release.value, earlier),
+  }
 }
 
 fn assess(watch: Watch, areas: Areas, release: Release, earlier: Frozen<Release>?) -> Verdict {

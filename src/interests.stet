@@ -36,7 +36,7 @@ fn brief_view(id: Str, interest: Interest) -> InterestView {
 fn full_view(state: State, reporter: Str, id: Str, interest: Interest) -> InterestView {
   latest = state.years(interest.table_id).last().map(year => {
     finding = findings.find(state, reporter, interest, year)
-    stories.finding_view(finding, stories.names_of(state, reporter, interest))
+    stories.finding_view(state, finding)
   })
 
   InterestView { ..brief_view(id, interest), latest }
@@ -57,7 +57,7 @@ fn create(caller: SignedIn<Text>, request: Request, new: NewInterest) -> Respons
     }
 
     state.interests.insert((tx.user_id, id), interest)
-    delivery.check_interest(edit state, tx.user_id, id)
+    delivery.check_interest(edit state, edit tx, tx.user_id, id)
     http.json_of(201, full_view(state, tx.user_id, id, interest))
   })
 }

@@ -3,7 +3,7 @@ import json
 import server/access_test { Customer }
 import server/request_search
 import server/scenarios
-import ./newsroom { draw, hire, log_in, open_newsroom, publish, watch, with_server }
+import ./newsroom { draw, drawing, hire, log_in, open_newsroom, publish, watch, with_server }
 
 with scenarios
 
@@ -22,6 +22,10 @@ fn set_up_reporter(name: Str) -> Customer {
   beat = draw(reporter, "{name} side", ["a", "b"])
   _ = reporter.get("/beats/{beat}/totals/vacancy/2019")
   _ = watch(reporter, beat, "rate_rising")
+
+  // This revises the lead, which leaves a correction.
+  _ = reporter.put("/beats/{beat}", drawing("{name} side", ["b"]))
+  _ = reporter.get("/inbox")
   Customer {
     people: [reporter],
     staff: [editor],

@@ -96,7 +96,7 @@ fn post(
     issue = (previous?.issue else 0) + 1
     release = Frozen.of(Release { issue, posted_at: tx.now, rows, citywide_rate })
     state.releases.put((table_id, year), release)
-    delivery.release_changed(edit state, table_id, year)
+    delivery.release_changed(edit state, edit tx, table_id, year)
     receipt(if previous is none { 201 } else { 200 }, year, release.value)
   })
 }

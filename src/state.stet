@@ -1,6 +1,7 @@
 // The stored data, and the rules that every change to it follows.
 import server/saved_state { Tx }
 import server/store
+import ./corrections { Correction, kind_of }
 import ./figures { Areas, Rows }
 import ./findings { Finding, current_sources }
 import ./readings { Reading }
@@ -50,6 +51,14 @@ pub LeadIndexes is store.Indexes<(Text, Text, Int), Finding> {
   }
 }
 
+pub data CorrectionIndexes { lead: store.Index<(Text, Text, Int)> }
+
+pub CorrectionIndexes is store.Indexes<(Text, Text), Correction> {
+  fn add_keys(edit self, key: (Text, Text), correction: Correction) {
+    @lead.add((key.0, correction.interest_id, correction.was.sources.year))
+  }
+}
+
 pub type State {
   pub tables: store.Table<Text, CensusTable> = store.Table(),
   pub releases: store.Table<(Text, Int), Frozen<Release>> = store.Table(),  // by table and year
@@ -62,6 +71,8 @@ pub type State {
   // By reporter, interest and year, the current finding wherever there has ever been a lead. A lead
   // is standing while its verdict is `:lead`, and is otherwise withdrawn.
   pub leads: store.Table<(Text, Text, Int), Finding, store.InMemory, LeadIndexes> = store.Table(),
+  pub corrections: store.Table<(Text, Text), Correction, store.InMemory, CorrectionIndexes> =
+    store.Table(),
 }
 
 pub State is store.Tables
@@ -87,7 +98,8 @@ pub fn State.remove_beat(edit self, reporter: Str, id: Str) {
 // Deletes a removed member's rows. The library calls it as that member.
 pub fn State.remove_member(edit self, edit tx: Tx, _member_id: Str) {
   // A new table won't compile until it's listed here.
-  State { tables: _, releases: _, beats: _, interests: _, leads: _ } = self
+  State { tables: _, releases: _, beats: _, interests: _, leads: _, corrections: _ } = self
+  _ = @corrections.remove_range(:under(tx.user_id))
   _ = @leads.remove_range(:under(tx.user_id))
   _ = @interests.remove_range(:under(tx.user_id))
   _ = @beats.remove_range(:under(tx.user_id))
@@ -109,7 +121,7 @@ pub State is saved_state.Stored {
   // This runs after every change. If a rule is broken, nothing is saved.
   fn rules(before: State, after: State, edit tx: Tx) {
     // A new table won't compile until it's listed here.
-    State { tables, releases, beats, interests, leads: _ } = after
+    State { tables, releases, beats, interests, leads, corrections } = after
 
     by_editor = tx.role >= editor_role
     only_editors = tables.all_changes(before.tables, (_, _, _) => by_editor)
@@ -125,6 +137,29 @@ pub State is saved_state.Stored {
       ((table_id, year), _, _) => after.leads_are_current(table_id, year),
     )
     tx.guard_rule("no lead rests on figures that have been replaced", all_checked)
+
+    all_told = leads.all_changes(
+      before.leads,
+      (key, old_lead, new_lead) => match (old_lead, new_lead) {
+        (some(was), some(now)) => kind_of(was, now) is none
+          or corrections.count_by(it => it.lead, key)
+            > before.corrections.count_by(it => it.lead, key)
+        (some(_), none) => not interests.has((key.0, key.1))
+        (none, _) => true
+      },
+    )
+    tx.guard_rule(
+      "a lead changes only with a correction, and goes only with its interest",
+      all_told,
+    )
+
+    corrections_stay = corrections.all_changes(
+      before.corrections,
+      ((reporter, _), old_row, new_row) => {
+        old_row is none or (new_row is none and reporter == tx.user_id)
+      },
+    )
+    tx.guard_rule("a correction stays as it is until its reporter dismisses it", corrections_stay)
 
     tx.guard_rule(
       "there are at most 1,000 tables",
@@ -151,6 +186,16 @@ pub State is saved_state.Stored {
       "a reporter has at most 500 interests",
       interests.count_under(tx.user_id) <= 500,
       message: "You have too many interests.",
+    )
+
+    // A release has to reach every inbox, however full, so this only stops a reporter's own
+    // redrawing.
+    waiting = corrections.count_under(tx.user_id)
+    tx.guard_rule(
+      "a reporter can't pile up over 10,000 corrections by redrawing",
+      waiting <= max(10_000, before.corrections.count_under(tx.user_id))
+        or beats.all_changes(before.beats, (_, _, _) => false),
+      message: "Dismiss some of your corrections first.",
     )
 
     // These two bound the work of redrawing a beat and of posting a release.

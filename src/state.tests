@@ -1,5 +1,8 @@
 // These tests break each rule in `State.rules` on purpose. The routes never do, so nothing else
 // would notice if a rule were weakened or removed.
+import ./significance { Quantity }
+import ./totals { Sum, Total }
+import ./verdicts { Verdict, judge }
 
 // Returns whether the rules let this member make this edit.
 fn is_allowed(before: State, user_id: Str, make_edit: fn(edit State)) -> Bool {
@@ -104,13 +107,32 @@ test "interests are limited for each reporter, beat and table" {
 }
 
 // Gives a reporter a finding for 2024, which compares it with 2019.
-fn add_lead(edit state: State, reporter: Str) {
+fn add_lead(edit state: State, reporter: Str, verdict: Verdict = :no_earlier_release) {
   sources = current_sources(state, "t", 2024, :rate_rising)
   state.leads.put((reporter, "i", 2024), Finding {
+    beat_name: "Eastside",
     watch: :rate_rising,
     sources,
-    verdict: :no_beat_total(:zero_base),
+    verdict,
   })
+}
+
+fn exactly(value: Sum) -> Reading {
+  :known(Quantity { estimate: Total { value, squared_margin: 0 } })
+}
+
+fn add_correction(edit state: State, reporter: Str, id: Str) {
+  was = state.leads.get((reporter, "i", 2024)) else panic("there's a lead")
+  correction = Correction {
+    at: Moment.epoch(),
+    kind: :withdrawn,
+    cause: :redrawn_beat,
+    interest_id: "i",
+    was,
+    now: was,
+  }
+
+  state.corrections.put((reporter, id), correction)
 }
 
 fn with_a_lead() -> State {
@@ -130,16 +152,52 @@ test "no lead rests on figures that have been replaced" {
   })
 }
 
+test "a lead changes only with a correction, and goes only with its interest" {
+  var before = with_a_lead()
+  add_lead(edit before, "ann", judge(:count_rising, exactly(2), exactly(1)))
+  expect not is_allowed(before, "editor", state => add_lead(edit state, "ann"))
+  expect is_allowed(before, "editor", state => {
+    add_correction(edit state, "ann", "c")
+    add_lead(edit state, "ann")
+  })
+
+  expect not is_allowed(before, "ann", state => state.leads.remove(("ann", "i", 2024)))
+  expect is_allowed(before, "ann", state => state.remove_interest("ann", "i"))
+}
+
+test "a correction stays as it is until its reporter dismisses it" {
+  var before = with_a_lead()
+  add_correction(edit before, "ann", "c")
+  expect is_allowed(before, "ann", state => state.corrections.remove(("ann", "c")))
+  expect not is_allowed(before, "editor", state => state.corrections.remove(("ann", "c")))
+  expect not is_allowed(before, "ann", state => {
+    _ = state.corrections.update(("ann", "c"), correction => { correction.kind = :revised })
+  })
+}
+
+test "a full inbox stops its reporter's redrawing, but never a release" {
+  var before = with_a_lead()
+  for i in 0..10_000 { add_correction(edit before, "ann", "{i}") }
+  expect is_allowed(before, each("ann", "editor"), state => add_correction(edit state, "ann", "c"))
+  expect is_allowed(before, "ann", state => add_beat(edit state, "ann", "b"))
+  expect not is_allowed(before, "ann", state => {
+    add_beat(edit state, "ann", "b")
+    add_correction(edit state, "ann", "c")
+  })
+}
+
 test "a removed member's rows are deleted, and nobody else's are" {
   var state = State {}, tx = saved_state.fake_tx("ann", Moment.epoch())
   for reporter in ["ann", "bo"] {
     add_beat(edit state, reporter, "b")
     add_interest(edit state, reporter, "i")
     add_lead(edit state, reporter)
+    add_correction(edit state, reporter, "c")
   }
 
   state.remove_member(edit tx, "ann")
   expect state.beats.all().keys() == [("bo", "b")]
   expect state.interests.all().keys() == [("bo", "i")]
   expect state.leads.all().keys() == [("bo", "i", 2024)]
+  expect state.corrections.all().keys() == [("bo", "c")]
 }

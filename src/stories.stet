@@ -2,19 +2,9 @@
 import json { Json }
 import ./findings { Edition, Finding }
 import ./significance { Comparison }
-import ./state { Interest, State }
+import ./state { State }
 import ./verdicts { Evidence, Watch }
 import ./working { ComparisonView, QuantityView, explain, rounded }
-
-// What a finding is about, as people call it.
-pub data Names { beat: Text, title: Text }
-
-pub fn names_of(state: State, reporter: Str, interest: Interest) -> Names {
-  beat =
-    state.beats.get((reporter, interest.beat_id)) else panic("an interest is deleted with its beat")
-  census_table = state.tables.get(interest.table_id) else panic("a table is never deleted")
-  Names { beat: beat.name, title: census_table.title }
-}
 
 pub data FindingView is Json {
   status: Text,
@@ -28,7 +18,8 @@ pub data FindingView is Json {
   working: List<Text>,
 }
 
-pub fn finding_view(finding: Finding, names: Names) -> FindingView {
+pub fn finding_view(state: State, finding: Finding) -> FindingView {
+  census_table = state.tables.get(finding.sources.table_id) else panic("a table is never deleted")
   comparison: Comparison? = match finding.verdict {
     :lead(evidence) => evidence.comparison
     :within_margin(compared) | :other_direction(compared) => compared
@@ -38,14 +29,14 @@ pub fn finding_view(finding: Finding, names: Names) -> FindingView {
   figures = comparison.map(working.comparison_view)
   FindingView {
     status: status_of(finding),
-    summary: summary_of(finding, names),
+    summary: summary_of(finding, census_table.title),
     watch: finding.watch,
     table_id: finding.sources.table_id,
     year: finding.sources.year,
     issue: finding.sources.issue,
     earlier: finding.sources.earlier,
     figures,
-    working: if figures is some(shown) { steps(finding, names, shown) } else { [] },
+    working: if figures is some(shown) { steps(finding, shown) } else { [] },
   }
 }
 
@@ -59,22 +50,22 @@ fn status_of(finding: Finding) -> Str {
   }
 }
 
-pub fn summary_of(finding: Finding, names: Names) -> Text {
+fn summary_of(finding: Finding, title: Str) -> Text {
   year = finding.sources.year
   match finding.verdict {
-    :lead(evidence) => headline(finding, names, evidence)
+    :lead(evidence) => headline(finding, title, evidence)
     :within_margin(_) => "The difference is no larger than its combined margin."
     :other_direction(_) => "The difference isn't in the direction that you watch."
-    :no_beat_total(why) => "For {names.beat} in {year}, {explain(why)}."
-    :no_reference_total(why) => "For {reference_name(finding, names)}, {explain(why)}."
+    :no_beat_total(why) => "For {finding.beat_name} in {year}, {explain(why)}."
+    :no_reference_total(why) => "For {reference_name(finding)}, {explain(why)}."
     :no_earlier_release => "There is no release before {year} to compare with."
     :no_release => "There is no release for {year}."
   }
 }
 
-fn reference_name(finding: Finding, names: Names) -> Text {
+fn reference_name(finding: Finding) -> Text {
   match finding.sources.earlier {
-    some(earlier) => "{names.beat} in {earlier.year}"
+    some(earlier) => "{finding.beat_name} in {earlier.year}"
     none => "the city in {finding.sources.year}"
   }
 }
@@ -83,24 +74,24 @@ fn amount(quantity: QuantityView) -> Text {
   "{rounded(quantity.value)}{if quantity.base is none { "" } else { "%" }}"
 }
 
-fn headline(finding: Finding, names: Names, evidence: Evidence) -> Text {
+fn headline(finding: Finding, title: Str, evidence: Evidence) -> Text {
   figures = working.comparison_view(evidence.comparison)
   (ours, theirs) = (amount(figures.beat), amount(figures.reference))
   (year, is_higher) = (finding.sources.year, evidence.direction is :higher)
-  subject = "{names.title} in {names.beat}"
+  subject = "{title} in {finding.beat_name}"
   match finding.sources.earlier {
     some(earlier) => "{subject} {if is_higher { "rose" } else { "fell" }} from {theirs} in {earlier.year} to {ours} in {year}."
     none => "{subject} stood at {ours} in {year}, {if is_higher { "above" } else { "below" }} the citywide {theirs}."
   }
 }
 
-fn steps(finding: Finding, names: Names, figures: ComparisonView) -> List<Text> {
+fn steps(finding: Finding, figures: ComparisonView) -> List<Text> {
   ComparisonView { beat, reference, difference, combined_margin, .. } = figures
   unit = if beat.base is none { "" } else { " points" }
   margins = "√({rounded(beat.margin)}² + {rounded(reference.margin)}²)"
   [
-    "For {names.beat} in {finding.sources.year}, {working.describe(beat)}.",
-    "For {reference_name(finding, names)}, {working.describe(reference)}.",
+    "For {finding.beat_name} in {finding.sources.year}, {working.describe(beat)}.",
+    "For {reference_name(finding)}, {working.describe(reference)}.",
     "The difference is {amount(beat)} − {amount(reference)} = {rounded(difference)}{unit}.",
     "The combined margin is {margins} = {rounded(combined_margin)}{unit}.",
   ]

@@ -1,0 +1,84 @@
+import server/scenarios
+import ./newsroom { Desk, desk_with_a_lead, drawing, publish, with_server }
+
+with scenarios
+
+test "a withdrawal says what was offered, and why it no longer holds" {
+  with_server(() => {
+    Desk { editor, ann, interest, .. } = desk_with_a_lead()
+    publish(editor, 2024, [("a", 80), ("b", 94)])
+    inbox = ann.get("/inbox")
+    expect inbox.int_at("corrections.size") == 1
+    expect inbox.text_at("corrections.0.kind") == "withdrawn"
+    expect inbox.text_at("corrections.0.interest_id") == interest
+    expect inbox.text_at("corrections.0.cause") == "Issue 2 of the 2024 release was posted."
+    expect inbox.text_at("corrections.0.was.summary")
+      == "Vacant homes in Eastside rose from 8% in 2019 to 15% in 2024."
+    expect inbox.text_at("corrections.0.now.status") == "within_margin"
+    expect inbox.json_at("corrections.0.now.figures.difference") == "0.7"
+  })
+}
+
+test "a reissue that only changes other areas sends no correction" {
+  with_server(() => {
+    Desk { editor, ann, .. } = desk_with_a_lead()
+    publish(editor, 2024, [("a", 100), ("b", 200), ("c", 999)])
+    inbox = ann.get("/inbox")
+    expect inbox.int_at("corrections.size") == 0 and inbox.int_at("leads.0.issue") == 2
+  })
+}
+
+test "a lead can be revised, reversed, withdrawn and reinstated" {
+  with_server(() => {
+    Desk { editor, ann, .. } = desk_with_a_lead("rate_change")
+    for (estimate, kind) in [
+      (300, "revised"),
+      (0, "reversed"),
+      (60, "withdrawn"),
+      (200, "reinstated"),
+    ] {
+      publish(editor, 2024, [("a", 100), ("b", estimate)])
+      expect ann.get("/inbox").text_at("corrections.0.kind") == kind
+    }
+
+    expect ann.get("/inbox").int_at("corrections.size") == 4
+  })
+}
+
+test "a year that's filled in becomes the baseline, even with the same figures" {
+  with_server(() => {
+    Desk { editor, ann, .. } = desk_with_a_lead()
+    publish(editor, 2022, [("a", 80), ("b", 80)])
+    inbox = ann.get("/inbox")
+    expect inbox.text_at("corrections.0.kind") == "revised"
+    expect inbox.int_at("leads.0.earlier.year") == 2022
+  })
+}
+
+test "a correction outlasts its beat, until it's dismissed" {
+  with_server(() => {
+    Desk { editor, ann, beat, .. } = desk_with_a_lead()
+    _ = ann.put("/beats/{beat}", drawing("Westside", ["c"]))
+    _ = ann.delete("/beats/{beat}")
+    inbox = ann.get("/inbox")
+    expect inbox.text_at("corrections.0.cause") == "You redrew the beat."
+    expect inbox.text_at("corrections.0.was.summary").contains("Eastside")
+
+    path = "/corrections/{inbox.text_at("corrections.0.id")}"
+    expect editor.delete(path).status() == 404
+    expect ann.delete(path).status() == 204
+    expect ann.get("/inbox").int_at("corrections.size") == 0
+  })
+}
+
+test "corrections come in pages, newest first" {
+  with_server(() => {
+    Desk { editor, ann, .. } = desk_with_a_lead()
+    for extra in 1..=52 { publish(editor, 2024, [("a", 100), ("b", 200 + extra)]) }
+    inbox = ann.get("/inbox")
+    expect inbox.int_at("corrections.size") == 50 and inbox.int_at("corrections.0.now.issue") == 53
+
+    rest = ann.get("/corrections?from={inbox.text_at("next")}")
+    expect rest.int_at("corrections.size") == 2 and rest.int_at("corrections.1.now.issue") == 2
+  })
+}
