@@ -82,3 +82,31 @@ test "corrections come in pages, newest first" {
     expect rest.int_at("corrections.size") == 2 and rest.int_at("corrections.1.now.issue") == 2
   })
 }
+
+test "retracting either release withdraws the lead" {
+  with_server(() => {
+    Desk { editor, ann, .. } = desk_with_a_lead()
+    year = each(2019, 2024)
+    path = "/tables/vacancy/releases/{year}"
+    expect ann.delete(path).status() == 403
+    expect editor.delete(path).status() == 204
+    expect editor.delete(path).status() == 404
+
+    inbox = ann.get("/inbox?year=2024")
+    expect inbox.int_at("leads.size") == 0
+    expect inbox.text_at("corrections.0.kind") == "withdrawn"
+    expect inbox.text_at("corrections.0.cause") == "The {year} release was retracted."
+  })
+}
+
+test "retracting a mistyped year brings out the leads that it hid" {
+  with_server(() => {
+    Desk { editor, ann, .. } = desk_with_a_lead()
+    publish(editor, 2902, [("a", 500), ("b", 500)])
+    publish(editor, 2029, [("a", 500), ("b", 500)])
+    expect ann.get("/inbox").int_at("leads.size") == 0
+
+    _ = editor.delete("/tables/vacancy/releases/2902")
+    expect ann.get("/inbox").int_at("leads.0.year") == 2029
+  })
+}

@@ -5,15 +5,19 @@ import ./corrections { Cause, Correction }
 import ./findings { Edition }
 import ./state { State }
 
-// Call this once a table's release for `year` has changed.
+// Call this once a table's release for `year` has been posted, reissued or retracted.
 pub fn release_changed(edit state: State, edit tx: Tx, table_id: Str, year: Int) {
-  years = state.years(table_id)
-  release = state.releases.get((table_id, year)) else panic("the caller posted this release")
-  cause: Cause = :release(Edition { year, issue: release.issue })
+  cause: Cause = match state.releases.get((table_id, year)) {
+    some(release) => :release(Edition { year, issue: release.issue })
+    none => :retraction(year)
+  }
 
-  // The next release is compared with this one, so its leads may change too.
+  // The next release is compared with this one, so its leads may change too. And retracting the
+  // newest release makes the one before it news again.
+  years = state.years(table_id)
+  neighbor = years.first_where(other => other > year) else years.last()
   var affected: List<Int> = [year]
-  if years.first_where(other => other > year) is some(next) { affected.push(next) }
+  if neighbor is some(other) { _ = affected.push_unique(other) }
 
   for (reporter, id) in state.interests.all_with_key(it => it.census_table, table_id).keys() {
     for each_year in affected {

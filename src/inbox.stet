@@ -84,6 +84,7 @@ fn page_of_corrections(state: State, reporter: Str, cursor: Str) -> Corrections 
 fn correction_view(state: State, id: Str, correction: Correction) -> CorrectionView {
   cause: Text = match correction.cause {
     :release(edition) => "Issue {edition.issue} of the {edition.year} release was posted."
+    :retraction(year) => "The {year} release was retracted."
     :redrawn_beat => "You redrew the beat."
   }
 

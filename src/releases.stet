@@ -14,6 +14,7 @@ pub fn add_routes(edit router: http.Router<Text>) {
   router.read("GET /tables/:table_id/releases/:year", show)
   router.with(http.Options { max_body: 4 << 20, cpu: 10s }, group => {
     group.write("PUT /tables/:table_id/releases/:year", post)
+    group.write("DELETE /tables/:table_id/releases/:year", retract)
   })
 }
 
@@ -104,6 +105,16 @@ fn post(
 fn receipt(status: u16, year: Year, release: Release) -> Response {
   citywide_rate = working.reading_view(release.citywide_rate)
   http.json_of(status, Receipt { year, issue: release.issue, citywide_rate })
+}
+
+// This is for a release that was posted under the wrong table or year.
+fn retract(editor: Staff<Text>, request: Request, table_id: TableId, year: Year) -> Response {
+  database.write(request, editor, (state, tx) => {
+    _ = error.found(state.releases.get((table_id, year)))
+    state.releases.remove((table_id, year))
+    delivery.release_changed(edit state, edit tx, table_id, year)
+    http.empty(204)
+  })
 }
 
 pub fn area_rows(rows: Rows, areas: [AreaId]) -> List<AreaRow> {
