@@ -110,3 +110,13 @@ test "retracting a mistyped year brings out the leads that it hid" {
     expect ann.get("/inbox").int_at("leads.0.year") == 2029
   })
 }
+
+test "the baseline of a retracted release can still be reissued and retracted" {
+  with_server(() => {
+    Desk { editor, ann, .. } = desk_with_a_lead()
+    expect editor.delete("/tables/vacancy/releases/2024").status() == 204
+    publish(editor, 2019, [("a", 1), ("b", 1)])
+    expect editor.delete("/tables/vacancy/releases/2019").status() == 204
+    expect ann.get("/inbox").int_at("corrections.size") == 1
+  })
+}

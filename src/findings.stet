@@ -15,6 +15,10 @@ pub data Sources { table_id: Text, year: Int, issue: Int?, earlier: Edition? }
 pub data Finding { beat_name: Text, watch: Watch, sources: Sources, verdict: Verdict }
 
 pub fn current_sources(state: State, table_id: Str, year: Int, watch: Watch) -> Sources {
+  // A year with no release cites nothing, so no other year's reissue can put it out of date.
+  release = state.releases.get((table_id, year))
+    else return Sources { table_id, year, issue: none, earlier: none }
+
   var earlier: Edition? = none
   if watch.against is :earlier_year {
     for row in state.releases.all().under(table_id).before((table_id, year)).reversed().limit(1) {
@@ -22,7 +26,7 @@ pub fn current_sources(state: State, table_id: Str, year: Int, watch: Watch) -> 
     }
   }
 
-  Sources { table_id, year, issue: state.releases.get((table_id, year))?.issue, earlier }
+  Sources { table_id, year, issue: release.issue, earlier }
 }
 
 pub fn find(state: State, reporter: Str, interest: Interest, year: Int) -> Finding {
