@@ -1,9 +1,13 @@
-// Tests of the whole server, which find each route by themselves.
+// Tests of the whole server: who may see what, races and crashes.
 import json
+import tasks
 import server/access_test { Customer }
 import server/request_search
 import server/scenarios
-import ./newsroom { draw, drawing, hire, log_in, open_newsroom, publish, watch, with_server }
+import ./newsroom {
+  Desk, desk_with_a_lead, draw, drawing, hire, log_in, open_newsroom, publish, release, watch,
+  with_server,
+}
 
 with scenarios
 
@@ -46,4 +50,77 @@ test "each route keeps reporters apart" {
 
 test "no sequence of requests breaks a rule" (seed: request_search.Seed) {
   request_search.run(with_server, seed, set_up_reporter)
+}
+
+// The access test lets staff see everything, so this one covers the editor. It stands in for
+// `two_worlds`, which tries every word in each part of the totals route's path and runs out of
+// room.
+test "neither a colleague nor the editor can see or touch Ann's desk" {
+  with_server(() => {
+    Desk { editor, ann, beat, interest } = desk_with_a_lead()
+    publish(editor, 2024, [("a", 100), ("b", 300), ("c", 60)])
+    before = ann.get("/inbox")
+    correction = before.text_at("corrections.0.id")
+
+    for other in [editor, hire(editor, "bo")] {
+      expect other.get("/inbox").body == `{"corrections":[],"leads":[]}`
+      expect other.get("/inbox?year=2024").body == `{"corrections":[],"leads":[]}`
+      for list in ["beats", "interests", "corrections"] {
+        expect other.get("/{list}").int_at("{list}.size") == 0
+      }
+
+      for path in ["/beats/{beat}", "/beats/{beat}/totals/vacancy/2024", "/interests/{interest}"] {
+        expect other.get(path).status() == 404
+      }
+
+      for path in ["/beats/{beat}", "/interests/{interest}", "/corrections/{correction}"] {
+        expect other.delete(path).status() == 404
+      }
+    }
+
+    expect ann.get("/inbox").body == before.body
+  })
+}
+
+const noise: [(Str, Int)] = [("a", 80), ("b", 81), ("c", 80)]
+
+test "whatever fails, a reissue, its withdrawal and its correction are saved together, once" {
+  with_server(() => {
+    Desk { editor, ann, .. } = desk_with_a_lead()
+    reply = simulate(() => editor.put("/tables/vacancy/releases/2024", release(noise)))
+
+    was_saved = ann.get("/tables/vacancy/releases/2024").int_at("issue") == 2
+    if reply.end is :status(200) { expect was_saved }
+    inbox = ann.get("/inbox")
+    expect inbox.int_at("leads.size") == if was_saved { 0 } else { 1 }
+    expect inbox.int_at("corrections.size") == if was_saved { 1 } else { 0 }
+
+    // An editor who got no reply posts it again.
+    publish(editor, 2024, noise)
+    retried = ann.get("/inbox")
+    expect retried.int_at("leads.size") == 0 and retried.int_at("corrections.size") == 1
+  })
+}
+
+test "no lead escapes a reissue by being made, redrawn or read at the same time" {
+  with_server(() => {
+    Desk { editor, ann, beat, .. } = desk_with_a_lead()
+    replies = simulate(only: [], () => tasks.map_index(4, who => match who {
+      0 => editor.put("/tables/vacancy/releases/2024", release(noise))
+      1 => newsroom.try_to_watch(ann, beat, "count_rising")
+      2 => ann.put("/beats/{beat}", drawing("Eastside", ["b"]))
+      else => ann.get("/inbox")
+    }))
+
+    expect replies.map(reply => reply.status()) == [200, 201, 200, 200]
+    for index in 0..replies[3].int_at("leads.size") {
+      expect replies[3].int_at("leads.{index}.issue") == 1
+    }
+
+    // The new interest is withdrawn too, if it came in time to be offered.
+    inbox = ann.get("/inbox")
+    offered = if replies[1].text_at("latest.status") == "lead" { 2 } else { 1 }
+    expect inbox.int_at("leads.size") == 0
+    expect inbox.body.count(`"kind":"withdrawn"`) == offered
+  })
 }
