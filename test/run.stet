@@ -9,9 +9,18 @@ import web
 data Login is Json { name: Text, password: Text }
 data Session is Json { token: Text }
 data Declaration is Json { title: Text, areas: List<Text> }
+data Created is Json { id: Text }
+data Invitation is Json { code: Text }
+data Drawing is Json { name: Text, areas: List<Text> }
+data Row is Json { area: Text, estimate: Int, margin: Int, base: Int, base_margin: Int }
+data Correction is Json { kind: Text }
+data Lead is Json { summary: Text }
+data Inbox is Json { corrections: List<Correction>, leads: List<Lead> }
 
 const password = "a long password"
 const city_size = 10_000
+const beat_size = 2_500
+const largest_figure = 100_000_000_000
 
 // Starts the server, and waits until it says that it's ready.
 fn start() -> exec.Child {
@@ -42,19 +51,79 @@ fn log_in(name: Str) -> web.Client {
 // The longest codes that are allowed.
 fn areas(count: Size) -> List<Text> { List.filled_by(count, i => i.zero_pad(64)) }
 
+fn put(client: web.Client, path: Url, body: Text) {
+  _ = client.request(path, web.Request { method: "PUT", body: :json(body) })
+}
+
+fn publish(editor: web.Client, year: Int, percent: Int) {
+  rows = areas(city_size).map(area => Row {
+    area,
+    estimate: largest_figure / 100 * percent,
+    margin: largest_figure,
+    base: largest_figure,
+    base_margin: largest_figure,
+  })
+
+  began = Clock.monotonic()
+  put(editor, "/tables/vacancy/releases/{year}", json.object().put("rows", rows).finish())
+  Console.print("posted {year} in {Clock.monotonic() - began}")
+}
+
+// Adds a reporter who has 100 of the largest beats, and watches the rate in each.
+fn hire(editor: web.Client, name: Str) -> web.Client {
+  code = editor.post_json<Invitation>("/members", json.object().put("name", name).finish()).code
+  _ = editor.post(
+    "/join",
+    :json(json.object().put("code", code).put("password", password).finish()),
+  )
+  reporter = log_in(name)
+  city = areas(city_size)
+  for number in 0..100 {
+    drawing = Drawing { name: "Beat {number}", areas: copy city[number * 75..][..beat_size] }
+    beat = reporter.post_json<Created>("/beats", json.encode(drawing))
+    interest =
+      json.object().put("beat_id", beat.id).put("table_id", "vacancy").put("watch", "rate_rising")
+    _ = reporter.post("/interests", :json(interest.finish()))
+  }
+
+  reporter
+}
+
 fn main() {
   var server = start()
   editor = log_in("editor")
   declaration = Declaration { title: "Vacant homes", areas: areas(city_size) }
-  _ = editor.request("/tables/vacancy", web.Request {
-    method: "PUT",
-    body: :json(json.encode(declaration)),
-  })
+  put(editor, "/tables/vacancy", json.encode(declaration))
 
-  // The table is really on the disk.
+  // That's 1,000 interests, which is all that a table may have.
+  var reporters = List<web.Client>()
+  for number in 0..10 { reporters.push(hire(editor, "reporter{number}")) }
+
+  publish(editor, 2014, 10)
+  publish(editor, 2019, 50)
+  publish(editor, 2024, 90)
+  leads = reporters[9].get_json<Inbox>("/inbox").leads
+  if leads.size != 100
+      or leads[0].summary != "Vacant homes in Beat 0 rose from 50% in 2019 to 90% in 2024." {
+    panic("the leads are wrong")
+  }
+
+  // This revises every lead for 2019, and withdraws every one for 2024.
+  publish(editor, 2019, 89)
+
+  // It's all really on the disk.
   _ = exec.stop(server, :kill, 0s)
   server = start()
   if editor.get_json<Declaration>("/tables/vacancy") != declaration { panic("the table is lost") }
+  for reporter in reporters {
+    inbox = reporter.get_json<Inbox>("/inbox")
+    if not inbox.leads.is_empty() { panic("a lead outlived its figures") }
+    if not inbox.corrections.any(correction => correction.kind == "withdrawn") {
+      panic("a withdrawal is lost")
+    }
+
+    if reporter.get_json<Inbox>("/inbox?year=2019").leads.size != 100 { panic("a lead is lost") }
+  }
 
   // On Windows, :term is a kill.
   stopped = exec.stop(server, :term, 10s)
