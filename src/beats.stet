@@ -16,7 +16,9 @@ pub fn add_routes(edit router: http.Router<Text>) {
   router.read("GET /beats/:id", show)
   router.read("GET /beats/:id/totals/:table_id/:year", show_totals)
   router.write("DELETE /beats/:id", delete)
-  router.with(http.Options { max_body: 256 << 10 }, group => {
+
+  // Redrawing checks each of the beat's leads again, which takes most of a second at the limits.
+  router.with(http.Options { max_body: 256 << 10, cpu: 10s }, group => {
     group.write("POST /beats", create)
     group.write("PUT /beats/:id", redraw)
   })
