@@ -10,6 +10,21 @@
 2. My beat's total is the exact sum of its areas, with each counted once.
 3. A missing figure is never treated as zero. If a total needs one, there's no total and no lead.
 4. Once a reissue is saved, no lead that it doesn't support is left standing.
-5. A lead of mine is never withdrawn or altered without a correction that tells me.
+5. A lead of mine is never withdrawn, nor its figures changed, without a correction that tells me.
 6. A real difference that I asked to watch does reach my inbox.
 7. Only an editor posts figures, and nobody else sees or changes my beats, interests or inbox.
+
+## Other rules
+- Estimates are counts from 0 to 100 billion. Medians and other figures that can't be added don't belong in a table. The Bureau's negative codes are refused, so post null for a missing figure, and 0 for a controlled estimate's margin.
+- An estimate without its margin is missing. So is an area that a release leaves out, or that a beat names and the table doesn't have.
+- A release is refused if it lists an area twice, lists one that isn't the table's, or has an estimate over its base. A beat's or a table's repeated area just counts once.
+- An area's code is 1 to 64 letters, digits, dots, hyphens or underscores, and case matters. A table's id is 1 to 64 lower-case letters, digits, hyphens or underscores. A year has four digits, and a title or a beat's name up to 120 characters.
+- A reissue replaces the whole release. Posting the same figures again makes no new issue. A year that's retracted and posted again starts from issue 1.
+- Declaring a table again changes its title everywhere, with no correction. Its new areas apply only to what's posted afterward, including reissues of earlier years. A table can't be deleted.
+- Only a table's newest release gives new leads, and a new interest is tried on it at once. Earlier years' leads leave the plain inbox, but stay under `?year=` and are still corrected.
+- Filling in a year between two releases makes it the later one's baseline, which revises or withdraws that one's leads.
+- A lead with no margin at all has no `strength`, and ranks first. A tie goes to the older interest.
+- Redrawing a beat checks its leads again, and sends corrections as a reissue does. Deleting an interest or its beat deletes its leads with no correction, and no more come for them. Corrections stay until they're dismissed.
+- The same interest can't be saved twice.
+- An invitation's code works once, within a week. Removing a reporter deletes their beats, interests and inbox. An editor can keep beats too, and can't remove an editor. A forgotten password can't be reset.
+- Limits: 1,000 tables, each with 10,000 areas, 50 releases and 1,000 interests. A reporter has 100 beats and 500 interests, and a beat 2,500 areas and 50 interests. A reporter can't redraw a beat if the corrections that it adds would leave over 10,000 waiting.
