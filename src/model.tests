@@ -1,40 +1,65 @@
 // Compares the server with a plain model, which is written from the spec and calls none of its
 // code.
 import json { Json }
-import server/scenarios { TestClient }
+import random
+import server/scenarios { TestClient, kill, start }
 import ./newsroom
 
-// Small numbers make ties and zero bases common.
-type Small = Int where 0 <= it <= 3
-type Year = Int where 2021 <= it <= 2023
+type Reporter = ann | bo
+type Topic = vacancy | poverty
+type Year = Int where 2021 <= it <= 2024
 
-// A roll picks one area's figures, or which of them is missing.
-type Roll = Int where 0 <= it < 1_280
+// Each reporter has room for two beats.
+type Slot = Int where 0 <= it < 2
+type Area = Int where 0 <= it < 4
+type Kind = Int where 0 <= it < 9
+
+// A roll picks one area's figures, or what it lacks. Small numbers make ties and zero bases common.
+type Roll = Int where 0 <= it < 2_560
 
 type Step =
-  | publish(Year, [Roll; 3])
-  | reissue_one(Year, Small, Roll)
-  | retract(Year)
-  | redraw(Small, Small)
+  | declare(Topic, [Area; 4])
+  | publish(Topic, Year, [Roll; 4], citywide: Roll?)
+  | reissue_one(Topic, Year, Area, Roll)
+  | post_again(Topic, Year)
+  | retract(Topic, Year)
+  | draw(Reporter, Slot, [Area; 2])
+  | delete_beat(Reporter, Slot)
+  | watch(Reporter, Slot, Topic, Kind)
+  | delete_interest(Reporter, Slot, Topic, Kind)
+  | crash
 
-data Row { area: Text, estimate: Int?, margin: Int?, base: Int?, base_margin: Int? }
-Row is Json
+data Row is Json { area: Text, estimate: Int?, margin: Int?, base: Int?, base_margin: Int? }
+data Citywide is Json { estimate: Int, margin: Int, base: Int, base_margin: Int }
+data Posting is Json { rows: List<Row>, citywide: Citywide? }
 
-const city: List<Text> = ["a", "b", "c"]
+const codes: List<Text> = ["a", "b", "c", "d"]
 
 const kinds: List<Text> = [
   "count_rising", "count_falling", "count_change", "rate_rising", "rate_falling", "rate_change",
   "above_city", "below_city", "city_gap",
 ]
 
-fn row_of(area: Str, roll: Roll) -> Row {
-  (estimate, gap) = (roll % 4 * 3, roll / 64)
-  Row {
-    area,
-    estimate: if gap == 7 { none } else { estimate },
-    margin: if gap == 8 { none } else { roll / 4 % 4 },
-    base: if gap == 9 { none } else { estimate + roll / 16 % 2 * 20 },
+fn citywide_of(roll: Roll) -> Citywide {
+  estimate = roll % 4 * 3
+  Citywide {
+    estimate,
+    margin: roll / 4 % 4,
+    base: estimate + roll / 16 % 2 * 20,
     base_margin: roll / 32 % 2 * 2,
+  }
+}
+
+// Returns none if the area is left out of the release.
+fn row_of(area: Area, roll: Roll) -> Row? {
+  (figures, gap) = (citywide_of(roll), roll / 64)
+  if gap == 11 { return none }
+  Row {
+    area: codes[area],
+    estimate: if gap == 7 { none } else { figures.estimate },
+    margin: if gap == 8 { none } else { figures.margin },
+    base: if gap == 9 { none } else { figures.base },
+    base_margin: if gap == 10 { none } else { figures.base_margin },
   }
 }
 
@@ -43,7 +68,8 @@ type Sums = (Int, Int, Int, Int)
 
 fn sums_of(rows: [Row], areas: [Text], is_rate: Bool) -> Sums? {
   var x = 0, x_squares = 0, y = 0, y_squares = 0
-  for row in rows.filter(row => areas.has(row.area)) {
+  for area in codes.filter(code => areas.has(code)) {
+    row = try rows.first_where(each => each.area == area)
     x += try row.estimate
     x_squares += (try row.margin).pow(2)
     if is_rate {
@@ -67,47 +93,76 @@ fn margin_of(sums: Sums) -> F64 {
   (F64(sums.1) + value_of(sums).powi(2) * F64(sums.3)).sqrt() / F64(sums.2)
 }
 
-data Lead { ours: Sums, theirs: Sums, earlier_year: Int?, is_higher: Bool }
+data Lead { ours: Sums, theirs: Sums, earlier_year: Int? }
 
-type Model {
-  releases: Map<Int, List<Row>> = Map(),
-  beat: List<Text> = ["a", "b"],
+fn Lead.difference(self) -> F64 { value_of(@ours) - value_of(@theirs) }
 
-  // By kind and year, what the reporter was last told. None is a lead that has been withdrawn.
-  told: Map<(Text, Int), Lead?> = Map(),
-  corrections: List<Text> = [],
+fn Lead.margin(self) -> F64 {
+  (margin_of(@ours).powi(2) + margin_of(@theirs).powi(2)).sqrt()
 }
 
-fn Model.lead(self, kind: Str, year: Int) -> Lead? {
-  (rows, is_rate) = (try @releases.get(year), not kind.starts_with("count"))
-  ours = try sums_of(rows, @beat, is_rate)
-  var earlier_year: Int? = none
-  theirs = if kind.contains("city") {
-    try sums_of(rows, city, true)
+// `city` is the table's areas when this was posted.
+data Release { posting: Posting, city: List<Text>, issue: Int }
+
+fn Release.citywide(self) -> Sums? {
+  own = @posting.citywide else return sums_of(@posting.rows, @city, true)
+  if own.base == 0 { return none }
+  (own.estimate, own.margin.pow(2), own.base, own.base_margin.pow(2))
+}
+
+data Beat { id: Text, areas: List<Text> }
+data Question { reporter: Reporter, slot: Slot, topic: Topic, kind: Text }
+
+// `told` has what the reporter was last told of each year. None is a lead that has been withdrawn.
+data Interest { id: Text, question: Question, told: Map<Int, Lead?> = Map() }
+
+type Model {
+  editor: TestClient,
+  reporters: List<TestClient>,
+  cities: Map<Topic, List<Text>> = Map(),
+  releases: Map<(Topic, Int), Release> = Map(),
+  beats: Map<(Reporter, Int), Beat> = Map(),
+  interests: List<Interest> = [],  // oldest first
+  corrections: List<(Reporter, Text)> = [],
+  kinds_of_correction: Set<Text> = Set(),
+}
+
+fn Model.years(self, topic: Topic) -> List<Int> {
+  @releases.keys().filter_map(((each, year)) => if each == topic { year } else { none })
+}
+
+fn Model.lead(self, question: Question, year: Int) -> Lead? {
+  Question { reporter, slot, topic, kind } = question
+  (release, is_rate) = (try @releases.get((topic, year)), not kind.starts_with("count"))
+  areas = (try @beats.get((reporter, slot))).areas
+  ours = try sums_of(release.posting.rows, areas, is_rate)
+  lead = if kind.contains("city") {
+    Lead { ours, theirs: try release.citywide(), earlier_year: none }
   } else {
-    before = try @releases.keys().filter(other => other < year).max()
-    earlier_year = before
-    try sums_of(try @releases.get(before), @beat, is_rate)
+    before = try @years(topic).filter(other => other < year).max()
+    rows = (try @releases.get((topic, before))).posting.rows
+    Lead { ours, theirs: try sums_of(rows, areas, is_rate), earlier_year: before }
   }
 
   // With numbers this small, only an exact tie comes within 1e-12 of its margin.
-  difference = value_of(ours) - value_of(theirs)
-  if difference.abs() <= (margin_of(ours).powi(2) + margin_of(theirs).powi(2)).sqrt() + 1e-12 {
-    return none
-  }
-
+  difference = lead.difference()
+  if difference.abs() <= lead.margin() + 1e-12 { return none }
   if difference < 0.0 and (kind.contains("rising") or kind.contains("above")) { return none }
   if difference > 0.0 and (kind.contains("falling") or kind.contains("below")) { return none }
-  Lead { ours, theirs, earlier_year, is_higher: difference > 0.0 }
+  lead
 }
 
 // Works every lead out again, whatever has changed.
 fn Model.settle(edit self) {
-  for kind in kinds {
-    for year in 2021..=2023 {
-      now = @lead(kind, year)
-      was = @told.get((kind, year)) else {
-        if now is not none and @releases.keys().max() == year { @told[(kind, year)] = now }
+  for index in 0..@interests.size {
+    Interest { id, question, .. } = copy @interests[index]
+    for year in 2021..=2024 {
+      now = @lead(question, year)
+      was = @interests[index].told.get(year) else {
+        if now is not none and @years(question.topic).max() == year {
+          @interests[index].told[year] = now
+        }
+
         continue
       }
 
@@ -115,98 +170,294 @@ fn Model.settle(edit self) {
       word = match (was, now) {
         (none, _) => "reinstated"
         (_, none) => "withdrawn"
-        (some(before), some(after)) => if before.is_higher == after.is_higher {
+        (some(before), some(after)) => if before.difference() * after.difference() > 0.0 {
           "revised"
         } else {
           "reversed"
         }
       }
 
-      @corrections.push("{kind} {year} {word}")
-      @told[(kind, year)] = now
+      @corrections.push((question.reporter, "{id} {question.kind} {year} {word}"))
+      _ = @kinds_of_correction.add(word)
+      @interests[index].told[year] = now
     }
   }
 }
 
-fn Model.publish(edit self, editor: TestClient, year: Int, rows: List<Row>) {
-  body = json.object().put("rows", rows).finish()
-  expect editor.put("/tables/vacancy/releases/{year}", body).status() is 200 | 201
-  @releases[year] = rows
+// Areas that the table doesn't have are left out, and so is a release that then has no rows.
+fn Model.publish(edit self, topic: Topic, year: Int, rows: [Row], citywide: Citywide?) {
+  city = copy @cities[topic]
+  posting = Posting {
+    rows: rows.filter(row => city.has(row.area)).sorted_by(row => row.area[..]),
+    citywide,
+  }
+
+  if posting.rows.is_empty() { return }
+
+  var release = Release { posting, city, issue: 1 }, status = 201
+  if @releases.get((topic, year)) is some(before) {
+    is_same = before.posting.rows == posting.rows
+      and Set.of(before.city) == Set.of(city)
+      and before.citywide() == release.citywide()
+      and (release.citywide() is not none or has_no_base(before) == has_no_base(release))
+    release.issue = before.issue + if is_same { 0 } else { 1 }
+    status = 200
+  }
+
+  reply = @editor.put("/tables/{topic.name}/releases/{year}", json.encode(posting))
+  expect reply.status() == status and reply.int_at("issue") == release.issue
+  @releases[(topic, year)] = release
 }
 
-fn Model.expect_leads(self, reporter: TestClient, year: Int) {
-  inbox = reporter.get("/inbox?year={year}")
-  shown = newsroom.of_leads(inbox, "watch")
-  expect shown.sorted() == kinds.filter(kind => @told.get((kind, year)) is some(some(_))).sorted()
+// Whether a city without a rate has a base of zero, as opposed to a missing figure.
+fn has_no_base(release: Release) -> Bool {
+  release.posting.citywide is not none or release.city.all(area => release.posting.rows.any(row => {
+    row.area == area
+      and row.estimate is not none
+      and row.margin is not none
+      and row.base == 0
+      and row.base_margin is not none
+  }))
+}
+
+fn Model.draw(edit self, reporter: Reporter, slot: Slot, areas: List<Text>) {
+  (client, drawing) =
+    (@reporters[Int(reporter)], newsroom.drawing("Beat", areas.map(area => area[..])))
+  reply = match @beats.get((reporter, slot)) {
+    some(beat) => client.put("/beats/{beat.id}", drawing)
+    none => client.post("/beats", drawing)
+  }
+
+  @beats[(reporter, slot)] = Beat { id: reply.text_at("id"), areas }
+}
+
+fn Model.watch(edit self, question: Question) {
+  Question { reporter, slot, topic, kind } = question
+  beat = @beats.get((reporter, slot)) else return
+  reply = newsroom.try_to_watch(@reporters[Int(reporter)], beat.id, kind, topic.name)
+  if @interests.any(interest => interest.question == question) {
+    expect reply.status() == 409
+    return
+  }
+
+  if @years(topic).max() is some(newest) {
+    expect (reply.text_at("latest.status") == "lead") == (@lead(question, newest) is not none)
+  }
+
+  @interests.push(Interest { id: reply.text_at("id"), question })
+}
+
+// Takes a step on the server and in the model.
+fn Model.take_step(edit self, step: Step) {
+  match step {
+    :declare(topic, areas) => {
+      @cities[topic] = areas.map(area => codes[area])
+      body = json.object().put("title", topic.name).put("areas", @cities[topic]).finish()
+      expect @editor.put("/tables/{topic.name}", body).status() is 200 | 201
+    }
+    :publish(topic, year, rolls, citywide) => {
+      rows = List.filled_by(4, area => row_of(area, rolls[area])).filter_map(row => row)
+      @publish(topic, year, rows, citywide.map(citywide_of))
+    }
+    :reissue_one(topic, year, area, roll) => {
+      var posting = copy (@releases.get((topic, year)) else return).posting
+      posting.rows.retain(row => row.area != codes[area])
+      if row_of(area, roll) is some(row) { posting.rows.push(row) }
+      @publish(topic, year, posting.rows, posting.citywide)
+    }
+    :post_again(topic, year) => {
+      posting = copy (@releases.get((topic, year)) else return).posting
+      @publish(topic, year, posting.rows, posting.citywide)
+    }
+    :retract(topic, year) => {
+      status = if @releases.swap_remove((topic, year)) is none { 404 } else { 204 }
+      expect @editor.delete("/tables/{topic.name}/releases/{year}").status() == status
+    }
+    :draw(reporter, slot, areas) => @draw(reporter, slot, areas.map(area => codes[area]))
+    :delete_beat(reporter, slot) => {
+      beat = @beats.swap_remove((reporter, slot)) else return
+      expect @reporters[Int(reporter)].delete("/beats/{beat.id}").status() == 204
+      @interests.retain(it => it.question.reporter != reporter or it.question.slot != slot)
+    }
+    :watch(reporter, slot, topic, kind) =>
+      @watch(Question { reporter, slot, topic, kind: kinds[kind] })
+    :delete_interest(reporter, slot, topic, kind) => {
+      question = Question { reporter, slot, topic, kind: kinds[kind] }
+      interest = @interests.remove(@interests.find_where(it => it.question == question) else return)
+      expect @reporters[Int(reporter)].delete("/interests/{interest.id}").status() == 204
+    }
+    :crash => {
+      kill()
+      start([])
+    }
+  }
+}
+
+// The parts of an inbox that are compared.
+data ShownTotal is Json { sum: Int, squared_margin: i128 }
+
+data ShownSide is Json {
+  estimate: ShownTotal,
+  base: ShownTotal = ShownTotal { sum: 1, squared_margin: 0 },
+}
+
+data ShownFigures is Json { beat: ShownSide, reference: ShownSide, combined_margin: F64 }
+data ShownEdition is Json { year: Int, issue: Int }
+
+data ShownLead is Json {
+  interest_id: Text,
+  beat_id: Text,
+  table_id: Text,
+  watch: Text,
+  year: Int,
+  issue: Int,
+  earlier: ShownEdition?,
+  figures: ShownFigures,
+}
+
+data ShownFinding is Json { watch: Text, year: Int }
+data ShownCorrection is Json { id: Text, interest_id: Text, kind: Text, was: ShownFinding }
+data ShownInbox is Json { leads: List<ShownLead>, corrections: List<ShownCorrection> }
+
+fn ShownSide.sums(self) -> Sums {
+  (@estimate.sum, Int(@estimate.squared_margin), @base.sum, Int(@base.squared_margin))
+}
+
+fn Model.inbox(self, reporter: Reporter, query: Str) -> ShownInbox {
+  json.decode<ShownInbox>(@reporters[Int(reporter)].get("/inbox{query}").body)
+}
+
+// With no year, each table's newest release is wanted.
+fn Model.expect_leads(self, reporter: Reporter, wanted: Int?) {
+  var due = Map<Text, (Question, Int)>()
+  for interest in @interests.filter(it => it.question.reporter == reporter) {
+    year = wanted else @years(interest.question.topic).max() else continue
+    if interest.told.get(year) is some(some(_)) { due[interest.id] = (interest.question, year) }
+  }
+
+  leads = @inbox(reporter, if wanted is some(year) { "?year={year}" } else { "" }).leads
+  expect leads.map(shown => shown.interest_id).sorted() == due.keys().sorted()
 
   var last_strength = F64.infinity()
-  for index, kind in shown {
-    lead = @lead(kind, year) else panic("a lead that's shown is supported")
-    expect inbox.int_at("leads.{index}.figures.beat.estimate.sum") == lead.ours.0
-    expect inbox.int_at("leads.{index}.figures.reference.estimate.sum") == lead.theirs.0
+  for shown in leads {
+    (question, year) = due[shown.interest_id]
+    Question { slot, topic, kind, .. } = question
+    expect shown.beat_id == @beats[(reporter, slot)].id
+    expect shown.table_id == topic.name and shown.watch == kind
+    expect shown.year == year and shown.issue == @releases[(topic, year)].issue
 
-    margin = (margin_of(lead.ours).powi(2) + margin_of(lead.theirs).powi(2)).sqrt()
+    lead = @lead(question, year) else panic("a lead that's shown is supported")
+    expect shown.earlier == lead.earlier_year.map(before => ShownEdition {
+      year: before,
+      issue: @releases[(topic, before)].issue,
+    })
+
+    expect shown.figures.beat.sums() == lead.ours and shown.figures.reference.sums() == lead.theirs
+
     scale = if kind.starts_with("count") { 1.0 } else { 100.0 }
-    shown_margin = json.decode<F64>(inbox.json_at("leads.{index}.figures.combined_margin"))
-    expect (shown_margin - margin * scale).abs() < 1e-9
+    expect (shown.figures.combined_margin - lead.margin() * scale).abs() < 1e-9
 
-    strength = (value_of(lead.ours) - value_of(lead.theirs)).abs() / margin
+    strength = lead.difference().abs() / lead.margin()
     expect strength <= last_strength + 1e-9
     last_strength = strength
   }
 }
 
 // Returns the reporter's corrections, and dismisses them.
-fn take_corrections(reporter: TestClient) -> List<Text> {
-  listed = reporter.get("/corrections")
-  var found = List<Text>()
-  for index in 0..listed.int_at("corrections.size") {
-    at = "corrections.{index}"
-    found.push(
-      "{listed.text_at("{at}.was.watch")} {listed.int_at("{at}.was.year")} {listed.text_at("{at}.kind")}"
-    )
-    expect reporter.delete("/corrections/{listed.text_at("{at}.id")}").status() == 204
+fn Model.take_corrections(self, reporter: Reporter) -> List<Text> {
+  @inbox(reporter, "").corrections.map(shown => {
+    expect @reporters[Int(reporter)].delete("/corrections/{shown.id}").status() == 204
+    "{shown.interest_id} {shown.was.watch} {shown.was.year} {shown.kind}"
+  })
+}
+
+fn Model.play(edit self, steps: [Step]) {
+  for step in steps {
+    @take_step(step)
+    @settle()
+    for reporter in Reporter.all {
+      @expect_leads(reporter, none)
+      for year in 2021..=2024 { @expect_leads(reporter, year) }
+      due: List<Text> =
+        @corrections.filter_map(((to, text)) => if to == reporter { text } else { none })
+      expect @take_corrections(reporter).sorted() == due.sorted()
+    }
+
+    @corrections.clear()
+  }
+}
+
+// Ann's first beat has every watch on vacancy. The other beats overlap it, and watch both tables.
+fn open_model() -> Model {
+  editor = newsroom.log_in("editor")
+  var model = Model { editor, reporters: Reporter.all.map(it => newsroom.hire(editor, it.name)) }
+  for step in [
+    Step.declare(:vacancy, [0, 1, 2, 2]),
+    :declare(:poverty, [0, 1, 2, 3]),
+    :draw(:ann, 0, [0, 1]),
+    :draw(:ann, 1, [2, 2]),
+    :draw(:bo, 0, [1, 2]),
+    :draw(:bo, 1, [0, 3]),
+  ] {
+    model.take_step(step)
   }
 
-  found
+  for kind in 0..9 { model.take_step(:watch(:ann, 0, :vacancy, kind)) }
+  for kind in [2, 5, 8] {
+    model.take_step(:watch(:ann, 1, :poverty, kind))
+    model.take_step(:watch(:bo, 0, :vacancy, kind))
+    model.take_step(:watch(:bo, 1, :poverty, kind))
+  }
+
+  model
 }
 
 type Steps = List<Step> where it.size <= 12
 
-test "the inbox agrees with the model after every step" (first: [[Roll; 3]; 2], steps: Steps)
-    with scenarios {
+with scenarios
+
+test "the inboxes agree with the model after every step" (first: [[Roll; 4]; 3], steps: Steps) {
   set_time_limit(5m)
   newsroom.with_server(() => {
-    editor = newsroom.open_newsroom()
-    ann = newsroom.hire(editor, "ann")
-    beat = newsroom.draw(ann, "Eastside", ["a", "b"])
-    for kind in kinds { _ = newsroom.watch(ann, beat, kind) }
+    var model = open_model()
+    model.play([
+      :publish(:vacancy, 2021, first[0], none),
+      :publish(:vacancy, 2023, first[1], none),
+      :publish(:poverty, 2022, first[2], none),
+    ])
+    model.play(steps)
+  })
+}
 
-    var model = Model {}
-    opening: List<Step> = [:publish(2021, first[0]), :publish(2023, first[1])]
-    for step in opening + steps {
-      match step {
-        :publish(year, rolls) =>
-          model.publish(editor, year, List.filled_by(3, i => row_of(city[i], rolls[i])))
-        :reissue_one(year, area, roll) => {
-          var rows = copy model.releases.get(year) else continue
-          rows[area % 3] = row_of(city[area % 3], roll)
-          model.publish(editor, year, rows)
-        }
-        :retract(year) => {
-          status = if model.releases.swap_remove(year) is none { 404 } else { 204 }
-          expect editor.delete("/tables/vacancy/releases/{year}").status() == status
-        }
-        :redraw(one, other) => {
-          areas = [city[one % 3][..], city[other % 3][..]]
-          expect ann.put("/beats/{beat}", newsroom.drawing("Eastside", areas)).status() == 200
-          model.beat = areas.map(area => "{area}")
-        }
-      }
+fn any_step(edit rng: random.Rng) -> Step {
+  (reporter, slot) = (Reporter.all[rng.below(2)], rng.below(2))
+  (topic, year, kind) = (Topic.all[rng.below(2)], 2021 + rng.below(4), rng.below(9))
+  rolls: [Roll; 4] = [rng.below(2_560), rng.below(2_560), rng.below(2_560), rng.below(2_560)]
+  areas: [Area; 4] = [rng.below(4), rng.below(4), rng.below(4), rng.below(4)]
+  match rng.below(40) {
+    0..=8 => :publish(topic, year, rolls, none)
+    9..=11 => :publish(topic, year, rolls, rng.below(2_560))
+    12..=16 => :reissue_one(topic, year, areas[0], rolls[0])
+    17..=18 => :post_again(topic, year)
+    19..=22 => :retract(topic, year)
+    23 => :declare(topic, areas)
+    24 => :declare(topic, [3, 2, 1, 0])
+    25..=28 => :draw(reporter, slot, [areas[0], areas[1]])
+    29 => :delete_beat(reporter, slot)
+    30..=35 => :watch(reporter, slot, topic, kind)
+    36..=38 => :delete_interest(reporter, slot, topic, kind)
+    else => :crash
+  }
+}
 
-      model.settle()
-      for year in 2021..=2023 { model.expect_leads(ann, year) }
-      expect take_corrections(ann).sorted() == replace(edit model.corrections, []).sorted()
-    }
+// Generated histories are short, and lean toward zeros. These are long, and evenly mixed.
+test "the inboxes agree with the model through a long history" {
+  set_time_limit(5m)
+  var rng = random.new(each(1..=5))
+  steps = List.filled_by(250, _ => any_step(edit rng))
+  newsroom.with_server(() => {
+    var model = open_model()
+    model.play(steps)
+    expect model.kinds_of_correction.size == 4
   })
 }
