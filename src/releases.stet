@@ -90,7 +90,7 @@ fn post(
     }
 
     previous = state.releases.get((table_id, year))
-    if previous is some(same) and same.rows == rows and same.citywide_rate == citywide_rate {
+    if previous is some(same) and has_figures(same.value, rows, citywide_rate) {
       return receipt(200, year, same.value)
     }
 
@@ -100,6 +100,15 @@ fn post(
     delivery.release_changed(edit state, edit tx, table_id, year)
     receipt(if previous is none { 201 } else { 200 }, year, release.value)
   })
+}
+
+// A city that lacks a figure names a few such areas. Which ones depends on the order that they were
+// declared in, so that isn't compared.
+fn has_figures(release: Release, rows: Rows, citywide_rate: Reading) -> Bool {
+  release.rows == rows and match (release.citywide_rate, citywide_rate) {
+    (:unknown(:missing(_)), :unknown(:missing(_))) => true
+    (posted, new) => posted == new
+  }
 }
 
 fn receipt(status: u16, year: Year, release: Release) -> Response {

@@ -62,3 +62,12 @@ test "a bad row is refused by name, and nothing is saved" {
     expect editor.put("/tables/other/releases/2024", release([("a", 1)])).status() == 404
   })
 }
+
+test "the same figures make no new issue after the table's areas are reordered" {
+  with_server(() => {
+    editor = open_newsroom()
+    publish(editor, 2024, [("a", 10)])
+    _ = editor.put("/tables/vacancy", `{"title":"Vacant homes","areas":["c","b","a"]}`)
+    expect editor.put(path, release([("a", 10)])).int_at("issue") == 1
+  })
+}
