@@ -14,7 +14,6 @@ import ./working { ReadingView }
 pub fn add_routes(edit router: http.Router<Text>) {
   router.read("GET /beats", list)
   router.read("GET /beats/:id", show)
-  router.read("GET /beats/:id/totals/:table_id/:year", show_totals)
   router.write("DELETE /beats/:id", delete)
 
   // Redrawing checks each of the beat's leads again, which takes most of a second at the limits.
@@ -22,6 +21,11 @@ pub fn add_routes(edit router: http.Router<Text>) {
     group.write("POST /beats", create)
     group.write("PUT /beats/:id", redraw)
   })
+}
+
+// This is apart from the rest so that the two-worlds tests can leave it out.
+pub fn add_totals_route(edit router: http.Router<Text>) {
+  router.read("GET /beats/:id/totals/:table_id/:year", show_totals)
 }
 
 type BeatAreas = List<AreaId> where 1 <= it.size <= 2_500
@@ -81,10 +85,10 @@ fn show(caller: SignedIn<Text>, request: Request, id: Str) -> BeatDetail {
   })
 }
 
-data Totals is Json { issue: Int, count: ReadingView, rate: ReadingView, rows: List<AreaRow> }
+pub data Totals is Json { issue: Int, count: ReadingView, rate: ReadingView, rows: List<AreaRow> }
 
 // Shows the rows behind a beat's totals, so that a reporter can check the sums by hand.
-fn show_totals(
+pub fn show_totals(
   caller: SignedIn<Text>,
   request: Request,
   id: Str,

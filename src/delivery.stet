@@ -5,12 +5,22 @@ import ./corrections { Cause, Correction }
 import ./findings { Edition }
 import ./state { State }
 
+// The edit that calls for leads to be checked. It takes one id, however many corrections it sends.
+// Ids count up, so with one for each, a reporter could tell how many had gone to their colleagues.
+data Occasion { id: Text, at: Moment, cause: Cause }
+
+fn Occasion.new(edit tx: Tx, cause: Cause) -> Occasion {
+  Occasion { id: tx.new_id(), at: tx.now, cause }
+}
+
 // Call this once a table's release for `year` has been posted, reissued or retracted.
 pub fn release_changed(edit state: State, edit tx: Tx, table_id: Str, year: Int) {
   cause: Cause = match state.releases.get((table_id, year)) {
     some(release) => :release(Edition { year, issue: release.issue })
     none => :retraction(year)
   }
+
+  occasion = Occasion(edit tx, cause)
 
   // The next release is compared with this one, so its leads may change too. And retracting the
   // newest release makes the one before it news again.
@@ -23,7 +33,7 @@ pub fn release_changed(edit state: State, edit tx: Tx, table_id: Str, year: Int)
     for each_year in affected {
       // Only the newest release is news. An older one is still checked if it ever gave a lead.
       if years.last() == each_year or state.leads.has((reporter, id, each_year)) {
-        check_lead(edit state, edit tx, reporter, id, each_year, cause)
+        check_lead(edit state, reporter, id, each_year, occasion)
       }
     }
   }
@@ -41,18 +51,18 @@ pub fn check_interest(edit state: State, edit tx: Tx, reporter: Str, id: Str) {
   interest = state.interests.get((reporter, id)) else panic("the caller found this interest")
   var years = state.leads.all().under((reporter, id)).keys().map(((_, _, year)) => year)
   if state.years(interest.table_id).last() is some(newest) { _ = years.push_unique(newest) }
-  for year in years {
-    check_lead(edit state, edit tx, reporter, id, year, :redrawn_beat)
-  }
+  occasion = Occasion(edit tx, :redrawn_beat)
+  for year in years { check_lead(edit state, reporter, id, year, occasion) }
 }
 
-fn check_lead(edit state: State, edit tx: Tx, reporter: Str, id: Str, year: Int, cause: Cause) {
+fn check_lead(edit state: State, reporter: Str, id: Str, year: Int, occasion: Occasion) {
   interest = state.interests.get((reporter, id)) else panic("the caller found this interest")
   now = findings.find(state, reporter, interest, year)
   if state.leads.get((reporter, id, year)) is some(was) {
     if corrections.kind_of(was, now) is some(kind) {
-      correction = Correction { at: tx.now, kind, cause, interest_id: id, was, now }
-      state.corrections.insert((reporter, tx.new_id()), correction)
+      Occasion { at, cause, .. } = occasion
+      correction = Correction { at, kind, cause, interest_id: id, was, now }
+      state.corrections.insert((reporter, "{occasion.id}-{id}-{year}"), correction)
     }
   } else if now.verdict is not :lead(_) {
     return

@@ -18,6 +18,11 @@ import ./state { database, editor_role }
 import ./tables
 
 fn add_routes(edit router: http.Router<Text>) {
+  add_all_but_totals(edit router)
+  beats.add_totals_route(edit router)
+}
+
+pub fn add_all_but_totals(edit router: http.Router<Text>) {
   accounts.add_routes(edit router)
   tables.add_routes(edit router)
   releases.add_routes(edit router)
@@ -27,7 +32,7 @@ fn add_routes(edit router: http.Router<Text>) {
   router.health("/healthz", () => true)
 }
 
-fn sign_in(request: http.SignInRequest) -> auth.SignIn<Text> {
+pub fn sign_in(request: http.SignInRequest) -> auth.SignIn<Text> {
   members.identify_caller(request, database.members())
 }
 

@@ -52,9 +52,7 @@ test "no sequence of requests breaks a rule" (seed: request_search.Seed) {
   request_search.run(with_server, seed, set_up_reporter)
 }
 
-// The access test lets staff see everything, so this one covers the editor. It stands in for
-// `two_worlds`, which tries every word in each part of the totals route's path and runs out of
-// room.
+// The access test lets staff see everything, so this one covers the editor.
 test "neither a colleague nor the editor can see or touch Ann's desk" {
   with_server(() => {
     Desk { editor, ann, beat, interest } = desk_with_a_lead()

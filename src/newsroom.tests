@@ -3,10 +3,9 @@ import json
 import server/scenarios { Reply, TestClient, anonymous, as_user }
 import ./main
 
-pub fn with_server(scene: fn()) {
-  settings: List<Text> = ["EDITOR_NAME=editor", "EDITOR_PASSWORD=editor password"]
-  scenarios.run(main.main, settings: settings, scene)
-}
+pub const settings: List<Text> = ["EDITOR_NAME=editor", "EDITOR_PASSWORD=editor password"]
+
+pub fn with_server(scene: fn()) { scenarios.run(main.main, settings: settings, scene) }
 
 pub fn log_in(name: Str) -> TestClient {
   as_user(name)

@@ -1,0 +1,76 @@
+// Each of these plays a scene twice, with a secret of Ann's and without it. Everything that a
+// colleague or the editor is sent has to be the same in both, byte for byte.
+import server/http { Request, SignedIn }
+import server/members
+import server/saved_state
+import server/scenarios
+import server/two_worlds
+import server/verbs { Verbs }
+import ./beats
+import ./main as real
+import ./newsroom { Desk, desk_with_a_lead, draw, drawing, hire, publish, try_to_watch, watch }
+import ./state { database, editor_role }
+
+with scenarios
+
+// `two_worlds` tries every word of a scene in each part of a path, which is too many for the three
+// in the totals route. So this server has the real routes, but one table and year for that one.
+fn main() {
+  with saved_state.Store = database.open() {
+    members.add_admin_from_env("EDITOR_NAME", "EDITOR_PASSWORD", database, editor_role)
+    config = http.Config { staff_role: editor_role }
+    http.serve(
+      "127.0.0.1",
+      8090,
+      config,
+      real.sign_in,
+      http.coded_errors,
+      add_routes,
+      store: database.upkeep(),
+    )
+  }
+}
+
+fn add_routes(edit router: http.Router<Text>) {
+  real.add_all_but_totals(edit router)
+  router.read("GET /beats/:id/totals", show_totals)
+}
+
+fn show_totals(caller: SignedIn<Text>, request: Request, id: Str) -> beats.Totals {
+  beats.show_totals(caller, request, id, "vacancy", 2024)
+}
+
+fn with_server(scene: fn()) { scenarios.run(main, settings: newsroom.settings, scene) }
+
+type Secret = new_beat | redrawn_beat | deleted_beat | new_interest | deleted_interest | dismissal
+
+test "nobody can tell what Ann does at her desk, even after a reissue" {
+  set_time_limit(10m)
+  secret = each(Secret.all)
+  two_worlds.run(with_server, worlds => {
+    Desk { editor, ann, beat, interest } = desk_with_a_lead()
+    bo = hire(editor, "bo")
+    _ = watch(bo, draw(bo, "Docks", ["b"]), "count_rising")
+    publish(editor, 2024, [("a", 100), ("b", 300), ("c", 60)])
+    correction = ann.get("/inbox").text_at("corrections.0.id")
+
+    _ = worlds.secretly(owner: ann, outsiders: [bo, editor], () => match secret {
+      :new_beat => ann.post("/beats", drawing("Docks", ["b"]))
+      :redrawn_beat => ann.put("/beats/{beat}", drawing("Westside", ["c"]))
+      :deleted_beat => ann.delete("/beats/{beat}")
+      :new_interest => try_to_watch(ann, beat, "count_rising")
+      :deleted_interest => ann.delete("/interests/{interest}")
+      :dismissal => ann.delete("/corrections/{correction}")
+    })
+
+    publish(editor, 2024, [("a", 100), ("b", 200), ("c", 60)])
+
+    // `two_worlds` can't make this request up.
+    for outsider in [bo, editor] {
+      _ = outsider.put(
+        "/me/password",
+        `{"password":"ann password","new_password":"something longer"}`,
+      )
+    }
+  })
+}
