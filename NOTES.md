@@ -1,6 +1,7 @@
 # Notes
 
 ## Open questions
+- **How large can the newsroom be?** A table used to have room for 1,000 interests in all, so a reporter could count their colleagues' by filling it, or shut them out. Each reporter now has 100 in a table, and one who already has more keeps them. Nothing limits how many reporters an editor invites, so a reissue's work grows with them. README.md has the measurements. If you want a fixed ceiling, it should be on members.
 - **Which margin does a rate get?** The spec only says "the root of their summed squares". A rate gets the Census Bureau's formula for a ratio, which is such a root. Its formula for a proportion subtracts a term and gives a narrower margin, so a few changes that it would call real are held back here.
 - **Are the two sides of a comparison independent?** They're tested as if they were. A beat is part of its city, which tends to make that test cautious. Five-year releases that overlap share their sample, and the Bureau advises against comparing them. The service can't tell, so the editor should put only comparable years in one table.
 - **Do all margins have the same confidence level?** That's assumed, and none is converted.
@@ -27,4 +28,4 @@
 - Redrawing a beat checks its leads again, and sends corrections as a reissue does. Deleting an interest or its beat deletes its leads with no correction, and no more come for them. Corrections stay until they're dismissed.
 - The same interest can't be saved twice.
 - An invitation's code works once, within a week. Removing a reporter deletes their beats, interests and inbox. An editor can keep beats too, and can't remove an editor. A forgotten password can't be reset.
-- Limits: 1,000 tables, each with 10,000 areas, 50 releases and 1,000 interests. A reporter has 100 beats and 500 interests, and a beat 2,500 areas and 50 interests. A reporter can't redraw a beat if the corrections that it adds would leave over 10,000 waiting.
+- Limits: 1,000 tables, each with 10,000 areas and 50 releases. A reporter has 100 beats and 500 interests, of which 100 may be in one table, and a beat 2,500 areas and 50 interests. A reporter can't redraw a beat if the corrections that it adds would leave over 10,000 waiting. No limit counts a colleague's rows.

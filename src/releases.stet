@@ -12,7 +12,9 @@ import ./working { ReadingView }
 
 pub fn add_routes(edit router: http.Router<Text>) {
   router.read("GET /tables/:table_id/releases/:year", show)
-  router.with(http.Options { max_body: 4 << 20, cpu: 10s }, group => {
+
+  // These check every reporter's leads again, so their work grows with the newsroom.
+  router.with(http.Options { max_body: 4 << 20, cpu: 60s }, group => {
     group.write("PUT /tables/:table_id/releases/:year", post)
     group.write("DELETE /tables/:table_id/releases/:year", retract)
   })

@@ -32,6 +32,7 @@ pub data Interest { beat_id: Text, table_id: TableId, watch: Watch }
 pub data InterestIndexes {
   beat: store.Index<(Text, Text)>,
   census_table: store.Index<Text>,
+  own_table: store.Index<(Text, Text)>,
   question: store.Index<(Text, Text, Text, Text)>,
 }
 
@@ -39,6 +40,7 @@ pub InterestIndexes is store.Indexes<(Text, Text), Interest> {
   fn add_keys(edit self, key: (Text, Text), interest: Interest) {
     @beat.add((key.0, interest.beat_id))
     @census_table.add(interest.table_id)
+    @own_table.add((key.0, interest.table_id))
     @question.add_unique((key.0, interest.beat_id, interest.table_id, interest.watch.name))
   }
 }
@@ -198,7 +200,8 @@ pub State is saved_state.Stored {
       message: "Dismiss some of your corrections first.",
     )
 
-    // These two bound the work of redrawing a beat and of posting a release.
+    // These two bound the work of redrawing a beat, and what each reporter adds to that of posting
+    // a release. A limit that reporters shared would tell each how many interests the others have.
     tx.guard_rule(
       "a beat has at most 50 interests",
       interests.all_new_values(
@@ -210,13 +213,13 @@ pub State is saved_state.Stored {
     )
 
     tx.guard_rule(
-      "a table has at most 1,000 interests",
+      "a reporter has at most 100 interests in a table",
       interests.all_new_values(
         before.interests,
         row => row.table_id,
-        id => interests.count_by(it => it.census_table, id) <= 1_000,
+        id => interests.count_by(it => it.own_table, (tx.user_id, id)) <= 100,
       ),
-      message: "This table has too many interests.",
+      message: "You have too many interests in this table.",
     )
   }
 }

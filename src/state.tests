@@ -94,16 +94,39 @@ test "a reporter has at most 100 beats" {
 test "interests are limited for each reporter, beat and table" {
   extra = each(0, 1)
   expect (extra == 0) == is_allowed(State {}, "ann", state => {
-    for i in 0..500 + extra { add_interest(edit state, "ann", "{i}", beat_id: "{i}") }
+    for i in 0..500 + extra {
+      add_interest(edit state, "ann", "{i}", "{i}", table_id: "{i}")
+    }
   })
 
   expect (extra == 0) == is_allowed(State {}, "ann", state => {
     for i in 0..50 + extra { add_interest(edit state, "ann", "{i}", table_id: "{i}") }
   })
 
+  expect (extra == 0) == is_allowed(State {}, "ann", state => {
+    for i in 0..100 + extra { add_interest(edit state, "ann", "{i}", beat_id: "{i}") }
+  })
+}
+
+test "no limit counts a colleague's rows" {
   var crowded = State {}
-  for i in 0..999 + extra { add_interest(edit crowded, "reporter {i}", "i") }
-  expect (extra == 0) == is_allowed(crowded, "ann", state => add_interest(edit state, "ann", "i"))
+  for i in 0..10_001 {
+    colleague = "reporter {i % 20}"
+    add_beat(edit crowded, colleague, "{i}")
+    add_interest(edit crowded, colleague, "{i}", beat_id: if i < 20 { "b" } else { "{i}" })
+    add_lead(edit crowded, colleague)
+    add_correction(edit crowded, colleague, "{i}")
+  }
+
+  expect is_allowed(crowded, "ann", state => {
+    add_beat(edit state, "ann", "b")
+    for i in 0..50 {
+      add_interest(edit state, "ann", "{i}", table_id: if i == 0 { "t" } else { "{i}" })
+    }
+
+    add_lead(edit state, "ann")
+    add_correction(edit state, "ann", "c")
+  })
 }
 
 // Gives a reporter a finding for 2024, which compares it with 2019.

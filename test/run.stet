@@ -95,9 +95,9 @@ fn main() {
   declaration = Declaration { title: "Vacant homes", areas: areas(city_size) }
   put(editor, "/tables/vacancy", json.encode(declaration))
 
-  // That's 1,000 interests, which is all that a table may have.
+  // Each has all the interests that they may have in a table, which doesn't stop the next.
   var reporters = List<web.Client>()
-  for number in 0..10 { reporters.push(hire(editor, "reporter{number}")) }
+  for number in 0..12 { reporters.push(hire(editor, "reporter{number}")) }
 
   publish(editor, 2014, 10)
   publish(editor, 2019, 50)
