@@ -1,9 +1,11 @@
 // Works out what the current releases say about an interest.
 import json
+import server/store
 import ./figures { Areas }
 import ./readings { Reading, reading_of }
-import ./state { Interest, Release, State }
-import ./verdicts { Verdict, Watch, judge }
+import ./significance { Comparison }
+import ./state { Interest, Beat, Release, State }
+import ./verdicts { Verdict, Watch, is_wanted, judge }
 
 pub data Edition is json.Json { year: Int, issue: Int }
 
@@ -15,21 +17,27 @@ pub data Sources { table_id: Text, year: Int, issue: Int?, earlier: Edition? }
 pub data Finding { beat_name: Text, watch: Watch, sources: Sources, verdict: Verdict }
 
 pub fn current_sources(state: State, table_id: Str, year: Int, watch: Watch) -> Sources {
+  claim result.table_id == table_id and result.year == year
+  claim are_current(result, state.releases, watch)
+
   // A year with no release cites nothing, so no other year's reissue can put it out of date.
   release = state.releases.get((table_id, year))
     else return Sources { table_id, year, issue: none, earlier: none }
 
   var earlier: Edition? = none
-  if watch.against is :earlier_year {
-    for row in state.releases.all().under(table_id).before((table_id, year)).reversed().limit(1) {
-      earlier = Edition { year: row.key().1, issue: row.value().issue }
-    }
+  if watch.against is :earlier_year
+      and state.years(table_id).last_where(other => other < year) is some(before) {
+    baseline = state.releases.get((table_id, before)) else panic("each year has its release")
+    earlier = Edition { year: before, issue: baseline.issue }
   }
 
   Sources { table_id, year, issue: release.issue, earlier }
 }
 
 pub fn find(state: State, reporter: Str, interest: Interest, year: Int) -> Finding {
+  claim state.beats.row((reporter, interest.beat_id)) is some(own)
+    and is_right(result, interest, own, state.releases, year)
+
   Interest { beat_id, table_id, watch } = interest
   beat = state.beats.get((reporter, beat_id)) else panic("an interest is deleted with its beat")
   sources = current_sources(state, table_id, year, watch)
@@ -61,6 +69,19 @@ fn assess(watch: Watch, areas: Areas, release: Release, earlier: Frozen<Release>
       }
   }
 
+  // And whenever those figures differ as watched, that's a lead.
+  claim if reading_of(release.rows, areas, watch.measure) is :known(ours) {
+    match watch.against {
+      :city => if release.citywide_rate is :known(theirs) {
+        (result is :lead(_)) == is_wanted(watch, Comparison { beat: ours, reference: theirs })
+      }
+      :earlier_year => if earlier is some(before)
+          and reading_of(before.rows, areas, watch.measure) is :known(theirs) {
+        (result is :lead(_)) == is_wanted(watch, Comparison { beat: ours, reference: theirs })
+      }
+    }
+  }
+
   reference: Reading = match watch.against {
     :city => release.citywide_rate
     :earlier_year =>
@@ -68,4 +89,51 @@ fn assess(watch: Watch, areas: Areas, release: Release, earlier: Frozen<Release>
   }
 
   judge(watch, reading_of(release.rows, areas, watch.measure), reference)
+}
+
+pub type Releases = store.Table<(Text, Int), Frozen<Release>>
+
+// Whether this is what these releases say about the interest, for that beat and year.
+pub spec fn is_right(
+  finding: Finding,
+  interest: Interest,
+  beat: Beat,
+  releases: Releases,
+  year: Int,
+) -> Bool {
+  Finding { beat_name, watch, sources, verdict } = finding
+  beat_name == beat.name
+    and watch == interest.watch
+    and sources.table_id == interest.table_id
+    and sources.year == year
+    and are_current(sources, releases, watch)
+    and match releases.row((interest.table_id, year)) {
+      none => verdict is :no_release
+      some(release) => verdict
+        == assess(watch, beat.areas.value, release.value, earlier_release(sources, releases))
+    }
+}
+
+spec fn earlier_release(sources: Sources, releases: Releases) -> Frozen<Release>? {
+  releases.row((sources.table_id, (try sources.earlier).year))
+}
+
+// Whether these cite the year's current issue, and for a watch that compares years, that of the
+// closest earlier release.
+spec fn are_current(sources: Sources, releases: Releases, watch: Watch) -> Bool {
+  Sources { table_id, year, issue, earlier } = sources
+  issue == releases.row((table_id, year))?.issue
+    and if issue is none or watch.against is :city {
+      earlier is none
+    } else if earlier is some(edition) {
+      edition.year < year
+        and releases.row((table_id, edition.year))?.issue == edition.issue
+        and every other: Int {
+          if edition.year < other < year { releases.row((table_id, other)) is none }
+        }
+    } else {
+      every other: Int {
+        if other < year { releases.row((table_id, other)) is none }
+      }
+    }
 }

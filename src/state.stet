@@ -81,6 +81,14 @@ pub State is store.Tables
 
 // The years that a table has releases for, oldest first.
 pub fn State.years(self, table_id: Str) -> List<Int> {
+  claim every year: Int {
+    result.has(year) == (@releases.row((table_id, year)) is not none)
+  }
+
+  claim every i in 0..result.size {
+    every j in 0..i { result[j] < result[i] }
+  }
+
   @releases.all().under(table_id).keys().map(((_, year)) => year)
 }
 

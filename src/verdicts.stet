@@ -21,6 +21,12 @@ pub table Watch | measure: Measure | against: Against | direction: Direction? {
 
 pub Watch is json.Json
 
+// Each watch measures and compares what its name says.
+claim every watch: Watch {
+  (watch.measure is :count) == (watch is :count_rising | :count_falling | :count_change)
+    and (watch.against is :city) == (watch is :above_city | :below_city | :city_gap)
+}
+
 // Every lead holds one of these, and only `judge` can make one. The `where` also tests one that's
 // read back from the disk.
 pub type Evidence { pub readonly comparison: Comparison, pub readonly direction: Direction }
@@ -62,7 +68,7 @@ pub fn judge(watch: Watch, beat: Reading, reference: Reading) -> Verdict {
   :lead(Evidence { comparison, direction })
 }
 
-spec fn is_wanted(watch: Watch, comparison: Comparison) -> Bool {
+pub spec fn is_wanted(watch: Watch, comparison: Comparison) -> Bool {
   is_beyond_margin(comparison) and match watch {
     :count_rising | :rate_rising | :above_city => gap(comparison) > 0
     :count_falling | :rate_falling | :below_city => gap(comparison) < 0
