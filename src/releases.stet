@@ -3,11 +3,13 @@ import error
 import format
 import json { Json }
 import server/http { Request, Response, SignedIn, Staff }
+import server/saved_state { Tx }
 import server/verbs { Verbs }
 import ./delivery
 import ./figures { AreaId, Areas, Count, Row, Rows, max_areas }
 import ./readings { Reading, reading_of }
-import ./state { Release, TableId, Year, database }
+import ./significance { Quantity }
+import ./state { Release, State, TableId, Year, database }
 import ./working { ReadingView }
 
 pub fn add_routes(edit router: http.Router<Text>) {
@@ -53,6 +55,16 @@ fn check_base(row: Row, field: Str) {
 
 // Returns a row for every area of the city. One that wasn't posted has all of its figures missing.
 fn rows_of(posted: [AreaRow], city: Areas) -> Rows {
+  claim if succeeds {
+    every row in posted { result.get(row.area) == row.figures.value }
+  }
+
+  claim if succeeds {
+    every area, row in result {
+      row == Row {} or any each in posted { each.area == area }
+    }
+  }
+
   var rows = Map<AreaId, Row>()
   for index, row in posted {
     if not city.has(row.area) {
@@ -70,6 +82,15 @@ fn rows_of(posted: [AreaRow], city: Areas) -> Rows {
 }
 
 fn published_rate(citywide: Citywide) -> Reading {
+  claim if succeeds { (result is :known(_)) == (citywide.base > 0) }
+  claim if succeeds and result is :known(rate) {
+    rate.estimate.value == citywide.estimate
+      and rate.estimate.squared_margin == citywide.margin * citywide.margin
+      and rate.base is some(total)
+      and total.value == citywide.base
+      and total.squared_margin == citywide.base_margin * citywide.base_margin
+  }
+
   Citywide { estimate, margin, base, base_margin } = citywide
   row = Row { estimate, margin, base, base_margin }
   check_base(row, "citywide")
@@ -84,24 +105,49 @@ fn post(
   posting: Posting,
 ) -> Response {
   database.write(request, editor, (state, tx) => {
-    city = error.found(state.tables.get(table_id)).areas
-    rows = rows_of(posting.rows, city.value)
-    citywide_rate = match posting.citywide {
-      some(citywide) => published_rate(citywide)
-      none => reading_of(rows, city.value, :rate)
-    }
-
-    previous = state.releases.get((table_id, year))
-    if previous is some(same) and has_figures(same.value, rows, citywide_rate) {
-      return receipt(200, year, same.value)
-    }
-
-    issue = (previous?.issue else 0) + 1
-    release = Frozen.of(Release { issue, posted_at: tx.now, rows, citywide_rate })
-    state.releases.put((table_id, year), release)
-    delivery.release_changed(edit state, edit tx, table_id, year)
-    receipt(if previous is none { 201 } else { 200 }, year, release.value)
+    status: u16 = if state.releases.has((table_id, year)) { 200 } else { 201 }
+    receipt(status, year, save(edit state, edit tx, table_id, year, posting).value)
   })
+}
+
+fn save(
+  edit state: State,
+  edit tx: Tx,
+  table_id: TableId,
+  year: Year,
+  posting: Posting,
+) -> Frozen<Release> {
+  // The saved rows are the posted ones. The citywide rate is the city's own if that was posted, and
+  // is otherwise worked out from all of the table's areas.
+  claim if succeeds {
+    state.tables.row(table_id) is some(declared)
+      and state.releases.row((table_id, year)) is some(saved)
+      and saved.rows == rows_of(posting.rows, declared.areas.value)
+      and known(saved.citywide_rate) == known(match posting.citywide {
+        some(own) => published_rate(own)
+        none => reading_of(rows_of(posting.rows, declared.areas.value), declared.areas.value, :rate)
+      })
+  }
+
+  city = error.found(state.tables.get(table_id)).areas
+  rows = rows_of(posting.rows, city.value)
+  citywide_rate = match posting.citywide {
+    some(citywide) => published_rate(citywide)
+    none => reading_of(rows, city.value, :rate)
+  }
+
+  previous = state.releases.get((table_id, year))
+  if previous is some(same) and has_figures(same.value, rows, citywide_rate) { return same }
+
+  issue = (previous?.issue else 0) + 1
+  release = Frozen.of(Release { issue, posted_at: tx.now, rows, citywide_rate })
+  state.releases.put((table_id, year), release)
+  delivery.release_changed(edit state, edit tx, table_id, year)
+  release
+}
+
+spec fn known(reading: Reading) -> Quantity? {
+  if reading is :known(quantity) { quantity } else { none }
 }
 
 // A city that lacks a figure names a few such areas. Which ones depends on the order that they were
