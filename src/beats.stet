@@ -57,8 +57,7 @@ fn redraw(caller: SignedIn<Text>, request: Request, id: Str, drawing: Drawing) -
   beat = drawing.beat()
   database.write(request, caller, (state, tx) => {
     _ = error.found(state.beats.get((tx.user_id, id)))
-    state.beats.put((tx.user_id, id), beat)
-    delivery.beat_changed(edit state, edit tx, tx.user_id, id)
+    delivery.redraw_beat(edit state, edit tx, tx.user_id, id, beat)
     http.json_of(200, summary(id, beat))
   })
 }

@@ -1,9 +1,10 @@
-// Keeps every reporter's leads in step with the figures. Each of these runs in the same change as
-// the edit that calls for it, so nobody ever sees a lead that's out of date.
+// Keeps every reporter's leads in step with the figures. Each edit that calls for it is made here,
+// in the same change, so nobody ever sees a lead that's out of date.
 import server/saved_state { Tx }
 import ./corrections { Cause, Correction }
 import ./findings { Edition }
-import ./state { State }
+import ./in_step { LeadKey, has_every_beat, is_affected, is_in_step, is_in_step_at }
+import ./state { Beat, Interest, Release, State }
 
 // The edit that calls for leads to be checked. It takes one id, however many corrections it sends.
 // Ids count up, so with one for each, a reporter could tell how many had gone to their colleagues.
@@ -13,51 +14,148 @@ fn Occasion.new(edit tx: Tx, cause: Cause) -> Occasion {
   Occasion { id: tx.new_id(), at: tx.now, cause }
 }
 
-// Call this once a table's release for `year` has been posted, reissued or retracted.
-pub fn release_changed(edit state: State, edit tx: Tx, table_id: Str, year: Int) {
-  cause: Cause = match state.releases.get((table_id, year)) {
-    some(release) => :release(Edition { year, issue: release.issue })
-    none => :retraction(year)
+// Posts or reissues a table's release for `year`, or with none, retracts it.
+pub fn set_release(
+  edit state: State,
+  edit tx: Tx,
+  table_id: Str,
+  year: Int,
+  release: Frozen<Release>?,
+) {
+  claim if is_in_step(old state) { is_in_step(state) }
+  claim identical(state.releases.row((table_id, year)), release)
+
+  spec was = state
+  var cause = Cause.retraction(year)
+  if release is some(posted) {
+    state.releases.put((table_id, year), posted)
+    cause = :release(Edition { year, issue: posted.issue })
+  } else {
+    state.releases.remove((table_id, year))
   }
 
-  occasion = Occasion(edit tx, cause)
+  prove every key: LeadKey {
+    if is_in_step_at(was, key) {
+      is_in_step_at(state, key) or is_affected(state, key, table_id, year)
+    }
+  } by {
+    in_step.other_years_stay_in_step(was, state, key, table_id, year)
+  }
+
+  release_changed(edit state, table_id, year, Occasion(edit tx, cause))
+}
+
+fn release_changed(edit state: State, table_id: Str, year: Int, occasion: Occasion) {
+  claim only_checks_leads(old state, state)
+  claim every key: LeadKey {
+    if is_affected(old state, key, table_id, year) { is_in_step_at(state, key) }
+  }
 
   // The next release is compared with this one, so its leads may change too. And retracting the
   // newest release makes the one before it news again.
   years = state.years(table_id)
   neighbor = years.first_where(other => other > year) else years.last()
-  var affected: List<Int> = [year]
-  if neighbor is some(other) { _ = affected.push_unique(other) }
+  newest = years.last()
+  prove every key: LeadKey {
+    if is_affected(state, key, table_id, year) { key.2 == year or neighbor == key.2 }
+  }
 
-  for (reporter, id) in state.interests.all_with_key(it => it.census_table, table_id).keys() {
-    for each_year in affected {
-      // Only the newest release is news. An older one is still checked if it ever gave a lead.
-      if years.last() == each_year or state.leads.has((reporter, id, each_year)) {
-        check_lead(edit state, reporter, id, each_year, occasion)
-      }
+  prove every other: Int {
+    if in_step.is_newest(state.releases, table_id, other) { newest == other }
+  }
+
+  keys = state.interests.all_with_key(it => it.census_table, table_id).keys()
+  for done, (reporter, id) in keys {
+    invariant only_checks_leads(old state, state)
+    invariant every i in 0..done {
+      is_in_step_at(state, (keys[i].0, keys[i].1, year))
+        and if neighbor is some(other) { is_in_step_at(state, (keys[i].0, keys[i].1, other)) }
+    }
+
+    check_year(edit state, reporter, id, year, newest, occasion)
+    if neighbor is some(other) and other != year {
+      check_year(edit state, reporter, id, other, newest, occasion)
     }
   }
 }
 
-pub fn beat_changed(edit state: State, edit tx: Tx, reporter: Str, beat_id: Str) {
-  for (_, id) in state.interests.all_with_key(it => it.beat, (reporter, beat_id)).keys() {
-    check_interest(edit state, edit tx, reporter, id)
+// Only the newest release is news. An older one is still checked if it ever gave a lead.
+fn check_year(
+  edit state: State,
+  reporter: Str,
+  id: Str,
+  year: Int,
+  newest: Int?,
+  occasion: Occasion,
+) {
+  claim only_checks_leads(old state, state)
+  claim if newest == year
+      or not (state.interests.row((reporter, id)) is some(interest)
+        and in_step.is_newest(state.releases, interest.table_id, year)) {
+    is_in_step_at(state, (reporter, id, year))
+  }
+
+  if newest == year or state.leads.has((reporter, id, year)) {
+    check_lead(edit state, reporter, id, year, occasion)
   }
 }
 
+pub fn redraw_beat(edit state: State, edit tx: Tx, reporter: Str, beat_id: Str, beat: Beat) {
+  claim if is_in_step(old state) { is_in_step(state) }
+
+  state.beats.put((reporter, beat_id), beat)
+  occasion = Occasion(edit tx, :redrawn_beat)
+  spec redrawn = state
+  keys = state.interests.all_with_key(it => it.beat, (reporter, beat_id)).keys()
+  for done, (_, id) in keys {
+    invariant only_checks_leads(redrawn, state)
+    invariant every i in 0..done {
+      every year: Int { is_in_step_at(state, (reporter, keys[i].1, year)) }
+    }
+
+    check_interest(edit state, reporter, id, occasion)
+  }
+}
+
+// A new interest has no leads yet, so this sends no correction.
+pub fn add_interest(edit state: State, edit tx: Tx, reporter: Str, id: Str, interest: Interest) {
+  require state.beats.has((reporter, interest.beat_id))
+  claim if is_in_step(old state) { is_in_step(state) }
+
+  state.interests.insert((reporter, id), interest)
+  check_interest(edit state, reporter, id, Occasion(edit tx, :redrawn_beat))
+}
+
 // Checks an interest against its table's newest release, and every year that has given it a lead.
-// A new interest has no leads yet, so only a redrawn beat causes a correction here.
-pub fn check_interest(edit state: State, edit tx: Tx, reporter: Str, id: Str) {
+fn check_interest(edit state: State, reporter: Str, id: Str, occasion: Occasion) {
+  claim only_checks_leads(old state, state)
+  claim every year: Int { is_in_step_at(state, (reporter, id, year)) }
+
   interest = state.interests.get((reporter, id)) else panic("the caller found this interest")
   var years = state.leads.all().under((reporter, id)).keys().map(((_, _, year)) => year)
   if state.years(interest.table_id).last() is some(newest) { _ = years.push_unique(newest) }
-  occasion = Occasion(edit tx, :redrawn_beat)
-  for year in years { check_lead(edit state, reporter, id, year, occasion) }
+  prove every year: Int {
+    years.has(year) or is_in_step_at(state, (reporter, id, year))
+  }
+
+  for done, year in years {
+    invariant only_checks_leads(old state, state)
+    invariant every i in 0..done { is_in_step_at(state, (reporter, id, years[i])) }
+
+    check_lead(edit state, reporter, id, year, occasion)
+  }
 }
 
 fn check_lead(edit state: State, reporter: Str, id: Str, year: Int, occasion: Occasion) {
+  claim only_checks_leads(old state, state)
+  claim is_in_step_at(state, (reporter, id, year))
+
   interest = state.interests.get((reporter, id)) else panic("the caller found this interest")
   now = findings.find(state, reporter, interest, year)
+  proof if state.beats.row((reporter, interest.beat_id)) is some(beat) {
+    in_step.one_verdict(now, interest, beat, state.releases, year)
+  }
+
   if state.leads.get((reporter, id, year)) is some(was) {
     if corrections.kind_of(was, now) is some(kind) {
       Occasion { at, cause, .. } = occasion
@@ -69,4 +167,12 @@ fn check_lead(edit state: State, reporter: Str, id: Str, year: Int, occasion: Oc
   }
 
   state.leads.put((reporter, id, year), now)
+}
+
+// Whether just leads and corrections have changed, and no lead has fallen out of step.
+spec fn only_checks_leads(was: State, now: State) -> Bool {
+  identical(now, State { ..was, leads: now.leads, corrections: now.corrections })
+    and every key: LeadKey {
+      if is_in_step_at(was, key) { is_in_step_at(now, key) }
+    }
 }

@@ -2,7 +2,7 @@
 import json
 import server/store
 import ./figures { Areas }
-import ./readings { Reading, reading_of }
+import ./readings { Reading, is_quantity, reading_of }
 import ./significance { Comparison }
 import ./state { Interest, Beat, Release, State }
 import ./verdicts { Verdict, Watch, is_wanted, judge }
@@ -69,17 +69,13 @@ fn assess(watch: Watch, areas: Areas, release: Release, earlier: Frozen<Release>
       }
   }
 
-  // And whenever those figures differ as watched, that's a lead.
-  claim if reading_of(release.rows, areas, watch.measure) is :known(ours) {
-    match watch.against {
-      :city => if release.citywide_rate is :known(theirs) {
-        (result is :lead(_)) == is_wanted(watch, Comparison { beat: ours, reference: theirs })
-      }
-      :earlier_year => if earlier is some(before)
-          and reading_of(before.rows, areas, watch.measure) is :known(theirs) {
-        (result is :lead(_)) == is_wanted(watch, Comparison { beat: ours, reference: theirs })
-      }
-    }
+  // And there's a lead just when those figures differ as watched.
+  claim if result is :lead(evidence) {
+    is_story(evidence.comparison, watch, areas, release, earlier)
+  }
+
+  claim every comparison: Comparison {
+    if is_story(comparison, watch, areas, release, earlier) { result is :lead(_) }
   }
 
   reference: Reading = match watch.against {
@@ -101,26 +97,60 @@ pub spec fn is_right(
   releases: Releases,
   year: Int,
 ) -> Bool {
+  opaque
   Finding { beat_name, watch, sources, verdict } = finding
   beat_name == beat.name
     and watch == interest.watch
     and sources.table_id == interest.table_id
     and sources.year == year
     and are_current(sources, releases, watch)
-    and match releases.row((interest.table_id, year)) {
-      none => verdict is :no_release
-      some(release) => verdict
-        == assess(watch, beat.areas.value, release.value, earlier_release(sources, releases))
+    and match verdict {
+      :lead(evidence) => is_supported(evidence.comparison, sources, releases, watch, beat)
+      else => every comparison: Comparison {
+        not is_supported(comparison, sources, releases, watch, beat)
+      }
     }
 }
 
-spec fn earlier_release(sources: Sources, releases: Releases) -> Frozen<Release>? {
-  releases.row((sources.table_id, (try sources.earlier).year))
+// Whether the releases that `sources` names make this comparison a story for the beat.
+pub spec fn is_supported(
+  comparison: Comparison,
+  sources: Sources,
+  releases: Releases,
+  watch: Watch,
+  beat: Beat,
+) -> Bool {
+  release = releases.row((sources.table_id, sources.year)) else return false
+  earlier = if sources.earlier is some(edition) {
+    releases.row((sources.table_id, edition.year))
+  } else {
+    none
+  }
+
+  is_story(comparison, watch, beat.areas.value, release.value, earlier)
+}
+
+// Whether these are the areas' exact figures, and differ as watched by more than their margin.
+spec fn is_story(
+  comparison: Comparison,
+  watch: Watch,
+  areas: Areas,
+  release: Release,
+  earlier: Frozen<Release>?,
+) -> Bool {
+  opaque
+  is_wanted(watch, comparison)
+    and is_quantity(comparison.beat, release.rows, areas, watch.measure)
+    and match watch.against {
+      :city => release.citywide_rate == :known(comparison.reference)
+      :earlier_year => earlier is some(before)
+        and is_quantity(comparison.reference, before.rows, areas, watch.measure)
+    }
 }
 
 // Whether these cite the year's current issue, and for a watch that compares years, that of the
 // closest earlier release.
-spec fn are_current(sources: Sources, releases: Releases, watch: Watch) -> Bool {
+pub spec fn are_current(sources: Sources, releases: Releases, watch: Watch) -> Bool {
   Sources { table_id, year, issue, earlier } = sources
   issue == releases.row((table_id, year))?.issue
     and if issue is none or watch.against is :city {

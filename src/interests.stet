@@ -56,8 +56,7 @@ fn create(caller: SignedIn<Text>, request: Request, new: NewInterest) -> Respons
       fail error.conflict("you already have that interest", code: "duplicate")
     }
 
-    state.interests.insert((tx.user_id, id), interest)
-    delivery.check_interest(edit state, edit tx, tx.user_id, id)
+    delivery.add_interest(edit state, edit tx, tx.user_id, id, interest)
     http.json_of(201, full_view(state, tx.user_id, id, interest))
   })
 }

@@ -1,7 +1,7 @@
 // What a release says about a set of areas: their count or rate, or why it can't say.
 import ./figures { Areas, Column, Rows }
 import ./significance { Quantity }
-import ./totals { add_up, missing_areas }
+import ./totals { add_up, is_total, missing_areas }
 
 pub type Measure = count | rate
 
@@ -21,11 +21,23 @@ pub fn reading_of(rows: Rows, areas: Areas, measure: Measure) -> Reading {
       and quantity.base == if measure is :rate { add_up(rows, areas, :base) } else { none }
   }
 
+  claim every quantity: Quantity {
+    (result == :known(quantity)) == is_quantity(quantity, rows, areas, measure)
+  }
+
   estimate = add_up(rows, areas, :estimate) else return :unknown(lacking(rows, areas, :estimate))
   if measure is :count { return :known(Quantity { estimate }) }
 
   base = add_up(rows, areas, :base) else return :unknown(lacking(rows, areas, :base))
   if base.value == 0 { :unknown(:zero_base) } else { :known(Quantity { estimate, base }) }
+}
+
+pub spec fn is_quantity(quantity: Quantity, rows: Rows, areas: Areas, measure: Measure) -> Bool {
+  opaque
+  is_total(quantity.estimate, rows, areas, :estimate) and match quantity.base {
+    none => measure is :count
+    some(base) => measure is :rate and is_total(base, rows, areas, :base)
+  }
 }
 
 fn lacking(rows: Rows, areas: Areas, column: Column) -> Unknown {

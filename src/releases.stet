@@ -141,8 +141,7 @@ fn save(
 
   issue = (previous?.issue else 0) + 1
   release = Frozen.of(Release { issue, posted_at: tx.now, rows, citywide_rate })
-  state.releases.put((table_id, year), release)
-  delivery.release_changed(edit state, edit tx, table_id, year)
+  delivery.set_release(edit state, edit tx, table_id, year, release)
   release
 }
 
@@ -168,8 +167,7 @@ fn receipt(status: u16, year: Year, release: Release) -> Response {
 fn retract(editor: Staff<Text>, request: Request, table_id: TableId, year: Year) -> Response {
   database.write(request, editor, (state, tx) => {
     _ = error.found(state.releases.get((table_id, year)))
-    state.releases.remove((table_id, year))
-    delivery.release_changed(edit state, edit tx, table_id, year)
+    delivery.set_release(edit state, edit tx, table_id, year, none)
     http.empty(204)
   })
 }

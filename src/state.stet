@@ -4,6 +4,7 @@ import server/store
 import ./corrections { Correction, kind_of }
 import ./figures { Areas, Rows }
 import ./findings { Finding, current_sources }
+import ./in_step { is_in_step }
 import ./readings { Reading }
 import ./verdicts { Watch }
 
@@ -93,12 +94,27 @@ pub fn State.years(self, table_id: Str) -> List<Int> {
 }
 
 pub fn State.remove_interest(edit self, reporter: Str, id: Str) {
+  claim if is_in_step(old self) { is_in_step(self) }
+  claim identical(self, State { ..old self, interests: @interests, leads: @leads })
+  claim @interests.differs_only_at(old @interests, (reporter, id))
+    and @interests.row((reporter, id)) is none
+
   _ = @leads.remove_range(:under((reporter, id)))
   @interests.remove((reporter, id))
 }
 
 pub fn State.remove_beat(edit self, reporter: Str, id: Str) {
-  for (_, interest_id) in @interests.all_with_key(it => it.beat, (reporter, id)).keys() {
+  claim if is_in_step(old self) { is_in_step(self) }
+
+  keys = @interests.all_with_key(it => it.beat, (reporter, id)).keys()
+  for done, (_, interest_id) in keys {
+    invariant if is_in_step(old self) { is_in_step(self) }
+    invariant every key: (Text, Text) {
+      @interests.row(key) is none or identical(@interests.row(key), (old self).interests.row(key))
+    }
+
+    invariant every i in 0..done { @interests.row((reporter, keys[i].1)) is none }
+
     @remove_interest(reporter, interest_id)
   }
 
@@ -107,6 +123,8 @@ pub fn State.remove_beat(edit self, reporter: Str, id: Str) {
 
 // Deletes a removed member's rows. The library calls it as that member.
 pub fn State.remove_member(edit self, edit tx: Tx, _member_id: Str) {
+  claim if is_in_step(old self) { is_in_step(self) }
+
   // A new table won't compile until it's listed here.
   State { tables: _, releases: _, beats: _, interests: _, leads: _, corrections: _ } = self
   _ = @corrections.remove_range(:under(tx.user_id))
@@ -229,5 +247,11 @@ pub State is saved_state.Stored {
       ),
       message: "You have too many interests in this table.",
     )
+
+    // Every saved lead is what the current figures give, and every lead that a newest release gives
+    // is saved. Working that out again here would double a reissue's time, so it's proved instead.
+    if not tx.skips_proof {
+      proved require if is_in_step(before) { is_in_step(after) }
+    }
   }
 }

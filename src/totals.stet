@@ -19,6 +19,8 @@ pub fn add_up(rows: Rows, areas: Areas, column: Column) -> Total? {
         == areas.keys().sum(area => square(posted_margin(rows, area, column) else 0))
   }
 
+  claim every total: Total { (result == total) == is_total(total, rows, areas, column) }
+
   var value = 0, squared_margin: i128 = 0
   for area in areas {
     figure = try rows.get(area)?.figure(column)
@@ -31,6 +33,16 @@ pub fn add_up(rows: Rows, areas: Areas, column: Column) -> Total? {
 
 pub fn missing_areas(rows: Rows, areas: Areas, column: Column) -> List<Text> {
   areas.filter_map(area => if rows.get(area)?.figure(column) is none { area } else { none })
+}
+
+pub spec fn is_total(total: Total, rows: Rows, areas: Areas, column: Column) -> Bool {
+  opaque
+  total.value == areas.keys().sum(area => posted_value(rows, area, column) else 0)
+    and total.squared_margin
+      == areas.keys().sum(area => square(posted_margin(rows, area, column) else 0))
+    and every area in areas.keys() {
+      posted_value(rows, area, column) is not none and posted_margin(rows, area, column) is not none
+    }
 }
 
 spec fn square(n: Int) -> Int { n * n }
