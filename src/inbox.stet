@@ -5,6 +5,7 @@ import json { Json }
 import server/http { Request, Response, SignedIn }
 import server/verbs { Verbs }
 import ./corrections { Correction }
+import ./in_step { has_lead, is_in_step, is_newest }
 import ./state { State, Year, database }
 import ./stories { FindingView }
 import ./working
@@ -49,23 +50,98 @@ fn show(caller: SignedIn<Text>, request: Request, wanted: Wanted) -> Inbox {
 }
 
 fn ranked_leads(state: State, reporter: Str, wanted_year: Int?) -> List<LeadView> {
+  // I'm never offered a lead that the figures, as they now stand, don't give for my own beat.
+  claim if is_in_step(state) {
+    every lead in result {
+      is_due(state, reporter, lead.interest_id, lead.finding.value.year)
+    }
+  }
+
+  // And I'm offered each one that a table's newest release gives.
+  claim if is_in_step(state) and wanted_year is none {
+    every id: Text, year: Int {
+      if is_due(state, reporter, id, year) and is_news(state, reporter, id, year) {
+        any lead in result { lead.interest_id == id and lead.finding.value.year == year }
+      }
+    }
+  }
+
+  own = state.interests.keys_in(:under(reporter))
   var leads = List<LeadView>()
-  for ((_, interest_id), interest) in state.interests.all().under(reporter).to_list() {
-    year = wanted_year else state.years(interest.table_id).last() else continue
-    finding = state.leads.get((reporter, interest_id, year)) else continue
-    :lead(evidence) = finding.verdict else continue
-    view = stories.finding_view(state, finding)
-    leads.push(LeadView {
-      interest_id,
-      beat_id: interest.beat_id,
-      strength: working.strength(evidence.comparison),
-      finding: format.Flat { value: view },
-    })
+  for done, (_, id) in own {
+    invariant if is_in_step(state) {
+      every lead in leads {
+        is_due(state, reporter, lead.interest_id, lead.finding.value.year)
+      }
+    }
+
+    invariant if is_in_step(state) and wanted_year is none {
+      every i in 0..done {
+        every year: Int {
+          if is_due(state, reporter, own[i].1, year) and is_news(state, reporter, own[i].1, year) {
+            any lead in leads {
+              lead.interest_id == own[i].1 and lead.finding.value.year == year
+            }
+          }
+        }
+      }
+    }
+
+    if lead_for(state, reporter, id, wanted_year) is some(lead) { leads.push(lead) }
   }
 
   // The sort is stable, so a tie goes to the older interest.
   leads.sort_by(lead => -(lead.strength else F64.infinity()))
   leads
+}
+
+fn lead_for(state: State, reporter: Str, id: Str, wanted_year: Int?) -> LeadView? {
+  claim if is_in_step(state) and result is some(lead) {
+    lead.interest_id == id and is_due(state, reporter, id, lead.finding.value.year)
+  }
+
+  claim if is_in_step(state) and wanted_year is none {
+    every year: Int {
+      if is_due(state, reporter, id, year) and is_news(state, reporter, id, year) {
+        result is some(lead) and lead.finding.value.year == year
+      }
+    }
+  }
+
+  interest = state.interests.get((reporter, id)) else panic("the caller found this interest")
+  year = try (wanted_year else state.years(interest.table_id).last())
+  prove if is_in_step(state) { in_step.is_in_step_at(state, (reporter, id, year)) }
+  prove if wanted_year is none {
+    every other: Int {
+      if is_news(state, reporter, id, other) { other == year }
+    }
+  }
+
+  finding = try state.leads.get((reporter, id, year))
+  proof if is_in_step(state) and state.beats.row((reporter, interest.beat_id)) is some(beat) {
+    in_step.one_verdict(finding, interest, beat, state.releases, year)
+  }
+
+  :lead(evidence) = finding.verdict else return none
+  LeadView {
+    interest_id: id,
+    beat_id: interest.beat_id,
+    strength: working.strength(evidence.comparison),
+    finding: format.Flat { value: stories.finding_view(state, finding) },
+  }
+}
+
+spec fn is_due(state: State, reporter: Str, id: Str, year: Int) -> Bool {
+  opaque
+  state.interests.row((reporter, id)) is some(interest)
+    and state.beats.row((reporter, interest.beat_id)) is some(beat)
+    and has_lead(interest, beat, state.releases, year)
+}
+
+spec fn is_news(state: State, reporter: Str, id: Str, year: Int) -> Bool {
+  opaque
+  state.interests.row((reporter, id)) is some(interest)
+    and is_newest(state.releases, interest.table_id, year)
 }
 
 data Page is http.Query { from: Text = "" }

@@ -19,6 +19,8 @@ pub data FindingView is Json {
 }
 
 pub fn finding_view(state: State, finding: Finding) -> FindingView {
+  claim result.year == finding.sources.year
+
   census_table = state.tables.get(finding.sources.table_id) else panic("a table is never deleted")
   comparison: Comparison? = match finding.verdict {
     :lead(evidence) => evidence.comparison
