@@ -160,6 +160,14 @@ pub State is saved_state.Stored {
       and interests.all_changes(before.interests, ((reporter, _), _, _) => reporter == tx.user_id)
     tx.guard_rule("reporters change only their own beats and interests", only_own)
 
+    own_inbox = not releases.all_changes(before.releases, (_, _, _) => false)
+      or (leads.all_changes(before.leads, ((reporter, _, _), _, _) => reporter == tx.user_id)
+        and corrections.all_changes(
+          before.corrections,
+          ((reporter, _), _, _) => reporter == tx.user_id,
+        ))
+    tx.guard_rule("only a release changes someone else's inbox", own_inbox)
+
     all_checked = releases.all_changes(
       before.releases,
       ((table_id, year), _, _) => after.leads_are_current(table_id, year),

@@ -166,6 +166,24 @@ fn with_a_lead() -> State {
   state
 }
 
+// Returns whether an editor may make this edit while posting a year that no lead rests on.
+fn is_allowed_with_a_release(before: State, make_edit: fn(edit State)) -> Bool {
+  is_allowed(before, "editor", state => {
+    add_release(edit state, 2000)
+    make_edit(edit state)
+  })
+}
+
+test "only a release changes someone else's inbox" {
+  other = each("bo", "editor")
+  expect not is_allowed(with_a_lead(), other, state => add_lead(edit state, "cy"))
+  expect not is_allowed(with_a_lead(), other, state => add_correction(edit state, "ann", "c"))
+  expect is_allowed_with_a_release(with_a_lead(), state => {
+    add_lead(edit state, "cy")
+    add_correction(edit state, "ann", "c")
+  })
+}
+
 test "no lead rests on figures that have been replaced" {
   year = each(2019, 2020, 2024)
   expect not is_allowed(with_a_lead(), "editor", state => add_release(edit state, year, issue: 2))
@@ -178,8 +196,8 @@ test "no lead rests on figures that have been replaced" {
 test "a lead changes only with a correction, and goes only with its interest" {
   var before = with_a_lead()
   add_lead(edit before, "ann", judge(:count_rising, exactly(2), exactly(1)))
-  expect not is_allowed(before, "editor", state => add_lead(edit state, "ann"))
-  expect is_allowed(before, "editor", state => {
+  expect not is_allowed_with_a_release(before, state => add_lead(edit state, "ann"))
+  expect is_allowed_with_a_release(before, state => {
     add_correction(edit state, "ann", "c")
     add_lead(edit state, "ann")
   })
@@ -192,7 +210,7 @@ test "a correction stays as it is until its reporter dismisses it" {
   var before = with_a_lead()
   add_correction(edit before, "ann", "c")
   expect is_allowed(before, "ann", state => state.corrections.remove(("ann", "c")))
-  expect not is_allowed(before, "editor", state => state.corrections.remove(("ann", "c")))
+  expect not is_allowed_with_a_release(before, state => state.corrections.remove(("ann", "c")))
   expect not is_allowed(before, "ann", state => {
     _ = state.corrections.update(("ann", "c"), correction => { correction.kind = :revised })
   })
@@ -201,7 +219,8 @@ test "a correction stays as it is until its reporter dismisses it" {
 test "a full inbox stops its reporter's redrawing, but never a release" {
   var before = with_a_lead()
   for i in 0..10_000 { add_correction(edit before, "ann", "{i}") }
-  expect is_allowed(before, each("ann", "editor"), state => add_correction(edit state, "ann", "c"))
+  expect is_allowed(before, "ann", state => add_correction(edit state, "ann", "c"))
+  expect is_allowed_with_a_release(before, state => add_correction(edit state, "ann", "c"))
   expect is_allowed(before, "ann", state => add_beat(edit state, "ann", "b"))
   expect not is_allowed(before, "ann", state => {
     add_beat(edit state, "ann", "b")
