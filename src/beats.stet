@@ -8,7 +8,7 @@ import ./delivery
 import ./figures { AreaId }
 import ./readings { reading_of }
 import ./releases { AreaRow }
-import ./state { Beat, TableId, Title, Year, database }
+import ./state { Beat, State, TableId, Title, Year, database }
 import ./working { ReadingView }
 
 pub fn add_routes(edit router: http.Router<Text>) {
@@ -36,9 +36,9 @@ fn Drawing.beat(self) -> Beat {
   Beat { name: @name, areas: Frozen.of(Set.of(@areas.sorted())) }
 }
 
-data BeatSummary is Json { id: Text, name: Text, area_count: Int }
-data BeatList is Json { beats: List<BeatSummary> }
-data BeatDetail is Json { id: Text, name: Text, areas: List<AreaId> }
+pub data BeatSummary is Json { id: Text, name: Text, area_count: Int }
+pub data BeatList is Json { beats: List<BeatSummary> }
+pub data BeatDetail is Json { id: Text, name: Text, areas: List<AreaId> }
 
 fn summary(id: Str, beat: Beat) -> BeatSummary {
   BeatSummary { id, name: beat.name, area_count: beat.areas.size }
@@ -71,22 +71,28 @@ fn delete(caller: SignedIn<Text>, request: Request, id: Str) -> Response {
 }
 
 fn list(caller: SignedIn<Text>, request: Request) -> BeatList {
-  database.read(request, state => {
-    own = state.beats.all().under(caller.id).to_list()
-    BeatList { beats: own.map((((_, id), beat)) => summary(id, beat)) }
-  })
+  database.read(request, state => list_for(state, caller.id))
+}
+
+pub fn list_for(state: State, reporter: Str) -> BeatList {
+  BeatList {
+    beats: state.beats.keys_in(:under(reporter)).map(((_, id)) => {
+      summary(id, state.beats.get((reporter, id)) else panic("it was just listed"))
+    }),
+  }
 }
 
 fn show(caller: SignedIn<Text>, request: Request, id: Str) -> BeatDetail {
-  database.read(request, state => {
-    beat = error.found(state.beats.get((caller.id, id)))
-    BeatDetail { id, name: beat.name, areas: beat.areas.keys() }
-  })
+  error.found(database.read(request, state => detail_for(state, caller.id, id)))
+}
+
+pub fn detail_for(state: State, reporter: Str, id: Str) -> BeatDetail? {
+  beat = try state.beats.get((reporter, id))
+  BeatDetail { id, name: beat.name, areas: beat.areas.keys() }
 }
 
 pub data Totals is Json { issue: Int, count: ReadingView, rate: ReadingView, rows: List<AreaRow> }
 
-// Shows the rows behind a beat's totals, so that a reporter can check the sums by hand.
 pub fn show_totals(
   caller: SignedIn<Text>,
   request: Request,
@@ -94,14 +100,17 @@ pub fn show_totals(
   table_id: TableId,
   year: Year,
 ) -> Totals {
-  database.read(request, state => {
-    areas = error.found(state.beats.get((caller.id, id))).areas
-    release = error.found(state.releases.get((table_id, year)))
-    Totals {
-      issue: release.issue,
-      count: working.reading_view(reading_of(release.rows, areas.value, :count)),
-      rate: working.reading_view(reading_of(release.rows, areas.value, :rate)),
-      rows: releases.area_rows(release.rows, areas.keys()),
-    }
-  })
+  error.found(database.read(request, state => totals_for(state, caller.id, id, table_id, year)))
+}
+
+// Has the rows behind a beat's totals, so that a reporter can check the sums by hand.
+pub fn totals_for(state: State, reporter: Str, id: Str, table_id: Str, year: Int) -> Totals? {
+  areas = (try state.beats.get((reporter, id))).areas
+  release = try state.releases.get((table_id, year))
+  Totals {
+    issue: release.issue,
+    count: working.reading_view(reading_of(release.rows, areas.value, :count)),
+    rate: working.reading_view(reading_of(release.rows, areas.value, :rate)),
+    rows: releases.area_rows(release.rows, areas.keys()),
+  }
 }

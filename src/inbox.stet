@@ -17,7 +17,7 @@ pub fn add_routes(edit router: http.Router<Text>) {
 }
 
 // `strength` is the difference divided by its combined margin, and is left out if that margin is 0.
-data LeadView is Json {
+pub data LeadView is Json {
   interest_id: Text,
   beat_id: Text,
   strength: F64?,
@@ -49,7 +49,7 @@ fn show(caller: SignedIn<Text>, request: Request, wanted: Wanted) -> Inbox {
   })
 }
 
-fn ranked_leads(state: State, reporter: Str, wanted_year: Int?) -> List<LeadView> {
+pub fn ranked_leads(state: State, reporter: Str, wanted_year: Int?) -> List<LeadView> {
   // I'm never offered a lead that the figures, as they now stand, don't give for my own beat.
   claim if is_in_step(state) {
     every lead in result {
@@ -66,33 +66,58 @@ fn ranked_leads(state: State, reporter: Str, wanted_year: Int?) -> List<LeadView
     }
   }
 
-  own = state.interests.keys_in(:under(reporter))
-  var leads = List<LeadView>()
-  for done, (_, id) in own {
-    invariant if is_in_step(state) {
-      every lead in leads {
-        is_due(state, reporter, lead.interest_id, lead.finding.value.year)
-      }
-    }
-
-    invariant if is_in_step(state) and wanted_year is none {
-      every i in 0..done {
-        every year: Int {
-          if is_due(state, reporter, own[i].1, year) and is_news(state, reporter, own[i].1, year) {
-            any lead in leads {
-              lead.interest_id == own[i].1 and lead.finding.value.year == year
-            }
-          }
+  spec own = state.interests.keys_in(:under(reporter))
+  found = lead_for_each(state, reporter, wanted_year)
+  prove if is_in_step(state) and wanted_year is none {
+    every i in 0..own.size {
+      every year: Int {
+        if is_due(state, reporter, own[i].1, year) and is_news(state, reporter, own[i].1, year) {
+          found[i] is some(lead)
+            and lead.interest_id == own[i].1
+            and lead.finding.value.year == year
         }
       }
     }
-
-    if lead_for(state, reporter, id, wanted_year) is some(lead) { leads.push(lead) }
   }
+
+  prove every id: Text, year: Int {
+    if is_due(state, reporter, id, year) {
+      any key in own { key.1 == id }
+    }
+  }
+
+  prove if is_in_step(state) and wanted_year is none {
+    every id: Text, year: Int {
+      if is_due(state, reporter, id, year) and is_news(state, reporter, id, year) {
+        any each in found {
+          each is some(lead) and lead.interest_id == id and lead.finding.value.year == year
+        }
+      }
+    }
+  }
+
+  rank(found)
+}
+
+fn rank(found: [LeadView?]) -> List<LeadView> {
+  claim every lead in result {
+    any each in found { identical(each, some(lead)) }
+  }
+
+  claim every each in found {
+    each is none or any lead in result { identical(each, some(lead)) }
+  }
+
+  var leads: List<LeadView> = found.filter_map(lead => lead)
 
   // The sort is stable, so a tie goes to the older interest.
   leads.sort_by(lead => -(lead.strength else F64.infinity()))
   leads
+}
+
+pub fn lead_for_each(state: State, reporter: Str, wanted_year: Int?) -> List<LeadView?> {
+  state.interests.keys_in(:under(reporter))
+    .map(((_, id)) => lead_for(state, reporter, id, wanted_year))
 }
 
 fn lead_for(state: State, reporter: Str, id: Str, wanted_year: Int?) -> LeadView? {

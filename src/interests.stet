@@ -19,7 +19,7 @@ pub fn add_routes(edit router: http.Router<Text>) {
 data NewInterest is Json { beat_id: Text, table_id: TableId, watch: Watch }
 
 // `latest` is what the table's newest release says, whether or not that's a lead.
-data InterestView is Json {
+pub data InterestView is Json {
   id: Text,
   beat_id: Text,
   table_id: Text,
@@ -27,7 +27,7 @@ data InterestView is Json {
   latest: FindingView? = none,
 }
 
-data InterestList is Json { interests: List<InterestView> }
+pub data InterestList is Json { interests: List<InterestView> }
 
 fn brief_view(id: Str, interest: Interest) -> InterestView {
   InterestView { id, beat_id: interest.beat_id, table_id: interest.table_id, watch: interest.watch }
@@ -70,14 +70,21 @@ fn delete(caller: SignedIn<Text>, request: Request, id: Str) -> Response {
 }
 
 fn list(caller: SignedIn<Text>, request: Request) -> InterestList {
-  database.read(request, state => {
-    own = state.interests.all().under(caller.id).to_list()
-    InterestList { interests: own.map((((_, id), interest)) => brief_view(id, interest)) }
-  })
+  database.read(request, state => list_for(state, caller.id))
+}
+
+pub fn list_for(state: State, reporter: Str) -> InterestList {
+  InterestList {
+    interests: state.interests.keys_in(:under(reporter)).map(((_, id)) => {
+      brief_view(id, state.interests.get((reporter, id)) else panic("it was just listed"))
+    }),
+  }
 }
 
 fn show(caller: SignedIn<Text>, request: Request, id: Str) -> InterestView {
-  database.read(request, state => {
-    full_view(state, caller.id, id, error.found(state.interests.get((caller.id, id))))
-  })
+  error.found(database.read(request, state => view_for(state, caller.id, id)))
+}
+
+pub fn view_for(state: State, reporter: Str, id: Str) -> InterestView? {
+  full_view(state, reporter, id, try state.interests.get((reporter, id)))
 }

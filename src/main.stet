@@ -13,6 +13,7 @@ import ./accounts
 import ./beats
 import ./inbox
 import ./interests
+import ./privacy
 import ./releases
 import ./state { database, editor_role }
 import ./tables
