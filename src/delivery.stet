@@ -139,7 +139,6 @@ fn check_interest(edit state: State, reporter: Str, id: Str, occasion: Occasion)
   }
 
   for done, year in years {
-    invariant only_checks_leads(old state, state)
     invariant every i in 0..done { is_in_step_at(state, (reporter, id, years[i])) }
 
     check_lead(edit state, reporter, id, year, occasion)
@@ -152,10 +151,6 @@ fn check_lead(edit state: State, reporter: Str, id: Str, year: Int, occasion: Oc
 
   interest = state.interests.get((reporter, id)) else panic("the caller found this interest")
   now = findings.find(state, reporter, interest, year)
-  proof if state.beats.row((reporter, interest.beat_id)) is some(beat) {
-    in_step.one_verdict(now, interest, beat, state.releases, year)
-  }
-
   if state.leads.get((reporter, id, year)) is some(was) {
     if corrections.kind_of(was, now) is some(kind) {
       Occasion { at, cause, .. } = occasion

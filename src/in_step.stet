@@ -5,6 +5,7 @@ import ./significance { Comparison }
 import ./state { Beat, Interest, State }
 import ./verdicts { Watch }
 
+// A reporter, an interest and a year.
 pub type LeadKey = (Text, Text, Int)
 
 pub spec fn is_in_step(state: State) -> Bool {
@@ -51,7 +52,7 @@ pub spec fn is_newest(releases: Releases, table_id: Str, year: Int) -> Bool {
 
 pub proof fn new_server_is_in_step() { claim is_in_step(State {}) }
 
-// The figures say just one thing.
+// The two halves of `is_in_step_at` agree on what a lead is.
 pub proof fn one_verdict(
   finding: Finding,
   interest: Interest,
@@ -71,26 +72,6 @@ pub spec fn can_rest_on(releases: Releases, table_id: Str, year: Int, changed: I
     })
 }
 
-proof fn other_sources_stand(
-  sources: Sources,
-  watch: Watch,
-  beat: Beat,
-  was: Releases,
-  now: Releases,
-  table_id: Str,
-  changed: Int,
-) {
-  require now.differs_only_at(was, (table_id, changed))
-  require sources.table_id != table_id or not can_rest_on(now, table_id, sources.year, changed)
-  claim are_current(sources, now, watch) == are_current(sources, was, watch)
-  claim every comparison: Comparison {
-    if are_current(sources, now, watch) {
-      is_supported(comparison, sources, now, watch, beat)
-        == is_supported(comparison, sources, was, watch, beat)
-    }
-  }
-}
-
 proof fn other_findings_stand(
   finding: Finding,
   interest: Interest,
@@ -105,8 +86,6 @@ proof fn other_findings_stand(
   require interest.table_id != table_id or not can_rest_on(now, table_id, year, changed)
   require is_right(finding, interest, beat, was, year)
   claim is_right(finding, interest, beat, now, year)
-
-  other_sources_stand(finding.sources, interest.watch, beat, was, now, table_id, changed)
 }
 
 proof fn no_other_lead_appears(
@@ -121,19 +100,9 @@ proof fn no_other_lead_appears(
   require now.differs_only_at(was, (table_id, changed))
   require interest.table_id != table_id or not can_rest_on(now, table_id, year, changed)
   claim if has_lead(interest, beat, now, year) { has_lead(interest, beat, was, year) }
-
-  prove every sources: Sources, comparison: Comparison {
-    if sources.table_id == interest.table_id
-        and sources.year == year
-        and are_current(sources, now, interest.watch)
-        and is_supported(comparison, sources, now, interest.watch, beat) {
-      has_lead(interest, beat, was, year)
-    }
-  } by {
-    other_sources_stand(sources, interest.watch, beat, was, now, table_id, changed)
-  }
 }
 
+// Changing one release can only put the leads that `is_affected` names out of step.
 pub proof fn other_years_stay_in_step(
   was: State,
   now: State,
@@ -159,6 +128,7 @@ pub proof fn other_years_stay_in_step(
   }
 }
 
+// Whether a lead could rest on the changed release, or has become news by its retraction.
 pub spec fn is_affected(state: State, key: LeadKey, table_id: Str, changed: Int) -> Bool {
   state.interests.row((key.0, key.1)) is some(interest)
     and interest.table_id == table_id

@@ -135,18 +135,7 @@ fn lead_for(state: State, reporter: Str, id: Str, wanted_year: Int?) -> LeadView
 
   interest = state.interests.get((reporter, id)) else panic("the caller found this interest")
   year = try (wanted_year else state.years(interest.table_id).last())
-  prove if is_in_step(state) { in_step.is_in_step_at(state, (reporter, id, year)) }
-  prove if wanted_year is none {
-    every other: Int {
-      if is_news(state, reporter, id, other) { other == year }
-    }
-  }
-
   finding = try state.leads.get((reporter, id, year))
-  proof if is_in_step(state) and state.beats.row((reporter, interest.beat_id)) is some(beat) {
-    in_step.one_verdict(finding, interest, beat, state.releases, year)
-  }
-
   :lead(evidence) = finding.verdict else return none
   LeadView {
     interest_id: id,
