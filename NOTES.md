@@ -10,10 +10,10 @@
 1. I'm never offered a difference that's no larger than its combined margin.
 2. My beat's total is the exact sum of its areas, with each counted once.
 3. A missing figure is never treated as zero. If a total needs one, there's no total and no lead.
-4. Once a reissue is saved, no lead that it doesn't support is left standing.
+4. Once a reissue, a retraction or my redrawn beat is saved, no lead that it doesn't support is left standing.
 5. A lead of mine is never withdrawn, nor its figures changed, without a correction that tells me.
 6. A real difference that I asked to watch does reach my inbox.
-7. Only an editor posts figures, and nobody else sees or changes my beats, interests or inbox.
+7. Only an editor posts figures, and nobody else sees or changes my beats, interests or inbox, or learns of them from a count, an id or a refusal.
 
 ## Other rules
 - Estimates are counts from 0 to 100 billion. Medians and other figures that can't be added don't belong in a table. The Bureau's negative codes are refused, so post null for a missing figure, and 0 for a controlled estimate's margin.
