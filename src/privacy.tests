@@ -45,6 +45,7 @@ fn with_server(scene: fn()) { scenarios.run(main, settings: newsroom.settings, s
 type Secret = new_beat | redrawn_beat | deleted_beat | new_interest | deleted_interest | dismissal
 
 test "nobody can tell what Ann does at her desk, even after a reissue" {
+  run_as_written()  // Shorter tests send each of these requests with damaged inputs.
   set_time_limit(10m)
   secret = each(Secret.all)
   two_worlds.run(with_server, worlds => {
