@@ -1,7 +1,13 @@
 import json
+import random
 import server/scenarios { Reply }
 import ./figures { Count, Row }
+import ./findings { Sources }
+import ./fraction { Fraction }
 import ./newsroom { draw, open_newsroom, try_to_watch, with_server }
+import ./readings { Reading, reading_of }
+import ./state { CensusTable }
+import ./verdicts { Verdict, judge }
 
 with scenarios
 
@@ -45,4 +51,109 @@ test "a difference that equals its margin is printed as equal to it" {
     expect found.text_at("latest.working.2").ends_with(" = 1.98 points.")
     expect found.text_at("latest.working.3").ends_with(" = 1.98 points.")
   })
+}
+
+// A printed number, exactly and without its sign. `unit` is the worth of its last digit.
+data Printed { number: Fraction, unit: Fraction }
+
+// Reads the number that follows `words`.
+fn printed_after(line: Str, words: Str) -> Printed {
+  rest = line.cut_text(words).1 else panic("the line has these words")
+  var digits = Fraction(0, 1), unit = Fraction(1, 1), is_past_point = false
+  for c in rest.trim_prefix("-").bytes {
+    if c == '.' {
+      is_past_point = true
+      continue
+    }
+
+    digits = digits.times(Fraction(10, 1)).plus(Fraction(c.to_digit(10) else break, 1))
+    if is_past_point { unit = unit.times(Fraction(1, 10)) }
+  }
+
+  Printed { number: digits.times(unit), unit }
+}
+
+// Whether it's right to its last digit, and to two places at least. A float has some 15 digits.
+fn Printed.is_rounding_of(self, number: F64) -> Bool {
+  error = (@number.to_float() - number.abs()).abs()
+  error <= min(@unit.to_float(), 0.01) / 2.0 + number.abs() * 1e-15
+}
+
+// Checks a finding's words as a reporter would, by comparing the numbers that they show.
+fn expect_words_to_agree(watch: Watch, verdict: Verdict) {
+  comparison = match verdict {
+    :lead(evidence) => evidence.comparison
+    :within_margin(compared) => compared
+    else => panic("both sides have totals, and either direction is watched")
+  }
+
+  sources = Sources {
+    table_id: "t",
+    year: 2024,
+    issue: 1,
+    earlier: Edition { year: 2019, issue: 1 },
+  }
+
+  finding = Finding { beat_name: "Eastside", watch, sources, verdict }
+  var state = State {}
+  state.tables.put("t", CensusTable { title: "Vacant homes", areas: Frozen.of(Set()) })
+  FindingView { summary, working: lines, .. } = finding_view(state, finding)
+
+  (ours, theirs) = (printed_after(lines[2], " is "), printed_after(lines[2], " − "))
+  (difference, margin) = (printed_after(lines[2], " = "), printed_after(lines[3], " = "))
+  figures = working.comparison_view(comparison)
+  expect ours.is_rounding_of(figures.beat.value) and theirs.is_rounding_of(figures.reference.value)
+  expect difference.is_rounding_of(figures.difference)
+  expect margin.is_rounding_of(figures.combined_margin)
+
+  expect difference.number.exceeds(margin.number) == (verdict is :lead(_))
+  if verdict is :lead(evidence) {
+    (high, low) = if evidence.direction is :higher { (ours, theirs) } else { (theirs, ours) }
+    expect high.number.minus(low.number).exceeds(margin.number)
+    expect printed_after(summary, " to ") == ours and printed_after(summary, " from ") == theirs
+  }
+}
+
+// Each number of digits is about as likely as any other.
+fn any_count(edit rng: random.Rng) -> Count { rng.below(10.pow(rng.below(12)) + 1) }
+
+data Area { estimate: Count, margin: Count, base: Count, base_margin: Count }
+
+fn any_area(edit rng: random.Rng) -> Area {
+  base = max(any_count(edit rng), 1)
+  Area {
+    estimate: rng.below(base + 1),
+    margin: any_count(edit rng) / 100,
+    base,
+    base_margin: any_count(edit rng) / 100,
+  }
+}
+
+fn Area.reading(self, watch: Watch) -> Reading {
+  Area { estimate, margin, base, base_margin } = self
+  row = Row { estimate, margin, base, base_margin }
+  reading_of(Map.of_pairs([("a", row)]), Set.of(["a"]), watch.measure)
+}
+
+test "the printed numbers bear out the verdict, however close it was" (seed: u64) {
+  var rng = random.new(seed)
+  for watch in [Watch.count_change, :rate_change] {
+    for _ in 0..20 {
+      (earlier, later) = (any_area(edit rng), any_area(edit rng))
+      unchanged = match watch.measure {
+        :count => earlier.estimate
+        :rate => Int(i128(earlier.estimate) * later.base / earlier.base)
+      }
+
+      // This closes in on the estimates on either side of the margin, and checks each on the way.
+      var inside = unchanged, outside = rng.below(2) * later.base
+      loop {
+        estimate = (inside + outside) / 2
+        verdict = judge(watch, Area { ..later, estimate }.reading(watch), earlier.reading(watch))
+        expect_words_to_agree(watch, verdict)
+        if (inside - outside).abs() <= 1 { break }
+        if verdict is :lead(_) { outside = estimate } else { inside = estimate }
+      }
+    }
+  }
 }
