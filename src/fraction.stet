@@ -11,6 +11,10 @@ pub fn Fraction.new(top: i128, bottom: i128) -> Fraction {
   Fraction { top: Integer.from_i128(top), bottom: Integer.from_i128(bottom) }
 }
 
+pub fn Fraction.whole(number: Integer) -> Fraction {
+  Fraction { top: number, bottom: Integer.from_int(1) }
+}
+
 pub fn Fraction.plus(self, other: Fraction) -> Fraction {
   Fraction {
     top: @top.mul(other.bottom).add(other.top.mul(@bottom)),

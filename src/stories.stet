@@ -4,7 +4,7 @@ import ./findings { Edition, Finding }
 import ./significance { Comparison }
 import ./state { State }
 import ./verdicts { Evidence, Watch }
-import ./working { ComparisonView, QuantityView, explain, rounded }
+import ./working { ComparisonView, describe, explain, printed_margin }
 
 pub data FindingView is Json {
   status: Text,
@@ -28,7 +28,6 @@ pub fn finding_view(state: State, finding: Finding) -> FindingView {
     :no_beat_total(_) | :no_reference_total(_) | :no_earlier_release | :no_release => none
   }
 
-  figures = comparison.map(working.comparison_view)
   FindingView {
     status: status_of(finding),
     summary: summary_of(finding, census_table.title),
@@ -37,8 +36,8 @@ pub fn finding_view(state: State, finding: Finding) -> FindingView {
     year: finding.sources.year,
     issue: finding.sources.issue,
     earlier: finding.sources.earlier,
-    figures,
-    working: if figures is some(shown) { steps(finding, shown) } else { [] },
+    figures: comparison.map(working.comparison_view),
+    working: if comparison is some(compared) { steps(finding, compared) } else { [] },
   }
 }
 
@@ -72,13 +71,13 @@ fn reference_name(finding: Finding) -> Text {
   }
 }
 
-fn amount(quantity: QuantityView) -> Text {
-  "{rounded(quantity.value)}{if quantity.base is none { "" } else { "%" }}"
+fn percent_sign(comparison: Comparison) -> Str {
+  if comparison.beat.base is none { "" } else { "%" }
 }
 
 fn headline(finding: Finding, title: Str, evidence: Evidence) -> Text {
-  figures = working.comparison_view(evidence.comparison)
-  (ours, theirs) = (amount(figures.beat), amount(figures.reference))
+  (shown, sign) = (working.printed(evidence.comparison), percent_sign(evidence.comparison))
+  (ours, theirs) = ("{shown.beat}{sign}", "{shown.reference}{sign}")
   (year, is_higher) = (finding.sources.year, evidence.direction is :higher)
   subject = "{title} in {finding.beat_name}"
   match finding.sources.earlier {
@@ -87,14 +86,16 @@ fn headline(finding: Finding, title: Str, evidence: Evidence) -> Text {
   }
 }
 
-fn steps(finding: Finding, figures: ComparisonView) -> List<Text> {
-  ComparisonView { beat, reference, difference, combined_margin, .. } = figures
+fn steps(finding: Finding, comparison: Comparison) -> List<Text> {
+  Comparison { beat, reference } = comparison
+  shown = working.printed(comparison)
+  (places, sign) = (shown.places, percent_sign(comparison))
   unit = if beat.base is none { "" } else { " points" }
-  margins = "√({rounded(beat.margin)}² + {rounded(reference.margin)}²)"
+  margins = "√({printed_margin(beat, places)}² + {printed_margin(reference, places)}²)"
   [
-    "For {finding.beat_name} in {finding.sources.year}, {working.describe(beat)}.",
-    "For {reference_name(finding)}, {working.describe(reference)}.",
-    "The difference is {amount(beat)} − {amount(reference)} = {rounded(difference)}{unit}.",
-    "The combined margin is {margins} = {rounded(combined_margin)}{unit}.",
+    "For {finding.beat_name} in {finding.sources.year}, {describe(beat, places)}.",
+    "For {reference_name(finding)}, {describe(reference, places)}.",
+    "The difference is {shown.beat}{sign} − {shown.reference}{sign} = {shown.difference}{unit}.",
+    "The combined margin is {margins} = {shown.combined_margin}{unit}.",
   ]
 }

@@ -2,6 +2,7 @@
 import json { Json }
 import ./fraction { Fraction }
 import ./readings { Reading, Unknown }
+import ./rounding { Rounded, round, round_root }
 import ./significance { Comparison, Quantity }
 import ./totals { Total }
 
@@ -79,31 +80,67 @@ pub fn explain(why: Unknown) -> Text {
   }
 }
 
-// Says how a quantity and its margin were worked out.
-pub fn describe(quantity: QuantityView) -> Text {
-  estimate = quantity.estimate
-  counted = "the estimate is {describe_total(estimate)}"
-  base = quantity.base else return counted
-
-  share = rounded(quantity.value / 100.0)
-  formula = "100 × √({estimate.squared_margin} + {share}² × {base.squared_margin}) / {base.sum}"
-  rate = "{rounded(quantity.value)}% ± {rounded(quantity.margin)} ({formula})"
-  "{counted} and the base is {describe_total(base)}, so the rate is {rate}"
+// A comparison's numbers as they're printed, each to `places` or more.
+pub data Printed {
+  places: Size,
+  beat: Rounded,
+  reference: Rounded,
+  difference: Rounded,
+  combined_margin: Rounded,
 }
 
-fn describe_total(total: TotalView) -> Text {
-  "{total.sum} ± {rounded(total.margin)} (√{total.squared_margin})"
-}
-
-// Rounds to two places, or to as many as it takes to show three digits of a small number.
-pub fn rounded(number: F64) -> Text {
-  var places = 2, shifted = number.abs()
-  while 0.0 < shifted < 1.0 {
-    places += 1
-    shifted *= 10.0
+// Rounds to two places, or to as many as it takes for a real difference to look like one. Some
+// number of places always does, since the difference is strictly larger than its margin.
+pub fn printed(comparison: Comparison) -> Printed {
+  var shown = printed_to(comparison, 2)
+  if comparison.direction() is not none {
+    while not shown.is_beyond_margin() { shown = printed_to(comparison, shown.places + 1) }
   }
 
-  var text = number.to_fixed(places)
-  while text.ends_with("0") { _ = text.pop() }
-  text.trim_suffix(".")
+  shown
+}
+
+fn printed_to(comparison: Comparison, places: Size) -> Printed {
+  scale = scale_of(comparison.beat)
+  Printed {
+    places,
+    beat: printed_value(comparison.beat, places),
+    reference: printed_value(comparison.reference, places),
+    difference: round(comparison.difference().times(scale), places),
+    combined_margin: round_root(comparison.squared_margin().times(scale).times(scale), places),
+  }
+}
+
+// A reporter may take the printed difference, or subtract the printed sides.
+fn Printed.is_beyond_margin(self) -> Bool {
+  margin = @combined_margin.exact()
+  [@difference.exact(), @beat.exact().minus(@reference.exact())].all(
+    difference => difference.times(difference).exceeds(margin.times(margin))
+  )
+}
+
+fn printed_value(quantity: Quantity, places: Size) -> Rounded {
+  round(quantity.value().times(scale_of(quantity)), places)
+}
+
+pub fn printed_margin(quantity: Quantity, places: Size) -> Rounded {
+  scale = scale_of(quantity)
+  round_root(quantity.squared_margin().times(scale).times(scale), places)
+}
+
+// Says how a quantity and its margin were worked out.
+pub fn describe(quantity: Quantity, places: Size) -> Text {
+  estimate = quantity.estimate
+  counted = "the estimate is {describe_total(estimate, places)}"
+  base = quantity.base else return counted
+
+  share = round(quantity.value(), places)
+  formula = "100 × √({estimate.squared_margin} + {share}² × {base.squared_margin}) / {base.value}"
+  rate = "{printed_value(quantity, places)}% ± {printed_margin(quantity, places)} ({formula})"
+  "{counted} and the base is {describe_total(base, places)}, so the rate is {rate}"
+}
+
+fn describe_total(total: Total, places: Size) -> Text {
+  margin = round_root(Fraction(total.squared_margin, 1), places)
+  "{total.value} ± {margin} (√{total.squared_margin})"
 }
