@@ -1,3 +1,4 @@
+import json
 import server/scenarios
 import ./newsroom { draw, drawing, hire, open_newsroom, publish, with_server }
 
@@ -59,5 +60,14 @@ test "only its reporter can see, redraw or delete a beat" {
     expect ann.get(path).json_at("areas") == `["b","c"]`
     expect ann.delete(path).status() == 204
     expect ann.get("/beats").int_at("beats.size") == 0
+  })
+}
+
+test "a beat of two districts that overlap is as large as its different areas" {
+  with_server(() => {
+    (east, north) = (List.filled_by(1_500, i => "{i}"), List.filled_by(1_500, i => "{i + 500}"))
+    body = json.object().put("name", "Northeast").put("areas", east + north).finish()
+    reply = open_newsroom().post("/beats", body)
+    expect reply.status() == 201 and reply.int_at("area_count") == 2_000
   })
 }
