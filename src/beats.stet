@@ -28,7 +28,9 @@ pub fn add_totals_route(edit router: http.Router<Text>) {
   router.read("GET /beats/:id/totals/:table_id/:year", show_totals)
 }
 
-type BeatAreas = List<AreaId> where 1 <= it.size <= 2_500
+type BeatAreas = List<AreaId>
+  where 1 <= Set.of(it).size <= 2_500, "must have 1 to 2500 different areas"
+
 data Drawing is Json { name: Title, areas: BeatAreas }
 
 // The areas are sorted, so that one territory is always shown the same way.

@@ -14,7 +14,9 @@ pub fn add_routes(edit router: http.Router<Text>) {
   })
 }
 
-type CityAreas = List<AreaId> where 1 <= it.size <= max_areas
+type CityAreas = List<AreaId>
+  where 1 <= Set.of(it).size <= max_areas, "must have 1 to 10000 different areas"
+
 data Declaration is Json { title: Title, areas: CityAreas }
 
 data TableSummary is Json { id: Text, title: Text, years: List<Int> }
