@@ -1,4 +1,4 @@
-import server/scenarios { anonymous }
+import server/scenarios { anonymous, checkpoint, stored_rows, wait }
 import ./newsroom
 
 with scenarios
@@ -49,5 +49,32 @@ test "changing a password takes the old one" {
     expect editor.put("/me/password", right).status() == 200
     expect anonymous().post("/login", `{"name":"editor","password":"something longer"}`).status()
       == 200
+  })
+}
+
+test "a large desk is deleted without holding up other writers" {
+  run_as_written()  // Shorter tests send each of these requests with damaged inputs.
+  set_time_limit(2m)
+  newsroom.with_server(() => {
+    editor = newsroom.open_newsroom()
+    ann = newsroom.hire(editor, "ann")
+    for _ in 0..100 {
+      _ = newsroom.watch(ann, newsroom.draw(ann, "Docks", ["a"]), "count_rising")
+    }
+
+    newsroom.publish(editor, 2019, [("a", 0)])
+    for estimate in 100..=220 { newsroom.publish(editor, 2024, [("a", estimate)]) }
+    expect stored_rows("corrections").size == 12_000
+
+    since = checkpoint()
+    expect editor.delete("/members/{editor.get("/members").text_at("members.1.id")}").status()
+      == 204
+    wait(1m)
+    for name in ["beats", "interests", "leads", "corrections"] {
+      expect stored_rows(name).is_empty()
+    }
+
+    // The store warns of any change of over 10,000 rows.
+    expect not since.was_logged("can make other changes wait")
   })
 }
