@@ -6,7 +6,7 @@ import server/http { Anyone, NoLimit, Request, Response, SignedIn, Staff }
 import server/members
 import server/password_reset
 import server/verbs { Verbs }
-import ./state { State, database, editor_role }
+import ./state { database, editor_role }
 
 pub fn add_routes(edit router: http.Router<Text>) {
   router.write("POST /logout", log_out)
@@ -21,7 +21,10 @@ pub fn add_routes(edit router: http.Router<Text>) {
     group.write("PUT /me/password", change_password)
   })
 
-  members.on_removed(edit router, database, State.remove_member)
+  // A desk can be too large to delete in one change.
+  database.background(edit router, operator => {
+    members.clean_up_removed(operator, database, (state, _, id) => state.remove_some_rows(id))
+  })
 }
 
 data MemberView is Json { id: Text, name: Text, is_editor: Bool, has_joined: Bool }

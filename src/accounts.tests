@@ -78,3 +78,30 @@ test "a large desk is deleted without holding up other writers" {
     expect not since.was_logged("can make other changes wait")
   })
 }
+
+test "whatever fails, and though a reissue comes meanwhile, just the removed desk is deleted" {
+  newsroom.with_server(() => {
+    newsroom.Desk { editor, ann, .. } = newsroom.desk_with_a_lead()
+    for reporter in [ann, ann, editor] {
+      _ = newsroom.watch(reporter, newsroom.draw(reporter, "Docks", ["b"]), "count_rising")
+    }
+
+    member = "/members/{editor.get("/members").text_at("members.1.id")}"
+    reissue = newsroom.release([("a", 100), ("b", 300)])
+    simulate(() => {
+      _ = editor.delete(member)
+      _ = editor.put("/tables/vacancy/releases/2024", reissue)
+    })
+
+    // An editor who got no reply sends each again.
+    expect editor.delete(member).status() is 204 | 404
+    expect editor.put("/tables/vacancy/releases/2024", reissue).status() == 200
+    wait(10m)
+    for name in ["beats", "interests", "leads", "corrections"] {
+      expect stored_rows(name).size == 1
+    }
+
+    inbox = editor.get("/inbox")
+    expect inbox.int_at("leads.size") == 1 and inbox.int_at("corrections.size") == 1
+  })
+}

@@ -121,16 +121,20 @@ pub fn State.remove_beat(edit self, reporter: Str, id: Str) {
   @beats.remove((reporter, id))
 }
 
-// Deletes a removed member's rows. The library calls it as that member.
-pub fn State.remove_member(edit self, edit tx: Tx, _member_id: Str) {
+// Deletes a batch of a removed member's rows, and returns false if there were none left.
+// Corrections go last, since a release can send more of them for as long as there's a beat. The
+// library calls it as that member.
+pub fn State.remove_some_rows(edit self, member: Str) -> Bool {
   claim if is_in_step(old self) { is_in_step(self) }
 
   // A new table won't compile until it's listed here.
   State { tables: _, releases: _, beats: _, interests: _, leads: _, corrections: _ } = self
-  _ = @corrections.remove_range(:under(tx.user_id))
-  _ = @leads.remove_range(:under(tx.user_id))
-  _ = @interests.remove_range(:under(tx.user_id))
-  _ = @beats.remove_range(:under(tx.user_id))
+  if @beats.keys_in(:under(member)).first() is some((_, id)) {
+    @remove_beat(member, id)
+    return true
+  }
+
+  not @corrections.remove_range(:under(member), limit: 1_000).is_empty()
 }
 
 // Whether the leads that could rest on this release, which are its own and the next one's, all cite

@@ -229,7 +229,7 @@ test "a full inbox stops its reporter's redrawing, but never a release" {
 }
 
 test "a removed member's rows are deleted, and nobody else's are" {
-  var state = State {}, tx = saved_state.fake_tx("ann", Moment.epoch())
+  var state = State {}
   for reporter in ["ann", "bo"] {
     add_beat(edit state, reporter, "b")
     add_interest(edit state, reporter, "i")
@@ -237,7 +237,7 @@ test "a removed member's rows are deleted, and nobody else's are" {
     add_correction(edit state, reporter, "c")
   }
 
-  state.remove_member(edit tx, "ann")
+  while state.remove_some_rows("ann") {}
   expect state.beats.all().keys() == [("bo", "b")]
   expect state.interests.all().keys() == [("bo", "i")]
   expect state.leads.all().keys() == [("bo", "i", 2024)]
