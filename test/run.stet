@@ -69,24 +69,71 @@ fn publish(editor: web.Client, year: Int, percent: Int) {
   Console.print("posted {year} in {Clock.monotonic() - began}")
 }
 
-// Adds a reporter who has 100 of the largest beats, and watches the rate in each.
-fn hire(editor: web.Client, name: Str) -> web.Client {
+fn invite(editor: web.Client, name: Str) -> web.Client {
   code = editor.post_json<Invitation>("/members", json.object().put("name", name).finish()).code
   _ = editor.post(
     "/join",
     :json(json.object().put("code", code).put("password", password).finish()),
   )
-  reporter = log_in(name)
+  log_in(name)
+}
+
+fn watch(reporter: web.Client, beat: Created, table_id: Str, kind: Str) {
+  interest = json.object().put("beat_id", beat.id).put("table_id", table_id).put("watch", kind)
+  _ = reporter.post("/interests", :json(interest.finish()))
+}
+
+// Adds a reporter who has 100 of the largest beats, and watches the rate in each.
+fn hire(editor: web.Client, name: Str) -> web.Client {
+  reporter = invite(editor, name)
   city = areas(city_size)
   for number in 0..100 {
     drawing = Drawing { name: "Beat {number}", areas: copy city[number * 75..][..beat_size] }
     beat = reporter.post_json<Created>("/beats", json.encode(drawing))
-    interest =
-      json.object().put("beat_id", beat.id).put("table_id", "vacancy").put("watch", "rate_rising")
-    _ = reporter.post("/interests", :json(interest.finish()))
+    watch(reporter, beat, "vacancy", "rate_rising")
   }
 
   reporter
+}
+
+fn publish_poverty(editor: web.Client, year: Int, area_count: Size, percent: Int) {
+  rows = areas(area_count).map(area => Row {
+    area,
+    estimate: largest_figure / 100 * percent,
+    margin: 1_000_000,
+    base: largest_figure,
+    base_margin: 1_000_000,
+  })
+
+  put(editor, "/tables/poverty/releases/{year}", json.object().put("rows", rows).finish())
+}
+
+// Withdraws two years of leads for 25,000 interests, with the longest corrections that there are.
+fn reissue_to_a_crowd(editor: web.Client) -> List<web.Client> {
+  put(editor, "/tables/poverty", json.encode(Declaration { title: "Poverty", areas: areas(6) }))
+  drawing = json.encode(Drawing { name: "🏠".repeat(120), areas: areas(6) })
+  var crowd = List<web.Client>()
+  for number in 0..250 {
+    reporter = invite(editor, "stringer{number}")
+    for _ in 0..25 {
+      beat = reporter.post_json<Created>("/beats", drawing)
+      for kind in ["count_rising", "count_change", "rate_rising", "rate_change"] {
+        watch(reporter, beat, "poverty", kind)
+      }
+    }
+
+    crowd.push(reporter)
+  }
+
+  for (year, percent) in [(2014, 10), (2019, 50), (2024, 90)] {
+    publish_poverty(editor, year, 6, percent)
+  }
+
+  if crowd[249].get_json<Inbox>("/inbox").leads.size != 100 { panic("the crowd has no leads") }
+
+  // Five of the six areas go missing.
+  publish_poverty(editor, 2019, 1, 50)
+  crowd
 }
 
 fn main() {
@@ -110,6 +157,7 @@ fn main() {
 
   // This revises every lead for 2019, and withdraws every one for 2024.
   publish(editor, 2019, 89)
+  crowd = reissue_to_a_crowd(editor)
 
   // It's all really on the disk.
   _ = exec.stop(server, :kill, 0s)
@@ -123,6 +171,15 @@ fn main() {
     }
 
     if reporter.get_json<Inbox>("/inbox?year=2019").leads.size != 100 { panic("a lead is lost") }
+  }
+
+  for reporter in crowd {
+    for year in [2019, 2024] {
+      inbox = reporter.get_json<Inbox>("/inbox?year={year}")
+      if not inbox.leads.is_empty() or inbox.corrections.is_empty() {
+        panic("a reissue didn't reach the whole crowd")
+      }
+    }
   }
 
   // On Windows, :term is a kill.
