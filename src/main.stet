@@ -50,9 +50,12 @@ fn main() {
     logged_params: ["id", "table_id", "year"],
   }
 
+  // A reissue is saved together with all of its corrections, however many reporters get them.
+  store_options = saved_state.Options { max_change_bytes: system.no_limit }
+
   // Check the settings first, since opening the data may upgrade it, and that can't be undone.
   http_config.validate(host)
-  with saved_state.Store = database.open() {
+  with saved_state.Store = database.open(store_options) {
     members.add_admin_from_env("EDITOR_NAME", "EDITOR_PASSWORD", database, editor_role)
     cores.each(config.core_count(port), _ => {
       http.serve(

@@ -2,6 +2,7 @@
 import error
 import format
 import json { Json }
+import system
 import server/http { Request, Response, SignedIn, Staff }
 import server/saved_state { Tx }
 import server/verbs { Verbs }
@@ -15,8 +16,8 @@ import ./working { ReadingView }
 pub fn add_routes(edit router: http.Router<Text>) {
   router.read("GET /tables/:table_id/releases/:year", show)
 
-  // These check every reporter's leads again, so their work grows with the newsroom.
-  router.with(http.Options { max_body: 4 << 20, cpu: 60s }, group => {
+  // These check every reporter's leads again, so their time and memory grow with the newsroom.
+  router.with(http.Options { max_body: 4 << 20, cpu: 60s, memory: system.no_limit }, group => {
     group.write("PUT /tables/:table_id/releases/:year", post)
     group.write("DELETE /tables/:table_id/releases/:year", retract)
   })
