@@ -24,6 +24,7 @@ pub fn set_release(
 ) {
   claim if is_in_step(old state) { is_in_step(state) }
   claim identical(state.releases.row((table_id, year)), release)
+  claim state.releases.differs_only_at((old state).releases, (table_id, year))
 
   spec was = state
   var cause = Cause.retraction(year)
@@ -102,6 +103,8 @@ fn check_year(
 
 pub fn redraw_beat(edit state: State, edit tx: Tx, reporter: Str, beat_id: Str, beat: Beat) {
   claim if is_in_step(old state) { is_in_step(state) }
+  claim identical(state.beats.row((reporter, beat_id)), some(beat))
+  claim identical(state.interests, (old state).interests)
 
   state.beats.put((reporter, beat_id), beat)
   occasion = Occasion(edit tx, :redrawn_beat)
@@ -121,6 +124,7 @@ pub fn redraw_beat(edit state: State, edit tx: Tx, reporter: Str, beat_id: Str, 
 pub fn add_interest(edit state: State, edit tx: Tx, reporter: Str, id: Str, interest: Interest) {
   require state.beats.has((reporter, interest.beat_id))
   claim if is_in_step(old state) { is_in_step(state) }
+  claim identical(state.interests.row((reporter, id)), some(interest))
 
   state.interests.insert((reporter, id), interest)
   check_interest(edit state, reporter, id, Occasion(edit tx, :redrawn_beat))

@@ -105,6 +105,7 @@ pub fn State.remove_interest(edit self, reporter: Str, id: Str) {
 
 pub fn State.remove_beat(edit self, reporter: Str, id: Str) {
   claim if is_in_step(old self) { is_in_step(self) }
+  claim @beats.row((reporter, id)) is none
 
   keys = @interests.all_with_key(it => it.beat, (reporter, id)).keys()
   for done, (_, interest_id) in keys {
