@@ -101,7 +101,7 @@ fn Lead.margin(self) -> F64 {
   (margin_of(@ours).powi(2) + margin_of(@theirs).powi(2)).sqrt()
 }
 
-// `city` is the table's areas when this was posted.
+// `city` is the year's own areas.
 data Release { posting: Posting, city: List<Text>, issue: Int }
 
 fn Release.citywide(self) -> Sums? {
@@ -184,9 +184,9 @@ fn Model.settle(edit self) {
   }
 }
 
-// Areas that the table doesn't have are left out, and so is a release that then has no rows.
+// Areas that the year doesn't have are left out, and so is a release that then has no rows.
 fn Model.publish(edit self, topic: Topic, year: Int, rows: [Row], citywide: Citywide?) {
-  city = copy @cities[topic]
+  city = copy (@releases.get((topic, year))?.city else @cities[topic])
   posting = Posting {
     rows: rows.filter(row => city.has(row.area)).sorted_by(row => row.area[..]),
     citywide,

@@ -130,6 +130,11 @@ fn save(
       })
   }
 
+  // A posted year neither gains nor loses an area, however its table has been declared since.
+  claim if succeeds and (old state).releases.row((table_id, year)) is some(before) {
+    every area: AreaId { result.rows.has(area) == before.rows.has(area) }
+  }
+
   city = error.found(state.tables.get(table_id)).areas
   rows = rows_of(posting.rows, city.value)
   citywide_rate = match posting.citywide {
