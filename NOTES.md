@@ -2,7 +2,6 @@
 
 ## Open questions
 - **How large can the newsroom be?** Nothing limits how many reporters an editor invites, or how many corrections reissues leave waiting. So a reissue's work grows with the newsroom, and with hundreds of full desks or too little memory it's refused, which leaves the old leads standing. README.md has the measurements. If you want a fixed ceiling, it should be on members.
-- **Should each year keep its own areas?** A table has one list, and a reissue is checked against today's. So once tracts are redrawn, an earlier year's reissue is refused for its old tracts. And if the city has gained one, that year loses its citywide rate, and the leads against it, even if the figures are the same. The editor has to declare the old areas, reissue, and declare the new ones again. The alternative is for a reissue to keep its year's areas, but then a list that was wrong needs another way to be mended.
 - **Should `citywide` be checked against the rows?** It's taken as posted, even if it's smaller than one of its areas, so a dropped digit can give every beat a false gap. It isn't refused because tracts can cross the city's limits.
 - **Should a reissue of an earlier year give new leads for that year?** It corrects those that were offered, but a difference that only now becomes real isn't sent unless it's in the newest release.
 - **Should issue numbers go on after a retraction?** They start again, so "issue 1 of 2024" can have meant two sets of figures.
@@ -19,14 +18,15 @@
 5. A lead of mine is never withdrawn, nor its figures changed, without a correction that tells me.
 6. A real difference that I asked to watch, in a table's newest release, does reach my inbox.
 7. Only an editor posts figures, and nobody else sees or changes my beats, interests or inbox, or learns of them from a count, an id or a refusal.
+8. A posted year's areas never change unless an editor asks for that, or retracts it.
 
 ## Other rules
 - Estimates are counts from 0 to 100 billion. Medians and other figures that can't be added don't belong in a table. The Bureau's negative codes are refused, so post null for a missing figure, and 0 for a controlled estimate's margin.
 - An estimate without its margin is missing. So is an area that a release leaves out, or that a beat names and the table doesn't have.
-- A release is refused if it lists an area twice, lists one that isn't the table's, or has an estimate over its base. A beat's or a table's repeated area just counts once, in its totals and toward its limit.
+- A release is refused if it lists an area twice, lists one that isn't the year's, or has an estimate over its base. A beat's or a table's repeated area just counts once, in its totals and toward its limit.
 - An area's code is 1 to 64 letters, digits, dots, hyphens or underscores, and case matters. A table's id is 1 to 64 lower-case letters, digits, hyphens or underscores. A year has four digits, and a title or a beat's name up to 120 characters.
-- A reissue replaces the whole release. Posting the same figures again makes no new issue, unless the table has gained or lost areas. A year that's retracted and posted again starts from issue 1.
-- Declaring a table again changes its title everywhere, with no correction. Its new areas apply only to what's posted afterward, including reissues of earlier years. A table can't be deleted.
+- A reissue replaces the whole release. Posting the same figures again makes no new issue. A year that's retracted and posted again starts from issue 1.
+- Declaring a table again changes its title everywhere, with no correction. Its new areas apply only to a year's first posting, or its first after a retraction. A table can't be deleted.
 - Only a table's newest release gives new leads, and a new interest is tried on it at once. Earlier years' leads leave the plain inbox, but stay under `?year=` and are still corrected.
 - Filling in a year between two releases makes it the later one's baseline, which revises or withdraws that one's leads.
 - A lead with no margin at all has no `strength`, and ranks first. A tie goes to the older interest.

@@ -66,6 +66,10 @@ fn rows_of(posted: [AreaRow], city: Areas) -> Rows {
     }
   }
 
+  claim if succeeds {
+    every area: AreaId { result.has(area) == city.has(area) }
+  }
+
   var rows = Map<AreaId, Row>()
   for index, row in posted {
     if not city.has(row.area) {
@@ -111,6 +115,18 @@ fn post(
   })
 }
 
+// The areas that a posting is checked against, and that its citywide rate is added up over.
+fn areas_for(previous: Frozen<Release>?, declared: Areas) -> Areas {
+  claim every area: AreaId {
+    result.has(area) == match previous {
+      some(release) => release.rows.has(area)
+      none => declared.has(area)
+    }
+  }
+
+  if previous is some(release) { Set.of(release.rows.keys()) } else { declared }
+}
+
 fn save(
   edit state: State,
   edit tx: Tx,
@@ -119,30 +135,32 @@ fn save(
   posting: Posting,
 ) -> Frozen<Release> {
   // The saved rows are the posted ones. The citywide rate is the city's own if that was posted, and
-  // is otherwise worked out from all of the table's areas.
-  claim if succeeds {
-    state.tables.row(table_id) is some(declared)
-      and state.releases.row((table_id, year)) is some(saved)
-      and saved.rows == rows_of(posting.rows, declared.areas.value)
+  // is otherwise worked out from all of the year's areas.
+  claim if succeeds { state.tables.row(table_id) is not none }
+  claim if succeeds and state.tables.row(table_id) is some(declared) {
+    areas = areas_for((old state).releases.row((table_id, year)), declared.areas.value)
+    state.releases.row((table_id, year)) is some(saved)
+      and saved.rows == rows_of(posting.rows, areas)
       and known(saved.citywide_rate) == known(match posting.citywide {
         some(own) => published_rate(own)
-        none => reading_of(rows_of(posting.rows, declared.areas.value), declared.areas.value, :rate)
+        none => reading_of(rows_of(posting.rows, areas), areas, :rate)
       })
   }
 
   // A posted year neither gains nor loses an area, however its table has been declared since.
   claim if succeeds and (old state).releases.row((table_id, year)) is some(before) {
-    every area: AreaId { result.rows.has(area) == before.rows.has(area) }
-  }
-
-  city = error.found(state.tables.get(table_id)).areas
-  rows = rows_of(posting.rows, city.value)
-  citywide_rate = match posting.citywide {
-    some(citywide) => published_rate(citywide)
-    none => reading_of(rows, city.value, :rate)
+    state.releases.row((table_id, year)) is some(saved)
+      and every area: AreaId { saved.rows.has(area) == before.rows.has(area) }
   }
 
   previous = state.releases.get((table_id, year))
+  city = areas_for(previous, error.found(state.tables.get(table_id)).areas.value)
+  rows = rows_of(posting.rows, city)
+  citywide_rate = match posting.citywide {
+    some(citywide) => published_rate(citywide)
+    none => reading_of(rows, city, :rate)
+  }
+
   if previous is some(same) and has_figures(same.value, rows, citywide_rate) { return same }
 
   issue = (previous?.issue else 0) + 1
@@ -156,7 +174,7 @@ spec fn known(reading: Reading) -> Quantity? {
 }
 
 // A city that lacks a figure names a few such areas. Which ones depends on the order that they were
-// declared in, so that isn't compared.
+// listed in, so that isn't compared.
 fn has_figures(release: Release, rows: Rows, citywide_rate: Reading) -> Bool {
   release.rows == rows and match (release.citywide_rate, citywide_rate) {
     (:unknown(:missing(_)), :unknown(:missing(_))) => true

@@ -23,7 +23,8 @@ pub data CensusTable { title: Title, areas: Frozen<Areas> }
 
 pub type Year = Int where 1000 <= it <= 9999
 
-// One year's figures. `issue` starts at 1, and goes up with each reissue.
+// One year's figures. `issue` starts at 1, and goes up with each reissue. `rows` has a row for each
+// of the year's areas, even one that wasn't posted.
 pub data Release { issue: Int, posted_at: Moment, rows: Rows, citywide_rate: Reading }
 
 pub data Beat { name: Title, areas: Frozen<Areas> }
