@@ -25,7 +25,7 @@
 - An estimate without its margin is missing. So is an area that a release leaves out, or that a beat names and the table doesn't have.
 - A release is refused if it lists an area twice, lists one that isn't the year's, or has an estimate over its base. A beat's or a table's repeated area just counts once, in its totals and toward its limit.
 - An area's code is 1 to 64 letters, digits, dots, hyphens or underscores, and case matters. A table's id is 1 to 64 lower-case letters, digits, hyphens or underscores. A year has four digits, and a title or a beat's name up to 120 characters.
-- A reissue replaces the whole release. Posting the same figures again makes no new issue. A year that's retracted and posted again starts from issue 1.
+- A reissue replaces the whole release. Posting the same figures again makes no new issue, unless `use_table_areas` changes the year's areas. A year that's retracted and posted again starts from issue 1.
 - Declaring a table again changes its title everywhere, with no correction. Its new areas apply only to a year's first posting, or its first after a retraction. A table can't be deleted.
 - Only a table's newest release gives new leads, and a new interest is tried on it at once. Earlier years' leads leave the plain inbox, but stay under `?year=` and are still corrected.
 - Filling in a year between two releases makes it the later one's baseline, which revises or withdraws that one's leads.

@@ -21,7 +21,7 @@ type Step =
   | declare(Topic, [Area; 4])
   | publish(Topic, Year, [Roll; 4], citywide: Roll?)
   | reissue_one(Topic, Year, Area, Roll)
-  | post_again(Topic, Year)
+  | post_again(Topic, Year, use_table_areas: Bool)
   | retract(Topic, Year)
   | draw(Reporter, Slot, [Area; 2])
   | delete_beat(Reporter, Slot)
@@ -31,7 +31,7 @@ type Step =
 
 data Row is Json { area: Text, estimate: Int?, margin: Int?, base: Int?, base_margin: Int? }
 data Citywide is Json { estimate: Int, margin: Int, base: Int, base_margin: Int }
-data Posting is Json { rows: List<Row>, citywide: Citywide? }
+data Posting is Json { rows: List<Row>, citywide: Citywide?, use_table_areas: Bool = false }
 
 const codes: List<Text> = ["a", "b", "c", "d"]
 
@@ -184,12 +184,20 @@ fn Model.settle(edit self) {
   }
 }
 
-// Areas that the year doesn't have are left out, and so is a release that then has no rows.
-fn Model.publish(edit self, topic: Topic, year: Int, rows: [Row], citywide: Citywide?) {
-  city = copy (@releases.get((topic, year))?.city else @cities[topic])
-  posting = Posting {
-    rows: rows.filter(row => city.has(row.area)).sorted_by(row => row.area[..]),
-    citywide,
+// If it's refused for areas that the year doesn't have, it's posted again with any other rows.
+fn Model.publish(edit self, topic: Topic, year: Int, take wanted: Posting) {
+  path = "/tables/{topic.name}/releases/{year}"
+  var city = copy @cities[topic], posting = wanted
+  if @releases.get((topic, year)) is some(before) and not posting.use_table_areas {
+    city = before.city
+  }
+
+  posting.rows.sort_by(row => row.area[..])
+  if posting.rows.find_where(row => not city.has(row.area)) is some(index) {
+    refusal = @editor.put(path, json.encode(posting))
+    expect refusal.status() == 400 and refusal.text_at("field") == "rows[{index}].area"
+    expect refusal.contains("use_table_areas") == @cities[topic].has(posting.rows[index].area)
+    posting.rows.retain(row => city.has(row.area))
   }
 
   if posting.rows.is_empty() { return }
@@ -204,7 +212,7 @@ fn Model.publish(edit self, topic: Topic, year: Int, rows: [Row], citywide: City
     status = 200
   }
 
-  reply = @editor.put("/tables/{topic.name}/releases/{year}", json.encode(posting))
+  reply = @editor.put(path, json.encode(posting))
   expect reply.status() == status and reply.int_at("issue") == release.issue
   @releases[(topic, year)] = release
 }
@@ -257,17 +265,17 @@ fn Model.take_step(edit self, step: Step) {
     }
     :publish(topic, year, rolls, citywide) => {
       rows = List.filled_by(4, area => row_of(area, rolls[area])).filter_map(row => row)
-      @publish(topic, year, rows, citywide.map(citywide_of))
+      @publish(topic, year, Posting { rows, citywide: citywide.map(citywide_of) })
     }
     :reissue_one(topic, year, area, roll) => {
       var posting = copy (@releases.get((topic, year)) else return).posting
       posting.rows.retain(row => row.area != codes[area])
       if row_of(area, roll) is some(row) { posting.rows.push(row) }
-      @publish(topic, year, posting.rows, posting.citywide)
+      @publish(topic, year, Posting { ..posting, use_table_areas: false })
     }
-    :post_again(topic, year) => {
+    :post_again(topic, year, use_table_areas) => {
       posting = copy (@releases.get((topic, year)) else return).posting
-      @publish(topic, year, posting.rows, posting.citywide)
+      @publish(topic, year, Posting { ..posting, use_table_areas })
     }
     :retract(topic, year) => {
       status = if @releases.swap_remove((topic, year)) is none { 404 } else { 204 }
@@ -438,7 +446,7 @@ fn any_step(edit rng: random.Rng) -> Step {
     0..=8 => :publish(topic, year, rolls, none)
     9..=11 => :publish(topic, year, rolls, rng.below(2_560))
     12..=16 => :reissue_one(topic, year, areas[0], rolls[0])
-    17..=18 => :post_again(topic, year)
+    17..=18 => :post_again(topic, year, rolls[0] % 2 == 0)
     19..=22 => :retract(topic, year)
     23 => :declare(topic, areas)
     24 => :declare(topic, [3, 2, 1, 0])

@@ -78,3 +78,31 @@ test "the same figures withdraw nothing after the table gains an area" {
     expect inbox.int_at("leads.size") == 1 and inbox.int_at("corrections.size") == 0
   })
 }
+
+test "a year takes the table's areas when the editor asks, and keeps those" {
+  with_server(() => {
+    Newsroom { editor, ann } = open()
+    _ = post(editor, 2019, first_figures)
+    declare(editor, ["101", "102", "103"])
+
+    three: [(Str, Int)] = [("101", 200), ("102", 40), ("103", 60)]
+    refusal = post(editor, 2019, three)
+    expect refusal.status() == 400 and refusal.text_at("field") == "rows[2].area"
+    expect refusal.text_at("message").contains("use_table_areas")
+
+    expect outcome(post(editor, 2019, three, `,"use_table_areas":true`)) == "200, issue 2, 10%"
+    expect ann.get("/inbox").text_at("corrections.0.kind") == "revised"
+    expect outcome(post(editor, 2019, three)) == "200, issue 2, 10%"
+  })
+}
+
+test "a year takes the table's areas after a retraction" {
+  with_server(() => {
+    Newsroom { editor, .. } = open()
+    _ = post(editor, 2019, first_figures)
+    declare(editor, ["101", "103"])
+    expect editor.delete("/tables/vacancy/releases/2019").status() == 204
+    expect post(editor, 2019, first_figures).text_at("field") == "rows[1].area"
+    expect post(editor, 2019, [("101", 200), ("103", 60)]).status() == 201
+  })
+}

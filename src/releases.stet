@@ -31,7 +31,9 @@ pub AreaRow is Json
 data Citywide is Json { estimate: Count, margin: Count, base: Count, base_margin: Count }
 
 type PostedRows = List<AreaRow> where 1 <= it.size <= max_areas
-data Posting is Json { rows: PostedRows, citywide: Citywide? }
+
+// `use_table_areas` mends a year that was posted under a wrong list of areas.
+data Posting is Json { rows: PostedRows, citywide: Citywide?, use_table_areas: Bool = false }
 
 data Receipt is Json { year: Int, issue: Int, citywide_rate: ReadingView }
 
@@ -55,7 +57,8 @@ fn check_base(row: Row, field: Str) {
 }
 
 // Returns a row for every area of the city. One that wasn't posted has all of its figures missing.
-fn rows_of(posted: [AreaRow], city: Areas) -> Rows {
+// `declared` is the table's areas today, and only chooses the words of a refusal.
+fn rows_of(posted: [AreaRow], city: Areas, declared: Areas) -> Rows {
   claim if succeeds {
     every row in posted { result.get(row.area) == row.figures.value }
   }
@@ -73,7 +76,14 @@ fn rows_of(posted: [AreaRow], city: Areas) -> Rows {
   var rows = Map<AreaId, Row>()
   for index, row in posted {
     if not city.has(row.area) {
-      fail invalid("rows[{index}].area", "isn't one of the table's areas")
+      fail invalid(
+        "rows[{index}].area",
+        if declared.has(row.area) {
+          "isn't one of this year's areas. To give the year the table's, set use_table_areas to true"
+        } else {
+          "isn't one of the table's areas"
+        },
+      )
     }
 
     if rows.has(row.area) { fail invalid("rows[{index}].area", "is listed twice") }
@@ -116,15 +126,9 @@ fn post(
 }
 
 // The areas that a posting is checked against, and that its citywide rate is added up over.
-fn areas_for(previous: Frozen<Release>?, declared: Areas) -> Areas {
-  claim every area: AreaId {
-    result.has(area) == match previous {
-      some(release) => release.rows.has(area)
-      none => declared.has(area)
-    }
-  }
-
-  if previous is some(release) { Set.of(release.rows.keys()) } else { declared }
+fn areas_for(posting: Posting, previous: Frozen<Release>?, declared: Areas) -> Areas {
+  if posting.use_table_areas { return declared }
+  Set.of((previous else return declared).rows.keys())
 }
 
 fn save(
@@ -138,24 +142,31 @@ fn save(
   // is otherwise worked out from all of the year's areas.
   claim if succeeds { state.tables.row(table_id) is not none }
   claim if succeeds and state.tables.row(table_id) is some(declared) {
-    areas = areas_for((old state).releases.row((table_id, year)), declared.areas.value)
+    areas = areas_for(posting, (old state).releases.row((table_id, year)), declared.areas.value)
+    rows = rows_of(posting.rows, areas, declared.areas.value)
     state.releases.row((table_id, year)) is some(saved)
-      and saved.rows == rows_of(posting.rows, areas)
+      and saved.rows == rows
       and known(saved.citywide_rate) == known(match posting.citywide {
         some(own) => published_rate(own)
-        none => reading_of(rows_of(posting.rows, areas), areas, :rate)
+        none => reading_of(rows, areas, :rate)
       })
   }
 
-  // A posted year neither gains nor loses an area, however its table has been declared since.
-  claim if succeeds and (old state).releases.row((table_id, year)) is some(before) {
-    state.releases.row((table_id, year)) is some(saved)
-      and every area: AreaId { saved.rows.has(area) == before.rows.has(area) }
+  // A posted year neither gains nor loses an area, however its table has been declared since,
+  // unless the editor asks. Then it has just the table's areas, as a new year does.
+  claim if succeeds and state.releases.row((table_id, year)) is some(saved) {
+    every area: AreaId {
+      saved.rows.has(area) == match (old state).releases.row((table_id, year)) {
+        some(before) if not posting.use_table_areas => before.rows.has(area)
+        else => state.tables.row(table_id) is some(declared) and declared.areas.has(area)
+      }
+    }
   }
 
+  declared = error.found(state.tables.get(table_id)).areas
   previous = state.releases.get((table_id, year))
-  city = areas_for(previous, error.found(state.tables.get(table_id)).areas.value)
-  rows = rows_of(posting.rows, city)
+  city = areas_for(posting, previous, declared.value)
+  rows = rows_of(posting.rows, city, declared.value)
   citywide_rate = match posting.citywide {
     some(citywide) => published_rate(citywide)
     none => reading_of(rows, city, :rate)

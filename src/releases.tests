@@ -69,5 +69,8 @@ test "the same figures make no new issue after the table's areas are reordered" 
     publish(editor, 2024, [("a", 10)])
     _ = editor.put("/tables/vacancy", `{"title":"Vacant homes","areas":["c","b","a"]}`)
     expect editor.put(path, release([("a", 10)])).int_at("issue") == 1
+
+    taking_areas = release([("a", 10)]).replace("]}", `],"use_table_areas":true}`)
+    expect editor.put(path, taking_areas).int_at("issue") == 1
   })
 }
