@@ -88,6 +88,13 @@ pub fn of_leads(inbox: Reply, field: Str) -> List<Text> {
   found
 }
 
+// The whole numbers in a refusal's message.
+pub fn numbers_in(refusal: Reply) -> List<Int> {
+  refusal.text_at("message").words().filter_map(word => word.trim_chars(punctuation).to_int())
+}
+
+const punctuation = ascii_set(".,")
+
 pub data Desk { editor: TestClient, ann: TestClient, beat: Text, interest: Text }
 
 // Ann covers the areas a and b, and has a lead that their vacancy rose from 8% in 2019 to 15% in

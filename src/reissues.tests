@@ -106,3 +106,57 @@ test "a year takes the table's areas after a retraction" {
     expect post(editor, 2019, [("101", 200), ("103", 60)]).status() == 201
   })
 }
+
+fn citywide(estimate: Int, base: Int, more: Str = "") -> Text {
+  figures = "\"estimate\":{estimate},\"margin\":10,\"base\":{base},\"base_margin\":0"
+  ",\"citywide\":\{{figures}{more}}"
+}
+
+const confirmed = `,"confirmed":true`
+
+// Both areas stand at 10%.
+const level: [(Str, Int)] = [("101", 100), ("102", 100)]
+
+test "a citywide figure that's under half or over twice its rows' sum is refused" {
+  with_server(() => {
+    Newsroom { editor, ann } = open()
+    for (estimate, base, field, given, sum) in [
+      (20, 2_000, "estimate", 20, 200),
+      (99, 2_000, "estimate", 99, 200),
+      (401, 2_000, "estimate", 401, 200),
+      (200, 20_000, "base", 20_000, 2_000),
+      (20, 20_000, "estimate", 20, 200),
+      // These are over their base as well.
+      (20_000, 2_000, "estimate", 20_000, 200),
+      (200, 20, "base", 20, 2_000),
+    ] {
+      refusal = post(editor, 2024, level, citywide(estimate, base))
+      expect refusal.status() == 400 and refusal.text_at("field") == "citywide.{field}"
+      numbers = newsroom.numbers_in(refusal)
+      expect numbers.has(given) and numbers.has(sum)
+    }
+
+    expect editor.get("/tables/vacancy/releases/2024").status() == 404
+    expect ann.get("/inbox").body == `{"corrections":[],"leads":[]}`
+    expect post(editor, 2024, level, citywide(100, 2_000)).status() == 201
+    expect post(editor, 2024, level, citywide(400, 2_000)).status() == 200
+  })
+}
+
+test "a confirmed citywide figure is taken as it's posted" {
+  with_server(() => {
+    Newsroom { editor, ann } = open()
+    expect outcome(post(editor, 2024, level, citywide(20, 2_000, confirmed))) == "201, issue 1, 1%"
+    expect ann.get("/inbox").text_at("leads.0.summary")
+      == "Vacant homes in Eastside stood at 10% in 2024, above the citywide 1%."
+
+    expect post(editor, 2024, level[..1], citywide(201, 2_000)).status() == 400
+    expect outcome(post(editor, 2024, level[..1], citywide(200, 2_000))) == "200, issue 2, 10%"
+    inbox = ann.get("/inbox")
+    expect inbox.int_at("leads.size") == 0 and inbox.text_at("corrections.0.kind") == "withdrawn"
+
+    // Confirming makes no new issue, and doesn't let an estimate be over its base.
+    expect post(editor, 2024, level[..1], citywide(200, 2_000, confirmed)).int_at("issue") == 2
+    expect post(editor, 2024, level, citywide(200, 20, confirmed)).status() == 400
+  })
+}
