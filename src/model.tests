@@ -30,7 +30,15 @@ type Step =
   | crash
 
 data Row is Json { area: Text, estimate: Int?, margin: Int?, base: Int?, base_margin: Int? }
-data Citywide is Json { estimate: Int, margin: Int, base: Int, base_margin: Int }
+
+data Citywide is Json {
+  estimate: Int,
+  margin: Int,
+  base: Int,
+  base_margin: Int,
+  confirmed: Bool = false,
+}
+
 data Posting is Json { rows: List<Row>, citywide: Citywide?, use_table_areas: Bool = false }
 
 const codes: List<Text> = ["a", "b", "c", "d"]
@@ -184,7 +192,8 @@ fn Model.settle(edit self) {
   }
 }
 
-// If it's refused for areas that the year doesn't have, it's posted again with any other rows.
+// If it's refused for areas that the year doesn't have, it's posted again with any other rows. If
+// it's refused for a citywide figure, that's confirmed.
 fn Model.publish(edit self, topic: Topic, year: Int, take wanted: Posting) {
   path = "/tables/{topic.name}/releases/{year}"
   var city = copy @cities[topic], posting = wanted
@@ -202,6 +211,14 @@ fn Model.publish(edit self, topic: Topic, year: Int, take wanted: Posting) {
 
   if posting.rows.is_empty() { return }
 
+  var sent = copy posting
+  if posting.citywide is some(own) and first_slip(own, posting.rows) is some((field, typed, sum)) {
+    refusal = @editor.put(path, json.encode(posting))
+    expect refusal.status() == 400 and refusal.text_at("field") == field
+    expect newsroom.numbers_in(refusal) == [typed, sum]
+    sent.citywide = Citywide { ..own, confirmed: true }
+  }
+
   var release = Release { posting, city, issue: 1 }, status = 201
   if @releases.get((topic, year)) is some(before) {
     is_same = before.posting.rows == posting.rows
@@ -212,9 +229,24 @@ fn Model.publish(edit self, topic: Topic, year: Int, take wanted: Posting) {
     status = 200
   }
 
-  reply = @editor.put(path, json.encode(posting))
+  reply = @editor.put(path, json.encode(sent))
   expect reply.status() == status and reply.int_at("issue") == release.issue
   @releases[(topic, year)] = release
+}
+
+// The first citywide field that's too far from the rows, with its number and their sum.
+fn first_slip(own: Citywide, rows: [Row]) -> (Text, Int, Int)? {
+  for (field, typed, given) in [
+    ("estimate", own.estimate, rows.filter_map(row => row.estimate)),
+    ("base", own.base, rows.filter_map(row => row.base)),
+  ] {
+    sum = F64(given.sum())
+    if not given.is_empty() and (F64(typed) < sum / 2.0 or F64(typed) > sum * 2.0) {
+      return ("citywide.{field}", typed, given.sum())
+    }
+  }
+
+  none
 }
 
 // Whether a city without a rate has a base of zero, as opposed to a missing figure.

@@ -28,7 +28,14 @@ pub data AreaRow { area: AreaId, figures: format.Flat<Row> }
 pub AreaRow is Json
 
 // The city's own published figures, which usually have a narrower margin than the sum of its areas.
-data Citywide is Json { estimate: Count, margin: Count, base: Count, base_margin: Count }
+// `confirmed` says that they're right, however far they are from that sum.
+data Citywide is Json {
+  estimate: Count,
+  margin: Count,
+  base: Count,
+  base_margin: Count,
+  confirmed: Bool = false,
+}
 
 type PostedRows = List<AreaRow> where 1 <= it.size <= max_areas
 
@@ -106,7 +113,7 @@ fn published_rate(citywide: Citywide) -> Reading {
       and total.squared_margin == citywide.base_margin * citywide.base_margin
   }
 
-  Citywide { estimate, margin, base, base_margin } = citywide
+  Citywide { estimate, margin, base, base_margin, .. } = citywide
   row = Row { estimate, margin, base, base_margin }
   check_base(row, "citywide")
   reading_of(Map.of_pairs([("city", row)]), Set.of(["city"]), :rate)
@@ -163,6 +170,12 @@ fn save(
     }
   }
 
+  // No beat is set against a city that its own rows belie, unless the editor has confirmed it.
+  claim if succeeds and posting.citywide is some(own) and not own.confirmed {
+    is_near_sum(own.estimate, posting.rows.map(row => row.figures.value.estimate))
+      and is_near_sum(own.base, posting.rows.map(row => row.figures.value.base))
+  }
+
   declared = error.found(state.tables.get(table_id)).areas
   previous = state.releases.get((table_id, year))
   city = areas_for(posting, previous, declared.value)
@@ -178,6 +191,12 @@ fn save(
   release = Frozen.of(Release { issue, posted_at: tx.now, rows, citywide_rate })
   delivery.set_release(edit state, edit tx, table_id, year, release)
   release
+}
+
+// Whether a figure is from half to twice the sum of the parts that are given, or none is.
+spec fn is_near_sum(figure: Int, parts: [Count?]) -> Bool {
+  sum = parts.sum(part => part else 0)
+  (sum <= 2 * figure and figure <= 2 * sum) or every part in parts { part is none }
 }
 
 spec fn known(reading: Reading) -> Quantity? {
