@@ -2,7 +2,6 @@
 
 ## Open questions
 - **How large can the newsroom be?** Nothing limits how many reporters an editor invites, or how many corrections reissues leave waiting. So a reissue's work grows with the newsroom, and with hundreds of full desks or too little memory it's refused, which leaves the old leads standing. README.md has the measurements. If you want a fixed ceiling, it should be on members.
-- **Should `citywide` be checked against the rows?** It's taken as posted, even if it's smaller than one of its areas, so a dropped digit can give every beat a false gap. It isn't refused because tracts can cross the city's limits.
 - **Should a reissue of an earlier year give new leads for that year?** It corrects those that were offered, but a difference that only now becomes real isn't sent unless it's in the newest release.
 - **Should issue numbers go on after a retraction?** They start again, so "issue 1 of 2024" can have meant two sets of figures.
 - **What happens when an editor leaves, or a password is forgotten?** An editor can't be removed, so one who has left can still post figures and remove reporters. A reporter who forgets their password has to be removed and invited again, and loses their desk. Letting an editor reset it would let them read that desk.
@@ -24,6 +23,7 @@
 - Estimates are counts from 0 to 100 billion. Medians and other figures that can't be added don't belong in a table. The Bureau's negative codes are refused, so post null for a missing figure, and 0 for a controlled estimate's margin.
 - An estimate without its margin is missing. So is an area that a release leaves out, or that a beat names and the table doesn't have.
 - A release is refused if it lists an area twice, lists one that isn't the year's, or has an estimate over its base. A beat's or a table's repeated area just counts once, in its totals and toward its limit.
+- The check of a `citywide` figure adds up every row that gives that figure, even without its margin. It applies to each posting, so figures that needed `confirmed` need it when they're posted again.
 - An area's code is 1 to 64 letters, digits, dots, hyphens or underscores, and case matters. A table's id is 1 to 64 lower-case letters, digits, hyphens or underscores. A year has four digits, and a title or a beat's name up to 120 characters.
 - A reissue replaces the whole release. Posting the same figures again makes no new issue, unless `use_table_areas` changes the year's areas. A year that's retracted and posted again starts from issue 1.
 - Declaring a table again changes its title everywhere, with no correction. Its new areas apply only to a year's first posting, or its first after a retraction. A table can't be deleted.

@@ -160,3 +160,18 @@ test "a confirmed citywide figure is taken as it's posted" {
     expect post(editor, 2024, level, citywide(200, 20, confirmed)).status() == 400
   })
 }
+
+test "a citywide figure is checked against just the rows that give it, margin or not" {
+  with_server(() => {
+    Newsroom { editor, .. } = open()
+    for (row, estimate, status) in [
+      (`{"area":"101","estimate":10}`, 21, 400),
+      (`{"area":"101","estimate":0,"margin":0}`, 1, 400),
+      (`{"area":"101","estimate":10}`, 20, 201),
+      (`{"area":"101","base":5000}`, 4_000, 200),
+    ] {
+      body = "\{\"rows\":[{row}]{citywide(estimate, 5_000)}}"
+      expect editor.put("/tables/vacancy/releases/2024", body).status() == status
+    }
+  })
+}

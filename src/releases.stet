@@ -103,6 +103,20 @@ fn rows_of(posted: [AreaRow], city: Areas, declared: Areas) -> Rows {
   rows
 }
 
+// Catches a dropped or an extra digit in a citywide figure. `parts` has what each row gives for it.
+fn check_sum(figure: Count, parts: [Count?], field: Str) {
+  claim succeeds == is_near_sum(figure, parts)
+
+  if parts.all(part => part is none) { return }
+  sum = parts.sum(part => Int(part else 0))
+  if 2 * figure < sum or figure > 2 * sum {
+    fail invalid(
+      field,
+      "is {figure}, which is under half or over twice the rows' sum of {sum}. If it's right, set confirmed to true",
+    )
+  }
+}
+
 fn published_rate(citywide: Citywide) -> Reading {
   claim if succeeds { (result is :known(_)) == (citywide.base > 0) }
   claim if succeeds and result is :known(rate) {
@@ -180,6 +194,15 @@ fn save(
   previous = state.releases.get((table_id, year))
   city = areas_for(posting, previous, declared.value)
   rows = rows_of(posting.rows, city, declared.value)
+  if posting.citywide is some(own) and not own.confirmed {
+    check_sum(
+      own.estimate,
+      posting.rows.map(row => row.figures.value.estimate),
+      "citywide.estimate",
+    )
+    check_sum(own.base, posting.rows.map(row => row.figures.value.base), "citywide.base")
+  }
+
   citywide_rate = match posting.citywide {
     some(citywide) => published_rate(citywide)
     none => reading_of(rows, city, :rate)
