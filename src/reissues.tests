@@ -175,3 +175,23 @@ test "a citywide figure is checked against just the rows that give it, margin or
     }
   })
 }
+
+test "a year's issue numbers go on after a retraction" {
+  with_server(() => {
+    Newsroom { editor, ann } = open()
+    _ = post(editor, 2019, first_figures)
+    _ = post(editor, 2019, [("101", 210), ("102", 40)])
+    expect editor.delete("/tables/vacancy/releases/2019").status() == 204
+    start([])
+
+    expect outcome(post(editor, 2019, [("101", 300), ("102", 40)])) == "201, issue 3, 17%"
+    inbox = ann.get("/inbox")
+    expect inbox.text_at("leads.0.summary")
+      == "Vacant homes in Eastside stood at 30% in 2019, above the citywide 17%."
+    expect inbox.int_at("leads.0.issue") == 3 and inbox.int_at("corrections.0.now.issue") == 3
+    expect inbox.text_at("corrections.0.kind") == "reinstated"
+    expect inbox.text_at("corrections.0.cause") == "Issue 3 of the 2019 release was posted."
+
+    expect post(editor, 2024, first_figures).int_at("issue") == 1
+  })
+}
