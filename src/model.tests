@@ -129,6 +129,7 @@ type Model {
   reporters: List<TestClient>,
   cities: Map<Topic, List<Text>> = Map(),
   releases: Map<(Topic, Int), Release> = Map(),
+  issue_counts: Map<(Topic, Int), Int> = Map(),  // how many each year has ever had
   beats: Map<(Reporter, Int), Beat> = Map(),
   interests: List<Interest> = [],  // oldest first
   corrections: List<(Reporter, Text)> = [],
@@ -219,18 +220,20 @@ fn Model.publish(edit self, topic: Topic, year: Int, take wanted: Posting) {
     sent.citywide = Citywide { ..own, confirmed: true }
   }
 
-  var release = Release { posting, city, issue: 1 }, status = 201
+  unused_issue = (@issue_counts.get((topic, year)) else 0) + 1
+  var release = Release { posting, city, issue: unused_issue }, status = 201
   if @releases.get((topic, year)) is some(before) {
     is_same = before.posting.rows == posting.rows
       and Set.of(before.city) == Set.of(city)
       and before.citywide() == release.citywide()
       and (release.citywide() is not none or has_no_base(before) == has_no_base(release))
-    release.issue = before.issue + if is_same { 0 } else { 1 }
+    if is_same { release.issue = before.issue }
     status = 200
   }
 
   reply = @editor.put(path, json.encode(sent))
   expect reply.status() == status and reply.int_at("issue") == release.issue
+  if release.issue == unused_issue { @issue_counts.increment((topic, year)) }
   @releases[(topic, year)] = release
 }
 
