@@ -3,7 +3,6 @@
 ## Open questions
 - **How large can the newsroom be?** Nothing limits how many reporters an editor invites, or how many corrections reissues leave waiting. So a reissue's work grows with the newsroom, and with hundreds of full desks or too little memory it's refused, which leaves the old leads standing. README.md has the measurements. If you want a fixed ceiling, it should be on members.
 - **Should a reissue of an earlier year give new leads for that year?** It corrects those that were offered, but a difference that only now becomes real isn't sent unless it's in the newest release.
-- **Should issue numbers go on after a retraction?** They start again, so "issue 1 of 2024" can have meant two sets of figures.
 - **What happens when an editor leaves, or a password is forgotten?** An editor can't be removed, so one who has left can still post figures and remove reporters. A reporter who forgets their password has to be removed and invited again, and loses their desk. Letting an editor reset it would let them read that desk.
 - **Which margin does a rate get?** The spec only says "the root of their summed squares". A rate gets the Census Bureau's formula for a ratio, which is such a root. Its formula for a proportion subtracts a term and gives a narrower margin, so a few changes that it would call real are held back here.
 - **Are the two sides of a comparison independent?** They're tested as if they were. A beat is part of its city, which tends to make that test cautious. Five-year releases that overlap share their sample, and the Bureau advises against comparing them. The service can't tell, so the editor should put only comparable years in one table.
@@ -18,6 +17,7 @@
 6. A real difference that I asked to watch, in a table's newest release, does reach my inbox.
 7. Only an editor posts figures, and nobody else sees or changes my beats, interests or inbox, or learns of them from a count, an id or a refusal.
 8. A posted year's areas never change unless an editor asks for that, or retracts it.
+9. A year's issue number is never used twice.
 
 ## Other rules
 - Estimates are counts from 0 to 100 billion. Medians and other figures that can't be added don't belong in a table. The Bureau's negative codes are refused, so post null for a missing figure, and 0 for a controlled estimate's margin.
@@ -25,7 +25,7 @@
 - A release is refused if it lists an area twice, lists one that isn't the year's, or has an estimate over its base. A beat's or a table's repeated area just counts once, in its totals and toward its limit.
 - The check of a `citywide` figure adds up every row that gives that figure, even without its margin. It applies to each posting, so figures that needed `confirmed` need it when they're posted again.
 - An area's code is 1 to 64 letters, digits, dots, hyphens or underscores, and case matters. A table's id is 1 to 64 lower-case letters, digits, hyphens or underscores. A year has four digits, and a title or a beat's name up to 120 characters.
-- A reissue replaces the whole release. Posting the same figures again makes no new issue, unless `use_table_areas` changes the year's areas. A year that's retracted and posted again starts from issue 1.
+- A reissue replaces the whole release. Posting the same figures again makes no new issue, unless `use_table_areas` changes the year's areas. Issue numbers go on after a retraction, even for the same figures, unless it was made by a build that didn't record them.
 - Declaring a table again changes its title everywhere, with no correction. Its new areas apply only to a year's first posting, or its first after a retraction. A table can't be deleted.
 - Only a table's newest release gives new leads, and a new interest is tried on it at once. Earlier years' leads leave the plain inbox, but stay under `?year=` and are still corrected.
 - Filling in a year between two releases makes it the later one's baseline, which revises or withdraws that one's leads.

@@ -210,7 +210,7 @@ fn save(
 
   if previous is some(same) and has_figures(same.value, rows, citywide_rate) { return same }
 
-  issue = (previous?.issue else 0) + 1
+  issue = state.last_issue((table_id, year)) + 1
   release = Frozen.of(Release { issue, posted_at: tx.now, rows, citywide_rate })
   delivery.set_release(edit state, edit tx, table_id, year, release)
   release
@@ -243,7 +243,8 @@ fn receipt(status: u16, year: Year, release: Release) -> Response {
 // This is for a release that was posted under the wrong table or year.
 fn retract(editor: Staff<Text>, request: Request, table_id: TableId, year: Year) -> Response {
   database.write(request, editor, (state, tx) => {
-    _ = error.found(state.releases.get((table_id, year)))
+    release = error.found(state.releases.get((table_id, year)))
+    state.retracted.put((table_id, year), release.issue)
     delivery.set_release(edit state, edit tx, table_id, year, none)
     http.empty(204)
   })

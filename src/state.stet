@@ -23,8 +23,8 @@ pub data CensusTable { title: Title, areas: Frozen<Areas> }
 
 pub type Year = Int where 1000 <= it <= 9999
 
-// One year's figures. `issue` starts at 1, and goes up with each reissue. `rows` has a row for each
-// of the year's areas, even one that wasn't posted.
+// One year's figures. `issue` starts at 1, and goes up with each reissue, even after a retraction.
+// `rows` has a row for each of the year's areas, even one that wasn't posted.
 pub data Release { issue: Int, posted_at: Moment, rows: Rows, citywide_rate: Reading }
 
 pub data Beat { name: Title, areas: Frozen<Areas> }
@@ -67,6 +67,9 @@ pub type State {
   pub tables: store.Table<Text, CensusTable> = store.Table(),
   pub releases: store.Table<(Text, Int), Frozen<Release>> = store.Table(),  // by table and year
 
+  // By table and year, the issue that was last retracted.
+  pub retracted: store.Table<(Text, Int), Int> = store.Table(),
+
   // The keys of these begin with the reporter's id.
   pub beats: store.Table<(Text, Text), Beat> = store.Table(),
   pub interests: store.Table<(Text, Text), Interest, store.InMemory, InterestIndexes> =
@@ -92,6 +95,11 @@ pub fn State.years(self, table_id: Str) -> List<Int> {
   }
 
   @releases.all().under(table_id).keys().map(((_, year)) => year)
+}
+
+// The highest number that a year's issues have had, or 0 if there have been none.
+pub fn State.last_issue(self, key: (Text, Int)) -> Int {
+  max(@releases.get(key)?.issue else 0, @retracted.get(key) else 0)
 }
 
 pub fn State.remove_interest(edit self, reporter: Str, id: Str) {
@@ -130,7 +138,8 @@ pub fn State.remove_some_rows(edit self, member: Str) -> Bool {
   claim if is_in_step(old self) { is_in_step(self) }
 
   // A new table won't compile until it's listed here.
-  State { tables: _, releases: _, beats: _, interests: _, leads: _, corrections: _ } = self
+  State { tables: _, releases: _, retracted: _, beats: _, interests: _, leads: _, corrections: _ } =
+    self
   if @beats.keys_in(:under(member)).first() is some((_, id)) {
     @remove_beat(member, id)
     return true
@@ -155,12 +164,24 @@ pub State is saved_state.Stored {
   // This runs after every change. If a rule is broken, nothing is saved.
   fn rules(before: State, after: State, edit tx: Tx) {
     // A new table won't compile until it's listed here.
-    State { tables, releases, beats, interests, leads, corrections } = after
+    State { tables, releases, retracted, beats, interests, leads, corrections } = after
 
     by_editor = tx.role >= editor_role
     only_editors = tables.all_changes(before.tables, (_, _, _) => by_editor)
       and releases.all_changes(before.releases, (_, _, _) => by_editor)
+      and retracted.all_changes(before.retracted, (_, _, _) => by_editor)
     tx.guard_rule("only an editor changes the census tables", only_editors)
+
+    // New figures get a number above all that the year has had, and no number is forgotten.
+    issues_go_on = releases.all_changes(before.releases, (key, _, new) => match new {
+      some(release) => release.issue > before.last_issue(key)
+      none => after.last_issue(key) >= before.last_issue(key)
+    })
+      and retracted.all_changes(
+        before.retracted,
+        (key, _, _) => after.last_issue(key) >= before.last_issue(key),
+      )
+    tx.guard_rule("a year's issue number is never used twice", issues_go_on)
 
     only_own = beats.all_changes(before.beats, ((reporter, _), _, _) => reporter == tx.user_id)
       and interests.all_changes(before.interests, ((reporter, _), _, _) => reporter == tx.user_id)

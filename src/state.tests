@@ -1,5 +1,6 @@
 // These tests break each rule in `State.rules` on purpose. The routes never do, so nothing else
 // would notice if a rule were weakened or removed.
+import ./figures { Row }
 import ./significance { Quantity }
 import ./totals { Sum, Total }
 import ./verdicts { Verdict, judge }
@@ -17,13 +18,8 @@ fn add_table(edit state: State, id: Str) {
   state.tables.put(id, CensusTable { title: "Vacant homes", areas: Frozen.of(Set()) })
 }
 
-fn add_release(edit state: State, year: Int, issue: Int = 1) {
-  release = Release {
-    issue,
-    posted_at: Moment.epoch(),
-    rows: Map(),
-    citywide_rate: :unknown(:zero_base),
-  }
+fn add_release(edit state: State, year: Int, issue: Int = 1, take rows: Rows = Map()) {
+  release = Release { issue, posted_at: Moment.epoch(), rows, citywide_rate: :unknown(:zero_base) }
 
   state.releases.put(("t", year), Frozen.of(release))
 }
@@ -33,6 +29,24 @@ test "only an editor changes the census tables" {
   expect not is_allowed(State {}, "ann", state => add_table(edit state, "t"))
   expect is_allowed(State {}, "editor", state => add_release(edit state, 2024))
   expect not is_allowed(State {}, "ann", state => add_release(edit state, 2024))
+  expect not is_allowed(State {}, "ann", state => state.retracted.put(("t", 2024), 1))
+}
+
+test "a year's issue number is never used twice" {
+  var posted = State {}, retracted = State {}
+  add_release(edit posted, 2024, issue: 2)
+  retracted.retracted.put(("t", 2024), 2)
+  issue = each(1..=3)
+  expect (issue == 3) == is_allowed(each(copy posted, copy retracted), "editor", state => {
+    add_release(edit state, 2024, issue, rows: Map.of_pairs([("a", Row {})]))
+  })
+
+  expect not is_allowed(posted, "editor", state => state.releases.remove(("t", 2024)))
+  expect not is_allowed(retracted, "editor", state => state.retracted.remove(("t", 2024)))
+  expect is_allowed(posted, "editor", state => {
+    state.releases.remove(("t", 2024))
+    state.retracted.put(("t", 2024), 2)
+  })
 }
 
 test "there are at most 1,000 tables" {
