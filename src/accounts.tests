@@ -1,4 +1,4 @@
-import server/scenarios { anonymous, checkpoint, stored_rows, wait }
+import server/scenarios { TestClient, anonymous, checkpoint, start, stored_rows, wait }
 import ./newsroom
 
 with scenarios
@@ -103,5 +103,77 @@ test "whatever fails, and though a reissue comes meanwhile, just the removed des
 
     inbox = editor.get("/inbox")
     expect inbox.int_at("leads.size") == 1 and inbox.int_at("corrections.size") == 1
+  })
+}
+
+// Restarts the server with a second editor. Her name and password stay set for later starts.
+fn add_eve() -> TestClient {
+  start(["EDITOR_NAME=eve", "EDITOR_PASSWORD=eve password"])
+  newsroom.log_in("eve")
+}
+
+fn member_names(editor: TestClient) -> List<Text> {
+  listed = editor.get("/members")
+  List.filled_by(Size(listed.int_at("members.size")), i => listed.text_at("members.{i}.name"))
+}
+
+fn can_log_in(name: Str) -> Bool {
+  anonymous().post("/login", "name={name}&password={name}+password", :form).status() == 200
+}
+
+test "REMOVE_EDITOR removes an editor and her desk, and leaves her releases" {
+  newsroom.with_server(() => {
+    editor = newsroom.open_newsroom()
+    eve = add_eve()
+    for member in [newsroom.hire(eve, "ann"), copy eve] {
+      _ = newsroom.watch(member, newsroom.draw(member, "Eastside", ["a"]), "above_city")
+    }
+
+    newsroom.publish(eve, 2019, [("a", 200), ("b", 40), ("c", 40)])
+    expect editor.delete("/members/{editor.get("/members").text_at("members.1.id")}").status()
+      == 403
+
+    start(["REMOVE_EDITOR={each("eve", "Eve")}"])
+    expect eve.get("/tables").status() == 401 and not can_log_in("eve")
+    expect eve.delete("/tables/vacancy/releases/2019").status() == 401
+    expect member_names(editor) == ["editor", "ann"]
+
+    wait(1m)
+    for name in ["beats", "interests", "leads"] { expect stored_rows(name).size == 1 }
+    expect editor.get("/tables/vacancy/releases/2019").int_at("issue") == 1
+    expect newsroom.log_in("ann").get("/inbox").int_at("leads.size") == 1
+
+    // Eve is still the EDITOR_NAME, which doesn't bring her back.
+    for name in ["eve", "ann", "nobody"] {
+      since = checkpoint()
+      start(["REMOVE_EDITOR={name}"])
+      expect member_names(editor) == ["editor", "ann"]
+      expect since.was_logged("REMOVE_EDITOR isn't an editor's name")
+    }
+  })
+}
+
+test "whatever fails, no request is answered for an editor who is being removed" {
+  newsroom.with_server(() => {
+    eve = add_eve()
+    scenarios.kill()
+    reply = simulate(() => {
+      start(["REMOVE_EDITOR=eve"])
+      eve.get("/members")
+    })
+
+    expect reply.end is not :status(200)
+    expect eve.get("/members").status() == 401
+  })
+}
+
+test "the only editor can be removed, and another added later" {
+  newsroom.with_server(() => {
+    for _ in 0..2 {
+      start(["REMOVE_EDITOR=editor"])
+      expect not can_log_in("editor")
+    }
+
+    expect member_names(add_eve()) == ["eve"]
   })
 }
