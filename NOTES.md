@@ -3,7 +3,7 @@
 ## Open questions
 - **How large can the newsroom be?** Nothing limits how many reporters an editor invites, or how many corrections reissues leave waiting. So a reissue's work grows with the newsroom, and with hundreds of full desks or too little memory it's refused, which leaves the old leads standing. README.md has the measurements. If you want a fixed ceiling, it should be on members.
 - **Should a reissue of an earlier year give new leads for that year?** It corrects those that were offered, but a difference that only now becomes real isn't sent unless it's in the newest release.
-- **What happens when an editor leaves, or a password is forgotten?** An editor can't be removed, so one who has left can still post figures and remove reporters. A reporter who forgets their password has to be removed and invited again, and loses their desk. Letting an editor reset it would let them read that desk.
+- **Should an editor's unused invitations end when they're removed?** They stay, since reporters may be about to use them. But the editor who left saw those codes, and could join as such a reporter within the week. `GET /members` shows who hasn't joined, and inviting them again replaces the code.
 - **Which margin does a rate get?** The spec only says "the root of their summed squares". A rate gets the Census Bureau's formula for a ratio, which is such a root. Its formula for a proportion subtracts a term and gives a narrower margin, so a few changes that it would call real are held back here.
 - **Are the two sides of a comparison independent?** They're tested as if they were. A beat is part of its city, which tends to make that test cautious. Five-year releases that overlap share their sample, and the Bureau advises against comparing them. The service can't tell, so the editor should put only comparable years in one table.
 - **Do all margins have the same confidence level?** That's assumed, and none is converted.
@@ -32,5 +32,6 @@
 - A lead with no margin at all has no `strength`, and ranks first. A tie goes to the older interest.
 - Redrawing a beat checks its leads again, and sends corrections as a reissue does. Deleting an interest or its beat deletes its leads with no correction, and no more come for them. Corrections stay until they're dismissed.
 - The same interest can't be saved twice.
-- An invitation's code works once, within a week. Removing a reporter signs them out at once, and then deletes their beats, interests and inbox. An editor can keep beats too, and can't remove an editor. A forgotten password can't be reset.
+- An invitation's code works once, within a week. Removing a reporter signs them out at once, and then deletes their beats, interests and inbox. An editor can keep beats too, and can't remove an editor. A forgotten password isn't reset, since a desk's privacy comes first.
+- `REMOVE_EDITOR` ignores case, and wins if `EDITOR_NAME` is the same. It can remove the last editor. A name that `EDITOR_NAME` has once added is never added again, so an editor who returns needs another.
 - Limits: 1,000 tables, each with 10,000 areas and 50 releases. A reporter has 100 beats and 500 interests, of which 100 may be in one table, and a beat 2,500 areas and 50 interests. A reporter can't redraw a beat if the corrections that it adds would leave over 10,000 waiting. No limit counts a colleague's rows.

@@ -5,6 +5,7 @@ import server/auth
 import server/http { Anyone, NoLimit, Request, Response, SignedIn, Staff }
 import server/members
 import server/password_reset
+import server/rules
 import server/verbs { Verbs }
 import ./state { database, editor_role }
 
@@ -59,6 +60,21 @@ fn remove(editor: Staff<Text>, request: Request, id: Str) -> Response {
   database.write(request, editor, (_, tx) => {
     members.remove_account(edit tx, id, members.as_staff(editor), database)
     http.empty(204)
+  })
+}
+
+// Editors can't remove each other, so this is for whoever starts the server. The editor's desk is
+// deleted afterward, as a reporter's is.
+pub fn remove_editor(name: Str) {
+  database.change(rules.no_caller(), (_, tx) => {
+    if tx.members.by_name(name) is some(member) and member.role >= editor_role {
+      members.remove_account(edit tx, member.id, members.allowed_by_app(), database)
+      tx.log_after_commit("REMOVE_EDITOR: the editor {name} was removed")
+    } else {
+      tx.log_after_commit(
+        "warning: REMOVE_EDITOR isn't an editor's name, so nobody was removed: {name}"
+      )
+    }
   })
 }
 

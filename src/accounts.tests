@@ -39,6 +39,15 @@ test "removing someone who hasn't joined ends their invitation" {
   })
 }
 
+test "inviting someone again replaces their code" {
+  newsroom.with_server(() => {
+    editor = newsroom.log_in("editor")
+    (first, second) = (newsroom.invite(editor, "ann"), newsroom.invite(editor, "ann"))
+    expect newsroom.join(first.text_at("code"), "ann").status() == 403
+    expect newsroom.join(second.text_at("code"), "ann").status() == 204
+  })
+}
+
 test "changing a password takes the old one" {
   newsroom.with_server(() => {
     editor = newsroom.log_in("editor")

@@ -38,11 +38,12 @@ pub fn sign_in(request: http.SignInRequest) -> auth.SignIn<Text> {
 }
 
 // HOSTS lists the names that the server answers to, and DATA is the folder for its data.
-// EDITOR_NAME and EDITOR_PASSWORD make the first editor's account.
+// EDITOR_NAME and EDITOR_PASSWORD make an editor's account, and REMOVE_EDITOR removes one.
 fn main() {
   system.private_file_modes()  // so that this machine's other users can't read what it saves
   host = settings.host("HOST") else "127.0.0.1"
   port = settings.port("PORT") else 8080
+  departed_editor = settings.text("REMOVE_EDITOR")
 
   http_config = http.Config {
     max_body: 65_536,
@@ -57,6 +58,7 @@ fn main() {
   http_config.validate(host)
   with saved_state.Store = database.open(store_options) {
     members.add_admin_from_env("EDITOR_NAME", "EDITOR_PASSWORD", database, editor_role)
+    if departed_editor is some(name) { accounts.remove_editor(name) }
     cores.each(config.core_count(port), _ => {
       http.serve(
         host,
