@@ -1,3 +1,4 @@
+import tasks
 import server/scenarios { TestClient, anonymous, checkpoint, start, stored_rows, wait }
 import ./newsroom
 
@@ -184,5 +185,30 @@ test "the only editor can be removed, and another added later" {
     }
 
     expect member_names(add_eve()) == ["eve"]
+  })
+}
+
+test "an invitation past MAX_MEMBERS is refused until someone is removed" {
+  newsroom.with_server(() => {
+    start(["MAX_MEMBERS=3"])
+    editor = newsroom.log_in("editor")
+    _ = newsroom.hire(editor, "ann")
+    bob = newsroom.invite(editor, "bob").text_at("id")
+    refusal = newsroom.invite(editor, "cy")
+    expect refusal.status() == 409 and newsroom.numbers_in(refusal) == [3]
+
+    expect editor.delete("/members/{bob}").status() == 204
+    expect newsroom.invite(editor, "cy").status() == 201
+  })
+}
+
+test "a newsroom stops at 100 members, even if the last are invited at once" {
+  run_as_written()  // Shorter tests send each of these requests with damaged inputs.
+  newsroom.with_server(() => {
+    editor = newsroom.log_in("editor")
+    for number in 2..=98 { expect newsroom.invite(editor, "r{number}").status() == 201 }
+    replies = simulate(only: [], () => tasks.map_index(4, i => newsroom.invite(editor, "late{i}")))
+    expect replies.map(reply => reply.status()).sorted() == [201, 201, 409, 409]
+    expect member_names(editor).size == 100
   })
 }
