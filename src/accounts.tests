@@ -1,5 +1,6 @@
+import random
 import tasks
-import server/scenarios { TestClient, anonymous, checkpoint, start, stored_rows, wait }
+import server/scenarios { Reply, TestClient, anonymous, checkpoint, start, stored_rows, wait }
 import ./newsroom
 
 with scenarios
@@ -210,5 +211,51 @@ test "a newsroom stops at 100 members, even if the last are invited at once" {
     replies = simulate(only: [], () => tasks.map_index(4, i => newsroom.invite(editor, "late{i}")))
     expect replies.map(reply => reply.status()).sorted() == [201, 201, 409, 409]
     expect member_names(editor).size == 100
+  })
+}
+
+test "only a new editor takes a newsroom past its ceiling, and nobody is put out" {
+  run_as_written()  // Shorter tests send each of these requests with damaged inputs.
+  var rng = random.new(each(1..=5))
+  rolls = List.filled_by(80, _ => (rng.below(20), rng.below(6)))
+  newsroom.with_server(() => {
+    editor = newsroom.log_in("editor")
+    var ceiling = 100, names: List<Text> = ["editor"]
+    var invitations = Map<Text, Reply>(), joined = Set<Text>()
+    for step, (action, number) in rolls {
+      name = "reporter{number}"
+      match action {
+        0..=8 => {
+          reply = newsroom.invite(editor, name)
+          if joined.has(name) {
+            expect reply.status() == 409 and reply.text_at("error") == "taken"
+          } else if invitations.has(name) or names.size < ceiling {
+            expect reply.status() == 201
+            invitations[name] = reply
+            _ = names.push_unique(name)
+          } else {
+            expect reply.status() == 409 and newsroom.numbers_in(reply) == [ceiling]
+          }
+        }
+        9..=11 => if invitations.get(name) is some(reply) and joined.add(name) {
+          expect newsroom.join(reply.text_at("code"), name).status() == 204
+        }
+        12..=15 => if invitations.swap_remove(name) is some(reply) {
+          expect editor.delete("/members/{reply.text_at("id")}").status() == 204
+          _ = joined.swap_remove(name)
+          names.retain(other => other != name)
+        }
+        16 => {
+          start(["EDITOR_NAME=editor{step}"])
+          names.push("editor{step}")
+        }
+        else => {
+          ceiling = 2 + number
+          start(["MAX_MEMBERS={ceiling}"])
+        }
+      }
+
+      expect member_names(editor).sorted() == names.sorted()
+    }
   })
 }
