@@ -1,7 +1,6 @@
 # Notes
 
 ## Open questions
-- **How large can the newsroom be?** Nothing limits how many reporters an editor invites, or how many corrections reissues leave waiting. So a reissue's work grows with the newsroom, and with hundreds of full desks or too little memory it's refused, which leaves the old leads standing. README.md has the measurements. If you want a fixed ceiling, it should be on members.
 - **Should a reissue of an earlier year give new leads for that year?** It corrects those that were offered, but a difference that only now becomes real isn't sent unless it's in the newest release.
 - **Should an editor's unused invitations end when they're removed?** They stay, since reporters may be about to use them. But the editor who left saw those codes, and could join as such a reporter within the week. `GET /members` shows who hasn't joined, and inviting them again replaces the code.
 - **Which margin does a rate get?** The spec only says "the root of their summed squares". A rate gets the Census Bureau's formula for a ratio, which is such a root. Its formula for a proportion subtracts a term and gives a narrower margin, so a few changes that it would call real are held back here.
@@ -32,6 +31,6 @@
 - A lead with no margin at all has no `strength`, and ranks first. A tie goes to the older interest.
 - Redrawing a beat checks its leads again, and sends corrections as a reissue does. Deleting an interest or its beat deletes its leads with no correction, and no more come for them. Corrections stay until they're dismissed.
 - The same interest can't be saved twice.
-- An invitation's code works once, within a week. Removing a reporter signs them out at once, and then deletes their beats, interests and inbox. An editor can keep beats too, and can't remove an editor. A forgotten password isn't reset, since a desk's privacy comes first.
+- An invitation's code works once, within a week. One that has expired still counts as a member until it's removed, and inviting that name again works even in a full newsroom. `MAX_MEMBERS` has to be at least 1. Removing a reporter signs them out at once, and then deletes their beats, interests and inbox. An editor can keep beats too, and can't remove an editor. A forgotten password isn't reset, since a desk's privacy comes first.
 - `REMOVE_EDITOR` ignores case, and wins if `EDITOR_NAME` is the same. It can remove the last editor. A name that `EDITOR_NAME` has once added is never added again, so an editor who returns needs another.
 - Limits: 1,000 tables, each with 10,000 areas and 50 releases. A reporter has 100 beats and 500 interests, of which 100 may be in one table, and a beat 2,500 areas and 50 interests. A reporter can't redraw a beat if the corrections that it adds would leave over 10,000 waiting. No limit counts a colleague's rows.

@@ -1,5 +1,7 @@
 // The newsroom's members. Nobody joins by themselves: an editor invites each reporter.
+import error
 import json { Json }
+import settings
 import server/account
 import server/auth
 import server/http { Anyone, NoLimit, Request, Response, SignedIn, Staff }
@@ -8,6 +10,9 @@ import server/password_reset
 import server/rules
 import server/verbs { Verbs }
 import ./state { database, editor_role }
+
+// The most members that invitations may bring the newsroom to, which bounds the work of a reissue.
+pub data Ceiling { max_members: Int }
 
 pub fn add_routes(edit router: http.Router<Text>) {
   router.write("POST /logout", log_out)
@@ -49,9 +54,20 @@ data Invitation is Json { name: Text }
 // The editor hands the code over, and so never learns the reporter's password.
 fn invite(editor: Staff<Text>, request: Request, invitation: Invitation) -> Response {
   code = auth.new_token()
+  max_members = settings.Given<Ceiling>.get().max_members
   database.write(request, editor, (_, tx) => {
+    size_before = tx.members.list().items.size
     permission = members.as_staff(editor)
     member = password_reset.invite_by_hand(edit tx, invitation.name, code, permission, database)
+
+    // Inviting someone again only replaces their code, so even a full newsroom may do that.
+    if tx.members.list().items.size > max(max_members, size_before) {
+      fail error.conflict(
+        "The newsroom may have at most {max_members} members, counting editors and unused invitations.",
+        code: "too_many_members",
+      )
+    }
+
     http.json_of(201, view_of(member)).with_token("code", code)
   })
 }

@@ -39,10 +39,12 @@ pub fn sign_in(request: http.SignInRequest) -> auth.SignIn<Text> {
 
 // HOSTS lists the names that the server answers to, and DATA is the folder for its data.
 // EDITOR_NAME and EDITOR_PASSWORD make an editor's account, and REMOVE_EDITOR removes one.
+// MAX_MEMBERS changes the ceiling on members.
 fn main() {
   system.private_file_modes()  // so that this machine's other users can't read what it saves
   host = settings.host("HOST") else "127.0.0.1"
   port = settings.port("PORT") else 8080
+  ceiling = accounts.Ceiling { max_members: settings.int("MAX_MEMBERS", min: 1) else 100 }
   departed_editor = settings.text("REMOVE_EDITOR")
 
   http_config = http.Config {
@@ -56,7 +58,7 @@ fn main() {
 
   // Check the settings first, since opening the data may upgrade it, and that can't be undone.
   http_config.validate(host)
-  with saved_state.Store = database.open(store_options) {
+  with saved_state.Store = database.open(store_options), settings.Given = settings.give(ceiling) {
     members.add_admin_from_env("EDITOR_NAME", "EDITOR_PASSWORD", database, editor_role)
     if departed_editor is some(name) { accounts.remove_editor(name) }
     cores.each(config.core_count(port), _ => {

@@ -1,11 +1,13 @@
 // Each of these plays a scene twice, with a secret of Ann's and without it. Everything that a
 // colleague or the editor is sent has to be the same in both, byte for byte.
+import settings
 import server/http { Request, SignedIn }
 import server/members
 import server/saved_state
 import server/scenarios
 import server/two_worlds
 import server/verbs { Verbs }
+import ./accounts
 import ./beats
 import ./main as real
 import ./newsroom { Desk, desk_with_a_lead, draw, drawing, hire, publish, try_to_watch, watch }
@@ -16,7 +18,8 @@ with scenarios
 // `two_worlds` tries every word of a scene in each part of a path, which is too many for the three
 // in the totals route. So this server has the real routes, but one table and year for that one.
 fn main() {
-  with saved_state.Store = database.open() {
+  ceiling = accounts.Ceiling { max_members: 100 }
+  with saved_state.Store = database.open(), settings.Given = settings.give(ceiling) {
     members.add_admin_from_env("EDITOR_NAME", "EDITOR_PASSWORD", database, editor_role)
     config = http.Config { staff_role: editor_role }
     http.serve(

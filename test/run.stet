@@ -32,6 +32,7 @@ fn start() -> exec.Child {
     settings: [
       exec.EnvVar { name: "EDITOR_NAME", value: "editor" },
       exec.EnvVar { name: "EDITOR_PASSWORD", value: password },
+      exec.EnvVar { name: "MAX_MEMBERS", value: "263" },  // the editor, 12 reporters and the crowd
     ],
   }
 
