@@ -1,6 +1,9 @@
 // A refusal at a limit gives the limit's number. state.tests has the limits on stored rows.
-import server/scenarios
-import ./newsroom { draw, hire, numbers_in, open_newsroom, try_to_watch, watch, with_server }
+import json
+import server/scenarios { served_routes }
+import ./newsroom {
+  draw, drawing, hire, numbers_in, open_newsroom, try_to_watch, watch, with_server,
+}
 
 with scenarios
 
@@ -16,5 +19,51 @@ test "a reporter's 101st interest in a table is refused with the limit" {
 
     refusal = try_to_watch(ann, beat, "city_gap")
     expect refusal.status() == 409 and numbers_in(refusal) == [100]
+  })
+}
+
+test "each route that refuses a body for its size says just how large one may be" {
+  run_as_written()
+  with_server(() => {
+    editor = open_newsroom()
+    for (method, pattern) in served_routes().filter(route => route.0 != "GET") {
+      path = pattern.replace(":table_id", "t").replace(":year", "2024").replace(":id", "x")
+      refusal = editor.call(method, path, " ".repeat(5 << 20))
+      numbers = numbers_in(refusal)
+      expect refusal.status() == 413 and numbers.size == 1
+
+      // This would end the editor's session.
+      if path == "/logout" { continue }
+      expect editor.call(method, path, " ".repeat(Size(numbers[0]) + 1)).status() == 413
+      expect editor.call(method, path, " ".repeat(Size(numbers[0]))).status() != 413
+    }
+  })
+}
+
+test "each value that's too long or too large is refused with its limit" {
+  run_as_written()
+  with_server(() => {
+    editor = open_newsroom()
+    (long, release) = ("x".repeat(65), "/tables/vacancy/releases/2024")
+    areas = List.filled_by(10_001, i => "{i}")
+    declaration = json.object().put("title", "T").put("areas", areas).finish()
+    rows = "\{\"rows\":[{List.filled(10_001, `{"area":"a"}`).join(",")}]}"
+    password = json.object().put("password", "editor password").put("new_password", long.repeat(99))
+    for (refusal, status, limit) in [
+      (newsroom.invite(editor, long), 400, 64),
+      (editor.put("/me/password", password.finish()), 400, 4_096),
+      (editor.put("/tables/{long}", `{"title":"T","areas":["a"]}`), 404, 64),
+      (editor.put("/tables/vacancy", declaration), 400, 10_000),
+      (editor.put("{release}0", newsroom.release([("a", 1)])), 404, 9_999),
+      (editor.put(release, rows), 400, 10_000),
+      (editor.put(release, newsroom.release([("a", 100_000_000_001)])), 400, 100_000_000_000),
+      (editor.post("/beats", drawing(long.repeat(2), ["a"])), 400, 120),
+      (editor.post("/beats", drawing("Docks", [long])), 400, 64),
+      (editor.post("/beats", drawing("Docks", areas.map(area => area[..]))), 400, 2_500),
+      (try_to_watch(editor, "b", "city_gap", long), 400, 64),
+      (editor.get("/inbox?year=10000"), 400, 9_999),
+    ] {
+      expect refusal.status() == status and numbers_in(refusal).has(limit)
+    }
   })
 }

@@ -5,13 +5,17 @@ import ./significance { Quantity }
 import ./totals { Sum, Total }
 import ./verdicts { Verdict, judge }
 
-// Returns whether the rules let this member make this edit.
 fn is_allowed(before: State, user_id: Str, make_edit: fn(edit State)) -> Bool {
+  refusal(before, user_id, make_edit) is none
+}
+
+// Returns what the rules tell this member about this edit, or none if they allow it.
+fn refusal(before: State, user_id: Str, make_edit: fn(edit State)) -> Text? {
   role = if user_id == "editor" { editor_role } else { 0 }
   var after = copy before, tx = saved_state.fake_tx(user_id, Moment.epoch(), role)
   make_edit(edit after)
   saved_state.run_rules(before, after, edit tx)
-  tx.broken_rule is none
+  tx.broken_rule?.public_message()
 }
 
 fn add_table(edit state: State, id: Str) {
@@ -240,6 +244,39 @@ test "a full inbox stops its reporter's redrawing, but never a release" {
     add_beat(edit state, "ann", "b")
     add_correction(edit state, "ann", "c")
   })
+}
+
+type Limit = tables | releases | beats | interests | beat_interests | table_interests | corrections
+
+// Returns the refusal, if any, of having `count` of what this limit counts.
+fn refusal_at(limit: Limit, count: Int) -> Text? {
+  refusal(
+    State {},
+    "editor",
+    state => for i in 0..count {
+      match limit {
+        :tables => add_table(edit state, "{i}")
+        :releases => add_release(edit state, 1000 + i)
+        :beats => add_beat(edit state, "editor", "{i}")
+        :interests => add_interest(edit state, "editor", "{i}", "{i}", table_id: "{i}")
+        :beat_interests => add_interest(edit state, "editor", "{i}", table_id: "{i}")
+        :table_interests => add_interest(edit state, "editor", "{i}", beat_id: "{i}")
+        :corrections => {
+          add_beat(edit state, "editor", "b")
+          add_lead(edit state, "editor")
+          add_correction(edit state, "editor", "{i}")
+        }
+      }
+    },
+  )
+}
+
+test "the number in each limit's refusal is just what that limit allows" {
+  limit = each(Limit.all)
+  over = [64, 128, 512, 1_024, 10_240].filter_map(count => refusal_at(limit, count))
+  numbers = over[0].words().filter_map(word => word.to_int()).list()
+  expect numbers.size == 1
+  expect refusal_at(limit, numbers[0]) is none and refusal_at(limit, numbers[0] + 1) == over[0]
 }
 
 test "a removed member's rows are deleted, and nobody else's are" {
