@@ -34,3 +34,4 @@
 - An invitation's code works once, within a week. One that has expired still counts as a member until it's removed, and inviting that name again works even in a full newsroom. `MAX_MEMBERS` has to be at least 1. Removing a reporter signs them out at once, and then deletes their beats, interests and inbox. An editor can keep beats too, and can't remove an editor. A forgotten password isn't reset, since a desk's privacy comes first.
 - `REMOVE_EDITOR` ignores case, and wins if `EDITOR_NAME` is the same. It can remove the last editor. A name that `EDITOR_NAME` has once added is never added again, so an editor who returns needs another.
 - Limits: 1,000 tables, each with 10,000 areas and 50 releases. A reporter has 100 beats and 500 interests, of which 100 may be in one table, and a beat 2,500 areas and 50 interests. A reporter can't redraw a beat if the corrections that it adds would leave over 10,000 waiting. No limit counts a colleague's rows.
+- A refusal at one of those limits, or at the size of a value or a body, gives the number. The server library's own defenses don't: too many guesses or idempotency keys (429), an overlong path or header, and overload.

@@ -7,6 +7,7 @@ import server/verbs { Verbs }
 import ./delivery
 import ./figures { AreaId }
 import ./readings { reading_of }
+import ./refusals
 import ./releases { AreaRow }
 import ./state { Beat, State, TableId, Title, Year, database }
 import ./working { ReadingView }
@@ -17,7 +18,7 @@ pub fn add_routes(edit router: http.Router<Text>) {
   router.write("DELETE /beats/:id", delete)
 
   // Redrawing checks each of the beat's leads again, which takes most of a second at the limits.
-  router.with(http.Options { max_body: 256 << 10, cpu: 10s }, group => {
+  router.with(http.Options { max_body: refusals.max_beat_body, cpu: 10s }, group => {
     group.write("POST /beats", create)
     group.write("PUT /beats/:id", redraw)
   })

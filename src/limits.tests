@@ -65,5 +65,8 @@ test "each value that's too long or too large is refused with its limit" {
     ] {
       expect refusal.status() == status and numbers_in(refusal).has(limit)
     }
+
+    expect newsroom.invite(editor, long).text_at("error") == "bad_name"
+    expect newsroom.invite(editor, long[1..]).status() == 201
   })
 }

@@ -14,6 +14,7 @@ import ./beats
 import ./inbox
 import ./interests
 import ./privacy
+import ./refusals
 import ./releases
 import ./state { database, editor_role }
 import ./tables
@@ -48,7 +49,7 @@ fn main() {
   departed_editor = settings.text("REMOVE_EDITOR")
 
   http_config = http.Config {
-    max_body: 65_536,
+    max_body: refusals.max_body,
     staff_role: editor_role,
     logged_params: ["id", "table_id", "year"],
   }
@@ -67,7 +68,7 @@ fn main() {
         port,
         http_config,
         sign_in,
-        http.coded_errors,
+        refusals.respond,
         add_routes,
         store: database.upkeep(),
       )

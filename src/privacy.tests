@@ -11,6 +11,7 @@ import ./accounts
 import ./beats
 import ./main as real
 import ./newsroom { Desk, desk_with_a_lead, draw, drawing, hire, publish, try_to_watch, watch }
+import ./refusals
 import ./state { database, editor_role }
 
 with scenarios
@@ -27,7 +28,7 @@ fn main() {
       8090,
       config,
       real.sign_in,
-      http.coded_errors,
+      refusals.respond,
       add_routes,
       store: database.upkeep(),
     )

@@ -9,6 +9,7 @@ import server/verbs { Verbs }
 import ./delivery
 import ./figures { AreaId, Areas, Count, Row, Rows, max_areas }
 import ./readings { Reading, reading_of }
+import ./refusals
 import ./significance { Quantity }
 import ./state { Release, State, TableId, Year, database }
 import ./working { ReadingView }
@@ -17,10 +18,13 @@ pub fn add_routes(edit router: http.Router<Text>) {
   router.read("GET /tables/:table_id/releases/:year", show)
 
   // These check every reporter's leads again, so their time and memory grow with the newsroom.
-  router.with(http.Options { max_body: 4 << 20, cpu: 60s, memory: system.no_limit }, group => {
-    group.write("PUT /tables/:table_id/releases/:year", post)
-    group.write("DELETE /tables/:table_id/releases/:year", retract)
-  })
+  router.with(
+    http.Options { max_body: refusals.max_release_body, cpu: 60s, memory: system.no_limit },
+    group => {
+      group.write("PUT /tables/:table_id/releases/:year", post)
+      group.write("DELETE /tables/:table_id/releases/:year", retract)
+    },
+  )
 }
 
 // A figure that's null or left out is missing.

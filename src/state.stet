@@ -13,7 +13,9 @@ pub const editor_role = 1
 
 const id_letters = ascii_set_where(c => c is 'a'..='z' | '0'..='9' | '-' | '_')
 
-pub type TableId = Text where 1 <= it.size <= 64 and it.bytes.all(c => id_letters.has(c))
+pub type TableId = Text
+  where 1 <= it.size <= 64 and it.bytes.all(c => id_letters.has(c)),
+    "must be 1 to 64 lower-case letters, digits, hyphens or underscores"
 
 pub type Title = Text
   where not it.is_blank() and it.char_count() <= 120, "must be 1 to 120 characters"
@@ -227,7 +229,7 @@ pub State is saved_state.Stored {
     tx.guard_rule(
       "there are at most 1,000 tables",
       tables.size() <= 1_000,
-      message: "There are too many tables.",
+      message: "There may be at most 1000 tables.",
     )
 
     tx.guard_rule(
@@ -236,19 +238,19 @@ pub State is saved_state.Stored {
         before.releases,
         ((table_id, _), _, _) => releases.count_under(table_id) <= 50,
       ),
-      message: "This table has too many releases.",
+      message: "A table may have at most 50 releases.",
     )
 
     tx.guard_rule(
       "a reporter has at most 100 beats",
       beats.count_under(tx.user_id) <= 100,
-      message: "You have too many beats.",
+      message: "You may have at most 100 beats.",
     )
 
     tx.guard_rule(
       "a reporter has at most 500 interests",
       interests.count_under(tx.user_id) <= 500,
-      message: "You have too many interests.",
+      message: "You may have at most 500 interests.",
     )
 
     // A release has to reach every inbox, however full, so this only stops a reporter's own
@@ -258,7 +260,7 @@ pub State is saved_state.Stored {
       "a reporter can't pile up over 10,000 corrections by redrawing",
       waiting <= max(10_000, before.corrections.count_under(tx.user_id))
         or beats.all_changes(before.beats, (_, _, _) => false),
-      message: "Dismiss some of your corrections first.",
+      message: "Redrawing may leave at most 10000 corrections waiting. Dismiss some first.",
     )
 
     // These two bound the work of redrawing a beat, and what each reporter adds to that of posting
@@ -270,7 +272,7 @@ pub State is saved_state.Stored {
         row => row.beat_id,
         id => interests.count_by(it => it.beat, (tx.user_id, id)) <= 50,
       ),
-      message: "This beat has too many interests.",
+      message: "A beat may have at most 50 interests.",
     )
 
     tx.guard_rule(
@@ -280,7 +282,7 @@ pub State is saved_state.Stored {
         row => row.table_id,
         id => interests.count_by(it => it.own_table, (tx.user_id, id)) <= 100,
       ),
-      message: "You have too many interests in this table.",
+      message: "You may have at most 100 interests in one table.",
     )
 
     // Every saved lead is what the current figures give, and every lead that a newest release gives

@@ -272,11 +272,14 @@ fn refusal_at(limit: Limit, count: Int) -> Text? {
 }
 
 test "the number in each limit's refusal is just what that limit allows" {
+  set_time_limit(2m)
   limit = each(Limit.all)
-  over = [64, 128, 512, 1_024, 10_240].filter_map(count => refusal_at(limit, count))
-  numbers = over[0].words().filter_map(word => word.to_int()).list()
+  var count = 1
+  while refusal_at(limit, count) is none { count *= 2 }
+  message = refusal_at(limit, count) else panic("it was just refused")
+  numbers = message.words().filter_map(word => word.to_int()).list()
   expect numbers.size == 1
-  expect refusal_at(limit, numbers[0]) is none and refusal_at(limit, numbers[0] + 1) == over[0]
+  expect refusal_at(limit, numbers[0]) is none and refusal_at(limit, numbers[0] + 1) == message
 }
 
 test "a removed member's rows are deleted, and nobody else's are" {

@@ -4,12 +4,13 @@ import json { Json }
 import server/http { Request, Response, SignedIn, Staff }
 import server/verbs { Verbs }
 import ./figures { AreaId, max_areas }
+import ./refusals
 import ./state { CensusTable, TableId, Title, database }
 
 pub fn add_routes(edit router: http.Router<Text>) {
   router.read("GET /tables", list)
   router.read("GET /tables/:table_id", show)
-  router.with(http.Options { max_body: 1 << 20 }, group => {
+  router.with(http.Options { max_body: refusals.max_table_body }, group => {
     group.write("PUT /tables/:table_id", declare)
   })
 }
