@@ -17,14 +17,19 @@ import ./working { ReadingView }
 pub fn add_routes(edit router: http.Router<Text>) {
   router.read("GET /tables/:table_id/releases/:year", show)
 
-  // These check every reporter's leads again, so their time and memory grow with the newsroom.
-  router.with(
-    http.Options { max_body: refusals.max_release_body, cpu: 60s, memory: system.no_limit },
-    group => {
-      group.write("PUT /tables/:table_id/releases/:year", post)
-      group.write("DELETE /tables/:table_id/releases/:year", retract)
-    },
-  )
+  // These check every reporter's leads again, so their time and memory grow with the newsroom. And
+  // wrong leads stand until they're saved, so they wait for as long as other writes take.
+  options = http.Options {
+    max_body: refusals.max_release_body,
+    cpu: 60s,
+    memory: system.no_limit,
+    time_limit: forever,
+  }
+
+  router.with(options, group => {
+    group.write("PUT /tables/:table_id/releases/:year", post)
+    group.write("DELETE /tables/:table_id/releases/:year", retract)
+  })
 }
 
 // A figure that's null or left out is missing.
