@@ -8,6 +8,7 @@ It takes a few minutes and 8 GB, so the gate doesn't run it. After `stet build`:
 import http.client
 import json
 import os
+import signal
 import socket
 import subprocess
 import sys
@@ -86,7 +87,15 @@ def count_corrections(member):
     return count
 
 
-def check():
+def stall(server):
+    """Stops the server in the middle of a reissue, as a slow or busy machine might."""
+    time.sleep(15)
+    server.send_signal(signal.SIGSTOP)
+    time.sleep(11)
+    server.send_signal(signal.SIGCONT)
+
+
+def check(server):
     editor = log_in("editor")
     for table in TABLES:
         must(editor, "PUT", f"/tables/{table}", {"title": table, "areas": CITY})
@@ -106,7 +115,7 @@ def check():
             call(member, "PUT", f"/beats/{beat}", drawing(0))
 
     # Each of these reissues corrects two years of leads for every interest in its table.
-    with ThreadPoolExecutor(110) as pool:
+    with ThreadPoolExecutor(120) as pool:
         writers = [pool.submit(keep_writing, *desk) for desk in zip(members, beats)]
         try:
             publish(editor, "vacancy", 2019, 50, base=None)
@@ -114,6 +123,7 @@ def check():
 
             # Each of these has to wait for the ones before it.
             queue = [(table, percent) for table in TABLES for percent in [30, 40, 60]]
+            pool.submit(stall, server)
             for reissue in [pool.submit(publish, editor, t, 2019, p) for t, p in queue]:
                 reissue.result()
         finally:
@@ -140,7 +150,7 @@ with tempfile.TemporaryDirectory() as data:
     server = subprocess.Popen([sys.argv[1]], env=os.environ | settings, stdout=subprocess.PIPE)
     try:
         server.stdout.readline()
-        check()
+        check(server)
         print("every reissue was saved, with all of its corrections")
     finally:
         server.kill()
