@@ -1,6 +1,8 @@
 # Notes
 
 ## Open questions
+- **Should old corrections expire?** They stay until they're dismissed, so the ceiling on members doesn't put one on memory. Each reissue to 100 full desks can add 60 MB, and README.md's figure for rule 10 has to grow with that.
+- **Is it enough that rule 10 allows for members' writes?** They wait for a reissue, but the server library's own upkeep can't be made to. If that writes during a reissue of over 10 s, which takes full desks and a slow machine, the reissue gets 503 and has to be posted again. Ruling that out would mean working out every lead before the change, and checking in it that none is stale.
 - **Should a reissue of an earlier year give new leads for that year?** It corrects those that were offered, but a difference that only now becomes real isn't sent unless it's in the newest release.
 - **Should an editor's unused invitations end when they're removed?** They stay, since reporters may be about to use them. But the editor who left saw those codes, and could join as such a reporter within the week. `GET /members` shows who hasn't joined, and inviting them again replaces the code.
 - **Which margin does a rate get?** The spec only says "the root of their summed squares". A rate gets the Census Bureau's formula for a ratio, which is such a root. Its formula for a proportion subtracts a term and gives a narrower margin, so a few changes that it would call real are held back here.
@@ -17,6 +19,7 @@
 7. Only an editor posts figures, and nobody else sees or changes my beats, interests or inbox, or learns of them from a count, an id or a refusal.
 8. A posted year's areas never change unless an editor asks for that, or retracts it.
 9. A year's issue number is never used twice.
+10. With up to 100 members and the memory that README.md gives, a valid reissue is saved with all of its corrections, even while others write.
 
 ## Other rules
 - Estimates are counts from 0 to 100 billion. Medians and other figures that can't be added don't belong in a table. The Bureau's negative codes are refused, so post null for a missing figure, and 0 for a controlled estimate's margin.

@@ -6,4 +6,6 @@ limits src/main.stet
   may read $BACKUP_SENT
   // `including` lets an operator link a subfolder to another disk, which they name in MORE_DATA.
   may edit ($DATA or data) including $MORE_DATA
+  // Any other request that writes could make the store give up on a long reissue.
+  only src/turns may use saved_state.Database.write
   nobody may use saved_state.Tx.skip_proof

@@ -10,6 +10,7 @@ import server/password_reset
 import server/rules
 import server/verbs { Verbs }
 import ./state { database, editor_role }
+import ./turns
 
 // The most members that invitations may bring the newsroom to, which bounds the work of a reissue.
 pub data Ceiling { max_members: Int }
@@ -55,7 +56,7 @@ data Invitation is Json { name: Text }
 fn invite(editor: Staff<Text>, request: Request, invitation: Invitation) -> Response {
   code = auth.new_token()
   max_members = settings.Given<Ceiling>.get().max_members
-  database.write(request, editor, (_, tx) => {
+  turns.write(request, editor, (_, tx) => {
     size_before = tx.members.list().items.size
     permission = members.as_staff(editor)
     member = password_reset.invite_by_hand(edit tx, invitation.name, code, permission, database)
@@ -73,7 +74,7 @@ fn invite(editor: Staff<Text>, request: Request, invitation: Invitation) -> Resp
 }
 
 fn remove(editor: Staff<Text>, request: Request, id: Str) -> Response {
-  database.write(request, editor, (_, tx) => {
+  turns.write(request, editor, (_, tx) => {
     members.remove_account(edit tx, id, members.as_staff(editor), database)
     http.empty(204)
   })
@@ -98,6 +99,7 @@ data Joining is Json { code: Text, password: account.Password }
 
 // server/members limits this and `log_in` itself.
 fn join(_: Anyone<NoLimit>, request: Request, joining: Joining) -> Response {
+  _turn = turns.wait()
   password_reset.finish(
     request,
     joining.code,
@@ -108,16 +110,19 @@ fn join(_: Anyone<NoLimit>, request: Request, joining: Joining) -> Response {
 }
 
 fn log_in(_: Anyone<NoLimit>, request: Request) -> Response {
+  _turn = turns.wait()
   members.log_in_by_name(request, database)
 }
 
 fn log_out(caller: SignedIn<Text>, request: Request) -> Response {
+  _turn = turns.wait()
   members.log_out(request, caller, database)
 }
 
 data PasswordChange is Json { password: account.Password, new_password: account.Password }
 
 fn change_password(caller: SignedIn<Text>, request: Request, change: PasswordChange) -> Response {
+  _turn = turns.wait()
   members.new_password(
     request,
     caller,

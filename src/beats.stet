@@ -10,6 +10,7 @@ import ./readings { reading_of }
 import ./refusals
 import ./releases { AreaRow }
 import ./state { Beat, State, TableId, Title, Year, database }
+import ./turns
 import ./working { ReadingView }
 
 pub fn add_routes(edit router: http.Router<Text>) {
@@ -49,7 +50,7 @@ fn summary(id: Str, beat: Beat) -> BeatSummary {
 
 fn create(caller: SignedIn<Text>, request: Request, drawing: Drawing) -> Response {
   beat = drawing.beat()
-  database.write(request, caller, (state, tx) => {
+  turns.write(request, caller, (state, tx) => {
     id = tx.new_id()
     state.beats.insert((tx.user_id, id), beat)
     http.json_of(201, summary(id, beat))
@@ -58,7 +59,7 @@ fn create(caller: SignedIn<Text>, request: Request, drawing: Drawing) -> Respons
 
 fn redraw(caller: SignedIn<Text>, request: Request, id: Str, drawing: Drawing) -> Response {
   beat = drawing.beat()
-  database.write(request, caller, (state, tx) => {
+  turns.write(request, caller, (state, tx) => {
     _ = error.found(state.beats.get((tx.user_id, id)))
     delivery.redraw_beat(edit state, edit tx, tx.user_id, id, beat)
     http.json_of(200, summary(id, beat))
@@ -66,7 +67,7 @@ fn redraw(caller: SignedIn<Text>, request: Request, id: Str, drawing: Drawing) -
 }
 
 fn delete(caller: SignedIn<Text>, request: Request, id: Str) -> Response {
-  database.write(request, caller, (state, tx) => {
+  turns.write(request, caller, (state, tx) => {
     _ = error.found(state.beats.get((tx.user_id, id)))
     state.remove_beat(tx.user_id, id)
     http.empty(204)

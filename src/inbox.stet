@@ -8,6 +8,7 @@ import ./corrections { Correction }
 import ./in_step { has_lead, is_in_step, is_newest }
 import ./state { State, Year, database }
 import ./stories { FindingView }
+import ./turns
 import ./working
 
 pub fn add_routes(edit router: http.Router<Text>) {
@@ -190,7 +191,7 @@ fn correction_view(state: State, id: Str, correction: Correction) -> CorrectionV
 }
 
 fn dismiss(caller: SignedIn<Text>, request: Request, id: Str) -> Response {
-  database.write(request, caller, (state, tx) => {
+  turns.write(request, caller, (state, tx) => {
     _ = error.found(state.corrections.get((tx.user_id, id)))
     state.corrections.remove((tx.user_id, id))
     http.empty(204)

@@ -7,6 +7,7 @@ import ./delivery
 import ./findings
 import ./state { Interest, State, TableId, database }
 import ./stories { FindingView }
+import ./turns
 import ./verdicts { Watch }
 
 pub fn add_routes(edit router: http.Router<Text>) {
@@ -44,7 +45,7 @@ fn full_view(state: State, reporter: Str, id: Str, interest: Interest) -> Intere
 
 fn create(caller: SignedIn<Text>, request: Request, new: NewInterest) -> Response {
   interest = Interest { beat_id: new.beat_id, table_id: new.table_id, watch: new.watch }
-  database.write(request, caller, (state, tx) => {
+  turns.write(request, caller, (state, tx) => {
     if not state.beats.has((tx.user_id, new.beat_id)) {
       fail error.not_found("you have no such beat")
     }
@@ -62,7 +63,7 @@ fn create(caller: SignedIn<Text>, request: Request, new: NewInterest) -> Respons
 }
 
 fn delete(caller: SignedIn<Text>, request: Request, id: Str) -> Response {
-  database.write(request, caller, (state, tx) => {
+  turns.write(request, caller, (state, tx) => {
     _ = error.found(state.interests.get((tx.user_id, id)))
     state.remove_interest(tx.user_id, id)
     http.empty(204)

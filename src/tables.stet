@@ -6,6 +6,7 @@ import server/verbs { Verbs }
 import ./figures { AreaId, max_areas }
 import ./refusals
 import ./state { CensusTable, TableId, Title, database }
+import ./turns
 
 pub fn add_routes(edit router: http.Router<Text>) {
   router.read("GET /tables", list)
@@ -26,7 +27,7 @@ data TableDetail is Json { id: Text, title: Text, years: List<Int>, areas: List<
 
 fn declare(editor: Staff<Text>, request: Request, table_id: TableId, new: Declaration) -> Response {
   declared = CensusTable { title: new.title, areas: Frozen.of(Set.of(new.areas)) }
-  database.write(request, editor, (state, _) => {
+  turns.write(request, editor, (state, _) => {
     status: u16 = if state.tables.has(table_id) { 200 } else { 201 }
     state.tables.put(table_id, declared)
     http.json_of(status, TableSummary {
