@@ -3,11 +3,7 @@
 ## Open questions
 - **Should old corrections expire?** They stay until they're dismissed, so the ceiling on members doesn't put one on memory. Each reissue to 100 full desks can add 60 MB, and README.md's figure for rule 10 has to grow with that.
 - **Is it enough that rule 10 allows for members' writes?** They wait for a reissue, but the server library's own upkeep can't be made to. If that writes during a reissue of over 10 s, which takes full desks and a slow machine, the reissue gets 503 and has to be posted again. Ruling that out would mean working out every lead before the change, and checking in it that none is stale.
-- **Should a reissue of an earlier year give new leads for that year?** It corrects those that were offered, but a difference that only now becomes real isn't sent unless it's in the newest release.
 - **Should an editor's unused invitations end when they're removed?** They stay, since reporters may be about to use them. But the editor who left saw those codes, and could join as such a reporter within the week. `GET /members` shows who hasn't joined, and inviting them again replaces the code.
-- **Which margin does a rate get?** The spec only says "the root of their summed squares". A rate gets the Census Bureau's formula for a ratio, which is such a root. Its formula for a proportion subtracts a term and gives a narrower margin, so a few changes that it would call real are held back here.
-- **Are the two sides of a comparison independent?** They're tested as if they were. A beat is part of its city, which tends to make that test cautious. Five-year releases that overlap share their sample, and the Bureau advises against comparing them. The service can't tell, so the editor should put only comparable years in one table.
-- **Do all margins have the same confidence level?** That's assumed, and none is converted.
 
 ## Rules that must always hold
 1. I'm never offered a difference that's no larger than its combined margin.
@@ -22,6 +18,8 @@
 10. With up to 100 members and the memory that README.md gives, a valid reissue is saved with all of its corrections, even while others write.
 
 ## Other rules
+- A rate's margin is by the Census Bureau's formula for a ratio, and not its narrower one for a proportion. The two sides of a comparison count as independent. All margins are taken to be at one confidence level, and none is converted.
+- Which years are comparable is the editor's call. Any two in a table may be compared, even five-year releases that overlap.
 - Estimates are counts from 0 to 100 billion. Medians and other figures that can't be added don't belong in a table. The Bureau's negative codes are refused, so post null for a missing figure, and 0 for a controlled estimate's margin.
 - An estimate without its margin is missing. So is an area that a release leaves out, or that a beat names and the table doesn't have.
 - A release is refused if it lists an area twice, lists one that isn't the year's, or has an estimate over its base. A beat's or a table's repeated area just counts once, in its totals and toward its limit.
@@ -29,7 +27,7 @@
 - An area's code is 1 to 64 letters, digits, dots, hyphens or underscores, and case matters. A table's id is 1 to 64 lower-case letters, digits, hyphens or underscores. A year has four digits, and a title or a beat's name up to 120 characters.
 - A reissue replaces the whole release. Posting the same figures again makes no new issue, unless `use_table_areas` changes the year's areas. Issue numbers go on after a retraction, even for the same figures, unless it was made by a build that didn't record them.
 - Declaring a table again changes its title everywhere, with no correction. Its new areas apply only to a year's first posting, or its first after a retraction. A table can't be deleted.
-- Only a table's newest release gives new leads, and a new interest is tried on it at once. Earlier years' leads leave the plain inbox, but stay under `?year=` and are still corrected.
+- Only a table's newest release gives new leads, so an earlier year's reissue gives none for that year. A new interest is tried on the newest at once. Earlier years' leads leave the plain inbox, but stay under `?year=` and are still corrected.
 - Filling in a year between two releases makes it the later one's baseline, which revises or withdraws that one's leads.
 - A lead with no margin at all has no `strength`, and ranks first. A tie goes to the older interest.
 - Redrawing a beat checks its leads again, and sends corrections as a reissue does. Deleting an interest or its beat deletes its leads with no correction, and no more come for them. Corrections stay until they're dismissed.
