@@ -214,6 +214,15 @@ test "a newsroom stops at 100 members, even if the last are invited at once" {
   })
 }
 
+test "of three who are invited at once to the last place, one gets it" {
+  newsroom.with_server(() => {
+    start(["MAX_MEMBERS=2"])
+    editor = newsroom.log_in("editor")
+    replies = simulate(only: [], () => tasks.map_index(3, i => newsroom.invite(editor, "r{i}")))
+    expect replies.map(reply => reply.status()).sorted() == [201, 409, 409]
+  })
+}
+
 test "only a new editor takes a newsroom past its ceiling, and nobody is put out" {
   run_as_written()  // Shorter tests send each of these requests with damaged inputs.
   var rng = random.new(each(1..=5))
