@@ -5,6 +5,7 @@ import ./figures { Areas }
 import ./readings { Reading, is_quantity, reading_of }
 import ./significance { Comparison }
 import ./state { Interest, Beat, Release, State }
+import ./terms { Terms }
 import ./verdicts { Verdict, Watch, is_wanted, judge }
 
 pub data Edition is json.Json { year: Int, issue: Int }
@@ -13,8 +14,15 @@ pub data Edition is json.Json { year: Int, issue: Int }
 // the closest earlier release, for a watch that compares years.
 pub data Sources { table_id: Text, year: Int, issue: Int?, earlier: Edition? }
 
-// It has the beat's name as it was then, since a correction outlasts the beat that it's about.
-pub data Finding { beat_name: Text, watch: Watch, sources: Sources, verdict: Verdict }
+// It has the beat's name and the interest's terms as they were then, since a correction outlasts
+// both.
+pub data Finding {
+  beat_name: Text,
+  watch: Watch,
+  terms: Terms = Terms {},
+  sources: Sources,
+  verdict: Verdict,
+}
 
 pub fn current_sources(state: State, table_id: Str, year: Int, watch: Watch) -> Sources {
   claim result.table_id == table_id and result.year == year
@@ -38,11 +46,11 @@ pub fn find(state: State, reporter: Str, interest: Interest, year: Int) -> Findi
   claim state.beats.row((reporter, interest.beat_id)) is some(own)
     and is_right(result, interest, own, state.releases, year)
 
-  Interest { beat_id, table_id, watch } = interest
+  Interest { beat_id, table_id, watch, terms } = interest
   beat = state.beats.get((reporter, beat_id)) else panic("an interest is deleted with its beat")
   sources = current_sources(state, table_id, year, watch)
   release = state.releases.get((table_id, year))
-    else return Finding { beat_name: beat.name, watch, sources, verdict: :no_release }
+    else return Finding { beat_name: beat.name, watch, terms, sources, verdict: :no_release }
 
   earlier = if sources.earlier is some(edition) {
     state.releases.get((table_id, edition.year))
@@ -53,12 +61,19 @@ pub fn find(state: State, reporter: Str, interest: Interest, year: Int) -> Findi
   Finding {
     beat_name: beat.name,
     watch,
+    terms,
     sources,
-    verdict: assess(watch, beat.areas.value, release.value, earlier),
+    verdict: assess(watch, terms, beat.areas.value, release.value, earlier),
   }
 }
 
-fn assess(watch: Watch, areas: Areas, release: Release, earlier: Frozen<Release>?) -> Verdict {
+fn assess(
+  watch: Watch,
+  terms: Terms,
+  areas: Areas,
+  release: Release,
+  earlier: Frozen<Release>?,
+) -> Verdict {
   // A lead's figures are the beat's own, set against the same areas' earlier ones or the city's.
   claim if result is :lead(evidence) {
     reading_of(release.rows, areas, watch.measure) == :known(evidence.comparison.beat)
@@ -71,11 +86,11 @@ fn assess(watch: Watch, areas: Areas, release: Release, earlier: Frozen<Release>
 
   // And there's a lead just when those figures differ as watched.
   claim if result is :lead(evidence) {
-    is_story(evidence.comparison, watch, areas, release, earlier)
+    is_story(evidence.comparison, watch, terms, areas, release, earlier)
   }
 
   claim every comparison: Comparison {
-    if is_story(comparison, watch, areas, release, earlier) { result is :lead(_) }
+    if is_story(comparison, watch, terms, areas, release, earlier) { result is :lead(_) }
   }
 
   reference: Reading = match watch.against {
@@ -84,7 +99,7 @@ fn assess(watch: Watch, areas: Areas, release: Release, earlier: Frozen<Release>
       reading_of((earlier else return :no_earlier_release).rows, areas, watch.measure)
   }
 
-  judge(watch, reading_of(release.rows, areas, watch.measure), reference)
+  judge(watch, terms, reading_of(release.rows, areas, watch.measure), reference)
 }
 
 pub type Releases = store.Table<(Text, Int), Frozen<Release>>
@@ -98,16 +113,17 @@ pub spec fn is_right(
   year: Int,
 ) -> Bool {
   opaque
-  Finding { beat_name, watch, sources, verdict } = finding
+  Finding { beat_name, watch, terms, sources, verdict } = finding
   beat_name == beat.name
     and watch == interest.watch
+    and terms == interest.terms
     and sources.table_id == interest.table_id
     and sources.year == year
     and are_current(sources, releases, watch)
     and match verdict {
-      :lead(evidence) => is_supported(evidence.comparison, sources, releases, watch, beat)
+      :lead(evidence) => is_supported(evidence.comparison, sources, releases, watch, terms, beat)
       else => every comparison: Comparison {
-        not is_supported(comparison, sources, releases, watch, beat)
+        not is_supported(comparison, sources, releases, watch, terms, beat)
       }
     }
 }
@@ -118,6 +134,7 @@ pub spec fn is_supported(
   sources: Sources,
   releases: Releases,
   watch: Watch,
+  terms: Terms,
   beat: Beat,
 ) -> Bool {
   release = releases.row((sources.table_id, sources.year)) else return false
@@ -127,19 +144,20 @@ pub spec fn is_supported(
     none
   }
 
-  is_story(comparison, watch, beat.areas.value, release.value, earlier)
+  is_story(comparison, watch, terms, beat.areas.value, release.value, earlier)
 }
 
 // Whether these are the areas' exact figures, and differ as watched by more than their margin.
 spec fn is_story(
   comparison: Comparison,
   watch: Watch,
+  terms: Terms,
   areas: Areas,
   release: Release,
   earlier: Frozen<Release>?,
 ) -> Bool {
   opaque
-  is_wanted(watch, comparison)
+  is_wanted(watch, terms, comparison)
     and is_quantity(comparison.beat, release.rows, areas, watch.measure)
     and match watch.against {
       :city => release.citywide_rate == :known(comparison.reference)

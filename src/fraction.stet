@@ -33,6 +33,8 @@ pub fn Fraction.times(self, other: Fraction) -> Fraction {
   Fraction { top: @top.mul(other.top), bottom: @bottom.mul(other.bottom) }
 }
 
+pub fn Fraction.squared(self) -> Fraction { @times(self) }
+
 // Returns none unless `other` is above zero.
 pub fn Fraction.over(self, other: Fraction) -> Fraction? {
   if other.top.sign() <= 0 { return none }

@@ -40,7 +40,7 @@ pub spec fn has_lead(interest: Interest, beat: Beat, releases: Releases, year: I
     sources.table_id == interest.table_id
       and sources.year == year
       and are_current(sources, releases, interest.watch)
-      and is_supported(comparison, sources, releases, interest.watch, beat)
+      and is_supported(comparison, sources, releases, interest.watch, interest.terms, beat)
   }
 }
 

@@ -1,5 +1,6 @@
 // The routes for a reporter's interests, each of which watches one table for one beat.
 import error
+import format
 import json { Json }
 import server/http { Request, Response, SignedIn }
 import server/verbs { Verbs }
@@ -7,6 +8,7 @@ import ./delivery
 import ./findings
 import ./state { Interest, State, TableId, database }
 import ./stories { FindingView }
+import ./terms { SentTerms, TermsView }
 import ./turns
 import ./verdicts { Watch }
 
@@ -17,7 +19,12 @@ pub fn add_routes(edit router: http.Router<Text>) {
   router.write("DELETE /interests/:id", delete)
 }
 
-data NewInterest is Json { beat_id: Text, table_id: TableId, watch: Watch }
+data NewInterest is Json {
+  beat_id: Text,
+  table_id: TableId,
+  watch: Watch,
+  terms: format.Flat<SentTerms>,
+}
 
 // `latest` is what the table's newest release says, whether or not that's a lead.
 pub data InterestView is Json {
@@ -25,13 +32,20 @@ pub data InterestView is Json {
   beat_id: Text,
   table_id: Text,
   watch: Watch,
+  terms: format.Flat<TermsView>,
   latest: FindingView? = none,
 }
 
 pub data InterestList is Json { interests: List<InterestView> }
 
 fn brief_view(id: Str, interest: Interest) -> InterestView {
-  InterestView { id, beat_id: interest.beat_id, table_id: interest.table_id, watch: interest.watch }
+  InterestView {
+    id,
+    beat_id: interest.beat_id,
+    table_id: interest.table_id,
+    watch: interest.watch,
+    terms: format.Flat { value: interest.terms.view() },
+  }
 }
 
 fn full_view(state: State, reporter: Str, id: Str, interest: Interest) -> InterestView {
@@ -44,7 +58,8 @@ fn full_view(state: State, reporter: Str, id: Str, interest: Interest) -> Intere
 }
 
 fn create(caller: SignedIn<Text>, request: Request, new: NewInterest) -> Response {
-  interest = Interest { beat_id: new.beat_id, table_id: new.table_id, watch: new.watch }
+  terms = new.terms.value.with_defaults()
+  interest = Interest { beat_id: new.beat_id, table_id: new.table_id, watch: new.watch, terms }
   turns.write(request, caller, (state, tx) => {
     if not state.beats.has((tx.user_id, new.beat_id)) {
       fail error.not_found("you have no such beat")

@@ -61,11 +61,24 @@ pub fn Comparison.direction(self) -> Direction? {
   if difference.top.negative { :lower } else { :higher }
 }
 
+// Whether the difference is larger than its combined margin multiplied by `factor`.
+pub fn Comparison.exceeds_margin_times(self, factor: Fraction) -> Bool {
+  claim result == is_beyond_margin_times(self, factor.top.value(), factor.bottom.value())
+
+  @difference().squared().exceeds(@squared_margin().times(factor.squared()))
+}
+
 // With rates x/b and y/c, this is (x/b - y/c)^2 > spread(x/b) / b^4 + spread(y/c) / c^4, with both
 // sides multiplied by b^4 * c^4.
 pub spec fn is_beyond_margin(comparison: Comparison) -> Bool {
   scaled = gap(comparison) * base_of(comparison.beat) * base_of(comparison.reference)
   scaled * scaled > combined_spread(comparison)
+}
+
+// The same, for the margin multiplied by `top / bottom`.
+pub spec fn is_beyond_margin_times(comparison: Comparison, top: Int, bottom: Int) -> Bool {
+  scaled = gap(comparison) * base_of(comparison.beat) * base_of(comparison.reference)
+  scaled * scaled * (bottom * bottom) > combined_spread(comparison) * (top * top)
 }
 
 // The difference, multiplied by both bases.

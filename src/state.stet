@@ -6,6 +6,7 @@ import ./figures { Areas, Rows }
 import ./findings { Finding, current_sources }
 import ./in_step { is_in_step }
 import ./readings { Reading }
+import ./terms { Terms }
 import ./verdicts { Watch }
 
 // Reporters have role 0.
@@ -31,13 +32,13 @@ pub data Release { issue: Int, posted_at: Moment, rows: Rows, citywide_rate: Rea
 
 pub data Beat { name: Title, areas: Frozen<Areas> }
 
-pub data Interest { beat_id: Text, table_id: TableId, watch: Watch }
+pub data Interest { beat_id: Text, table_id: TableId, watch: Watch, terms: Terms = Terms {} }
 
 pub data InterestIndexes {
   beat: store.Index<(Text, Text)>,
   census_table: store.Index<Text>,
   own_table: store.Index<(Text, Text)>,
-  question: store.Index<(Text, Text, Text, Text)>,
+  question: store.Index<(Text, Text, Text, Text, Int)>,
 }
 
 pub InterestIndexes is store.Indexes<(Text, Text), Interest> {
@@ -45,7 +46,11 @@ pub InterestIndexes is store.Indexes<(Text, Text), Interest> {
     @beat.add((key.0, interest.beat_id))
     @census_table.add(interest.table_id)
     @own_table.add((key.0, interest.table_id))
-    @question.add_unique((key.0, interest.beat_id, interest.table_id, interest.watch.name))
+
+    Terms { confidence } = interest.terms
+    @question.add_unique(
+      (key.0, interest.beat_id, interest.table_id, interest.watch.name, confidence)
+    )
   }
 }
 

@@ -213,7 +213,7 @@ test "no lead rests on figures that have been replaced" {
 
 test "a lead changes only with a correction, and goes only with its interest" {
   var before = with_a_lead()
-  add_lead(edit before, "ann", judge(:count_rising, exactly(2), exactly(1)))
+  add_lead(edit before, "ann", judge(:count_rising, Terms {}, exactly(2), exactly(1)))
   expect not is_allowed_with_a_release(before, state => add_lead(edit state, "ann"))
   expect is_allowed_with_a_release(before, state => {
     add_correction(edit state, "ann", "c")

@@ -1,8 +1,12 @@
 // Puts a finding into words for its reporter, with the working.
+import format
 import json { Json }
 import ./findings { Edition, Finding }
+import ./fraction { Fraction }
+import ./rounding { Rounded, round }
 import ./significance { Comparison }
 import ./state { State }
+import ./terms { Confidence, TermsView, posted_confidence, z_score }
 import ./verdicts { Evidence, Watch }
 import ./working { ComparisonView, describe, explain, printed_margin }
 
@@ -10,6 +14,7 @@ pub data FindingView is Json {
   status: Text,
   summary: Text,
   watch: Watch,
+  terms: format.Flat<TermsView>,
   table_id: Text,
   year: Int,
   issue: Int?,
@@ -24,7 +29,7 @@ pub fn finding_view(state: State, finding: Finding) -> FindingView {
   census_table = state.tables.get(finding.sources.table_id) else panic("a table is never deleted")
   comparison: Comparison? = match finding.verdict {
     :lead(evidence) => evidence.comparison
-    :within_margin(compared) | :other_direction(compared) => compared
+    :within_margin(compared) | :other_direction(compared) | :below_confidence(compared) => compared
     :no_beat_total(_) | :no_reference_total(_) | :no_earlier_release | :no_release => none
   }
 
@@ -32,6 +37,7 @@ pub fn finding_view(state: State, finding: Finding) -> FindingView {
     status: status_of(finding),
     summary: summary_of(finding, census_table.title),
     watch: finding.watch,
+    terms: format.Flat { value: finding.terms.view() },
     table_id: finding.sources.table_id,
     year: finding.sources.year,
     issue: finding.sources.issue,
@@ -46,6 +52,7 @@ fn status_of(finding: Finding) -> Str {
     :lead(_) => "lead"
     :within_margin(_) => "within_margin"
     :other_direction(_) => "other_direction"
+    :below_confidence(_) => "below_confidence"
     :no_beat_total(_) | :no_reference_total(_) => "no_total"
     :no_earlier_release | :no_release => "no_release"
   }
@@ -57,6 +64,8 @@ fn summary_of(finding: Finding, title: Str) -> Text {
     :lead(evidence) => headline(finding, title, evidence)
     :within_margin(_) => "The difference is no larger than its combined margin."
     :other_direction(_) => "The difference isn't in the direction that you watch."
+    :below_confidence(_) =>
+      "The difference is no larger than its margin at {finding.terms.confidence}% confidence."
     :no_beat_total(why) => "For {finding.beat_name} in {year}, {explain(why)}."
     :no_reference_total(why) => "For {reference_name(finding)}, {explain(why)}."
     :no_earlier_release => "There is no release before {year} to compare with."
@@ -76,7 +85,8 @@ fn percent_sign(comparison: Comparison) -> Str {
 }
 
 fn headline(finding: Finding, title: Str, evidence: Evidence) -> Text {
-  (shown, sign) = (working.printed(evidence.comparison), percent_sign(evidence.comparison))
+  (shown, sign) =
+    (working.printed(evidence.comparison, finding.terms), percent_sign(evidence.comparison))
   (ours, theirs) = ("{shown.beat}{sign}", "{shown.reference}{sign}")
   (year, is_higher) = (finding.sources.year, evidence.direction is :higher)
   subject = "{title} in {finding.beat_name}"
@@ -88,14 +98,27 @@ fn headline(finding: Finding, title: Str, evidence: Evidence) -> Text {
 
 fn steps(finding: Finding, comparison: Comparison) -> List<Text> {
   Comparison { beat, reference } = comparison
-  shown = working.printed(comparison)
+  terms = finding.terms
+  shown = working.printed(comparison, terms)
   (places, sign) = (shown.places, percent_sign(comparison))
   unit = if beat.base is none { "" } else { " points" }
   margins = "√({printed_margin(beat, places)}² + {printed_margin(reference, places)}²)"
-  [
+  var lines: List<Text> = [
     "For {finding.beat_name} in {finding.sources.year}, {describe(beat, places)}.",
     "For {reference_name(finding)}, {describe(reference, places)}.",
     "The difference is {shown.beat}{sign} − {shown.reference}{sign} = {shown.difference}{unit}.",
     "The combined margin is {margins} = {shown.combined_margin}{unit}.",
   ]
+
+  if shown.widened_margin is some(widened) {
+    factor = "{printed_z_score(terms.confidence)} / {printed_z_score(posted_confidence)}"
+    product = "{shown.combined_margin} × {factor} = {widened}{unit}"
+    lines.push("At {terms.confidence}% confidence, the margin widens to {product}.")
+  }
+
+  lines
+}
+
+fn printed_z_score(confidence: Confidence) -> Rounded {
+  round(Fraction(z_score(confidence), 1_000), 3)
 }

@@ -7,6 +7,7 @@ import ./fraction { Fraction }
 import ./newsroom { draw, open_newsroom, try_to_watch, with_server }
 import ./readings { Reading, reading_of }
 import ./state { CensusTable }
+import ./terms { Terms }
 import ./verdicts { Verdict, judge }
 
 with scenarios
@@ -80,10 +81,10 @@ fn Printed.is_rounding_of(self, number: F64) -> Bool {
 }
 
 // Checks a finding's words as a reporter would, by comparing the numbers that they show.
-fn expect_words_to_agree(watch: Watch, verdict: Verdict) {
+fn expect_words_to_agree(watch: Watch, terms: Terms, verdict: Verdict) {
   comparison = match verdict {
     :lead(evidence) => evidence.comparison
-    :within_margin(compared) => compared
+    :within_margin(compared) | :below_confidence(compared) => compared
     else => panic("both sides have totals, and either direction is watched")
   }
 
@@ -94,7 +95,7 @@ fn expect_words_to_agree(watch: Watch, verdict: Verdict) {
     earlier: Edition { year: 2019, issue: 1 },
   }
 
-  finding = Finding { beat_name: "Eastside", watch, sources, verdict }
+  finding = Finding { beat_name: "Eastside", watch, terms, sources, verdict }
   var state = State {}
   state.tables.put("t", CensusTable { title: "Vacant homes", areas: Frozen.of(Set()) })
   FindingView { summary, working: lines, .. } = finding_view(state, finding)
@@ -106,7 +107,29 @@ fn expect_words_to_agree(watch: Watch, verdict: Verdict) {
   expect difference.is_rounding_of(figures.difference)
   expect margin.is_rounding_of(figures.combined_margin)
 
-  expect difference.number.exceeds(margin.number) == (verdict is :lead(_))
+  expect difference.number.exceeds(margin.number) == (verdict is not :within_margin(_))
+  subtracted = if ours.number.exceeds(theirs.number) {
+    ours.number.minus(theirs.number)
+  } else {
+    theirs.number.minus(ours.number)
+  }
+
+  if terms.confidence > 90 {
+    factor = Fraction(if terms.confidence == 95 { 1_960 } else { 2_576 }, 1_645)
+    widened = printed_after(lines[4], " = ")
+    expect widened.is_rounding_of(figures.combined_margin * factor.to_float())
+
+    is_confident = verdict is not :within_margin(_) | :below_confidence(_)
+    expect difference.number.exceeds(widened.number) == is_confident
+    exact_square = comparison.squared_margin().times(factor.squared())
+    is_short =
+      verdict is :below_confidence(_) and exact_square.exceeds(comparison.difference().squared())
+    if is_confident or is_short {
+      expect subtracted.exceeds(widened.number) == is_confident
+      expect subtracted.exceeds(margin.number.times(factor)) == is_confident
+    }
+  }
+
   if verdict is :lead(evidence) {
     (high, low) = if evidence.direction is :higher { (ours, theirs) } else { (theirs, ours) }
     expect high.number.minus(low.number).exceeds(margin.number)
@@ -138,8 +161,10 @@ fn Area.reading(self, watch: Watch) -> Reading {
 test "the printed numbers bear out the verdict, however close it was" (seed: u64) {
   var rng = random.new(seed)
   for watch in [Watch.count_change, :rate_change] {
-    for _ in 0..20 {
+    for trial in 0..60 {
       (earlier, later) = (any_area(edit rng), any_area(edit rng))
+      levels: [Confidence; 3] = [90, 95, 99]
+      terms = Terms { confidence: levels[trial % 3] }
       unchanged = match watch.measure {
         :count => earlier.estimate
         :rate => Int(i128(earlier.estimate) * later.base / earlier.base)
@@ -149,8 +174,9 @@ test "the printed numbers bear out the verdict, however close it was" (seed: u64
       var inside = unchanged, outside = rng.below(2) * later.base
       loop {
         estimate = (inside + outside) / 2
-        verdict = judge(watch, Area { ..later, estimate }.reading(watch), earlier.reading(watch))
-        expect_words_to_agree(watch, verdict)
+        verdict =
+          judge(watch, terms, Area { ..later, estimate }.reading(watch), earlier.reading(watch))
+        expect_words_to_agree(watch, terms, verdict)
         if (inside - outside).abs() <= 1 { break }
         if verdict is :lead(_) { outside = estimate } else { inside = estimate }
       }

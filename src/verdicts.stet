@@ -2,7 +2,8 @@
 import json
 import server/store
 import ./readings { Measure, Reading, Unknown }
-import ./significance { Comparison, Direction, gap, is_beyond_margin }
+import ./significance { Comparison, Direction, gap, is_beyond_margin, is_beyond_margin_times }
+import ./terms { Terms }
 
 pub type Against = earlier_year | city
 
@@ -38,16 +39,17 @@ pub type Verdict =
   | lead(Evidence)
   | within_margin(Comparison)
   | other_direction(Comparison)
+  | below_confidence(Comparison)
   | no_beat_total(Unknown)
   | no_reference_total(Unknown)
   | no_earlier_release
   | no_release
 
-pub fn judge(watch: Watch, beat: Reading, reference: Reading) -> Verdict {
+pub fn judge(watch: Watch, terms: Terms, beat: Reading, reference: Reading) -> Verdict {
   claim (result is :lead(_))
     == (beat is :known(ours)
       and reference is :known(theirs)
-      and is_wanted(watch, Comparison { beat: ours, reference: theirs }))
+      and is_wanted(watch, terms, Comparison { beat: ours, reference: theirs }))
 
   claim if result is :lead(evidence) {
     beat == :known(evidence.comparison.beat) and reference == :known(evidence.comparison.reference)
@@ -65,13 +67,22 @@ pub fn judge(watch: Watch, beat: Reading, reference: Reading) -> Verdict {
 
   direction = comparison.direction() else return :within_margin(comparison)
   if watch.direction is some(wanted) and wanted != direction { return :other_direction(comparison) }
+  if terms.widening() is some(factor) and not comparison.exceeds_margin_times(factor) {
+    return :below_confidence(comparison)
+  }
+
   :lead(Evidence { comparison, direction })
 }
 
-pub spec fn is_wanted(watch: Watch, comparison: Comparison) -> Bool {
-  is_beyond_margin(comparison) and match watch {
+pub spec fn is_wanted(watch: Watch, terms: Terms, comparison: Comparison) -> Bool {
+  is_beyond_margin(comparison) and meets(terms, comparison) and match watch {
     :count_rising | :rate_rising | :above_city => gap(comparison) > 0
     :count_falling | :rate_falling | :below_city => gap(comparison) < 0
     :count_change | :rate_change | :city_gap => true
   }
+}
+
+spec fn meets(terms: Terms, comparison: Comparison) -> Bool {
+  (terms.confidence != 95 or is_beyond_margin_times(comparison, 1_960, 1_645))
+    and (terms.confidence != 99 or is_beyond_margin_times(comparison, 2_576, 1_645))
 }

@@ -4,6 +4,7 @@ import ./fraction { Fraction }
 import ./readings { Reading, Unknown }
 import ./rounding { Rounded, round, round_root }
 import ./significance { Comparison, Quantity }
+import ./terms { Terms }
 import ./totals { Total }
 
 pub data TotalView is Json { sum: Int, squared_margin: i128, margin: F64 }
@@ -87,36 +88,59 @@ pub data Printed {
   reference: Rounded,
   difference: Rounded,
   combined_margin: Rounded,
+  widened_margin: Rounded?,
 }
 
-// Rounds to two places, or to as many as it takes for a real difference to look like one. Some
-// number of places always does, since the difference is strictly larger than its margin.
-pub fn printed(comparison: Comparison) -> Printed {
-  var shown = printed_to(comparison, 2)
+// Rounds to two places, or to as many as it takes for a real difference to look like one, and to
+// look as it should beside each term. Some number of places always does, since each of those tests
+// is of numbers that strictly differ, or says what it does with a tie.
+pub fn printed(comparison: Comparison, terms: Terms) -> Printed {
+  var shown = printed_to(comparison, terms, 2)
   if comparison.direction() is not none {
-    while not shown.is_beyond_margin() { shown = printed_to(comparison, shown.places + 1) }
+    while not (shown.is_beyond_margin() and shown.bears_out_confidence(comparison, terms)) {
+      shown = printed_to(comparison, terms, shown.places + 1)
+    }
   }
 
   shown
 }
 
-fn printed_to(comparison: Comparison, places: Size) -> Printed {
+fn printed_to(comparison: Comparison, terms: Terms, places: Size) -> Printed {
   scale = scale_of(comparison.beat)
+  squared_margin = comparison.squared_margin().times(scale.squared())
   Printed {
     places,
     beat: printed_value(comparison.beat, places),
     reference: printed_value(comparison.reference, places),
     difference: round(comparison.difference().times(scale), places),
-    combined_margin: round_root(comparison.squared_margin().times(scale).times(scale), places),
+    combined_margin: round_root(squared_margin, places),
+    widened_margin: terms.widening()
+      .map(factor => round_root(squared_margin.times(factor.squared()), places)),
   }
 }
 
 // A reporter may take the printed difference, or subtract the printed sides.
+fn Printed.differences(self) -> [Fraction; 2] {
+  [@difference.exact(), @beat.exact().minus(@reference.exact())]
+}
+
 fn Printed.is_beyond_margin(self) -> Bool {
   margin = @combined_margin.exact()
-  [@difference.exact(), @beat.exact().minus(@reference.exact())].all(
-    difference => difference.times(difference).exceeds(margin.times(margin))
-  )
+  @differences().all(difference => difference.squared().exceeds(margin.squared()))
+}
+
+// A reporter may also take the widened margin as it's printed, or multiply it out. A difference
+// that's just equal to it is printed as equal, and more places wouldn't settle the other ways.
+fn Printed.bears_out_confidence(self, comparison: Comparison, terms: Terms) -> Bool {
+  (some(factor), some(widened)) = (terms.widening(), @widened_margin) else return true
+  excess =
+    comparison.difference().squared().minus(comparison.squared_margin().times(factor.squared()))
+  if excess.top.sign() == 0 { return true }
+
+  is_beyond = excess.top.sign() > 0
+  [widened.exact(), @combined_margin.exact().times(factor)].all(margin => {
+    @differences().all(difference => difference.squared().exceeds(margin.squared()) == is_beyond)
+  })
 }
 
 fn printed_value(quantity: Quantity, places: Size) -> Rounded {

@@ -1,0 +1,37 @@
+// What a reporter counts as a story, beyond a difference that's larger than its margin.
+import json { Json }
+import ./fraction { Fraction }
+
+// A percentage.
+pub type Confidence = Int where it is 90 | 95 | 99, "must be 90, 95 or 99"
+
+pub data Terms { confidence: Confidence = 90 }
+
+// Posted margins are the Census Bureau's.
+pub const posted_confidence: Confidence = 90
+
+// How many standard errors a margin spans, in thousandths.
+pub table z_score(confidence: Confidence) -> Int {
+  90   => 1_645
+  95   => 1_960
+  else => 2_576
+}
+
+// What a posted margin is multiplied by, or none if it's wide enough as it is.
+pub fn Terms.widening(self) -> Fraction? {
+  if @confidence == posted_confidence { return none }
+  Fraction(z_score(@confidence), z_score(posted_confidence))
+}
+
+// Terms as a request gives them. One that's null or left out has its default.
+pub data SentTerms { confidence: Confidence? }
+pub SentTerms is Json
+
+pub fn SentTerms.with_defaults(self) -> Terms {
+  usual = Terms {}
+  Terms { confidence: @confidence else usual.confidence }
+}
+
+pub data TermsView is Json { confidence: Int }
+
+pub fn Terms.view(self) -> TermsView { TermsView { confidence: @confidence } }

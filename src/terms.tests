@@ -1,0 +1,113 @@
+// A reporter says what counts as a story.
+import server/scenarios { Reply, TestClient }
+import ./newsroom { draw, hire, log_in, of_leads, with_server }
+
+with scenarios
+
+// Ann's beat, Eastside, is area 101.
+data Desk { editor: TestClient, ann: TestClient, beat: Text }
+
+fn open(areas: List<Text> = ["101"]) -> Desk {
+  editor = log_in("editor")
+  declaration = json.object().put("title", "Vacant homes").put("areas", areas).finish()
+  expect editor.put("/tables/vacancy", declaration).status() == 201
+  ann = hire(editor, "ann")
+  Desk { editor, ann, beat: draw(ann, "Eastside", ["101"]) }
+}
+
+data Row is Json { area: Text, estimate: Int, margin: Int, base: Int?, base_margin: Int? }
+
+fn Desk.post_rows(self, year: Int, rows: List<Row>) {
+  body = json.object().put("rows", rows).finish()
+  expect @editor.put("/tables/vacancy/releases/{year}", body).status() is 200 | 201
+}
+
+fn Desk.post(self, year: Int, estimate: Int, margin: Int, base: Int? = 1_000) {
+  @post_rows(year, [Row { area: "101", estimate, margin, base, base_margin: base.map(_ => 0) }])
+}
+
+// `terms` is any more of the body's fields.
+fn Desk.try_to_watch(self, kind: Str, terms: Str = "") -> Reply {
+  fields = "\"beat_id\":\"{@beat}\",\"table_id\":\"vacancy\",\"watch\":\"{kind}\""
+  @ann.post("/interests", "\{{fields}{if terms.is_empty() { "" } else { "," }}{terms}}")
+}
+
+// Returns the new interest's id.
+fn Desk.watch(self, kind: Str, terms: Str = "") -> Text {
+  reply = @try_to_watch(kind, terms)
+  expect reply.status() == 201
+  reply.text_at("id")
+}
+
+fn Desk.latest(self, id: Str, field: Str) -> Text {
+  @ann.get("/interests/{id}").text_at("latest.{field}")
+}
+
+test "a higher confidence takes a difference that's larger than a wider margin" {
+  with_server(() => {
+    desk = open()
+    desk.post(2019, 10_000, 987, base: none)
+    var ids = List<Text>()
+    for level in [90, 95, 99] {
+      ids.push(desk.watch("count_rising", "\"confidence\":{level}"))
+    }
+
+    for (estimate, statuses) in [
+      (11_645, ["within_margin", "within_margin", "within_margin"]),
+      (11_960, ["lead", "below_confidence", "below_confidence"]),
+      (11_961, ["lead", "lead", "below_confidence"]),
+      (12_576, ["lead", "lead", "below_confidence"]),
+      (12_577, ["lead", "lead", "lead"]),
+    ] {
+      desk.post(2024, estimate, 1_316, base: none)
+      for index, id in ids { expect desk.latest(id, "status") == statuses[index] }
+      expect of_leads(desk.ann.get("/inbox"), "interest_id")
+        == ids[..statuses.count(status => status == "lead")]
+    }
+
+    inbox = desk.ann.get("/inbox")
+    for index, level in [90, 95, 99] {
+      expect inbox.int_at("leads.{index}.confidence") == level
+      expect inbox.int_at("leads.{index}.figures.combined_margin") == 1_645
+      expect inbox.json_at("leads.{index}.strength") == inbox.json_at("leads.0.strength")
+    }
+
+    expect inbox.int_at("leads.0.working.size") == 4
+    expect inbox.text_at("leads.1.working.4")
+      == "At 95% confidence, the margin widens to 1645 × 1.96 / 1.645 = 1960."
+    expect inbox.text_at("leads.2.working.4")
+      == "At 99% confidence, the margin widens to 1645 × 2.576 / 1.645 = 2576."
+  })
+}
+
+test "two interests are the same only if their terms are, with defaults filled in" {
+  with_server(() => {
+    desk = open()
+    for terms in ["", `"confidence":95`] {
+      _ = desk.watch("rate_rising", terms)
+      expect desk.try_to_watch("rate_rising", terms).status() == 409
+    }
+
+    for terms in [`"confidence":90`, `"confidence":null`] {
+      expect desk.try_to_watch("rate_rising", terms).status() == 409
+    }
+
+    expect desk.ann.get("/interests").int_at("interests.1.confidence") == 95
+  })
+}
+
+// A watch, a field and its value.
+const bad_terms: [(Str, Str, Str)] = [("rate_rising", "confidence", "80")]
+
+test "a bad term is refused by name, and nothing is saved" {
+  with_server(() => {
+    desk = open()
+    before = desk.ann.get("/interests").body
+    for (kind, field, value) in bad_terms {
+      refusal = desk.try_to_watch(kind, "\"{field}\":{value}")
+      expect refusal.status() == 400 and refusal.text_at("field") == field
+    }
+
+    expect desk.ann.get("/interests").body == before
+  })
+}
