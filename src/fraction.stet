@@ -33,6 +33,8 @@ pub fn Fraction.times(self, other: Fraction) -> Fraction {
   Fraction { top: @top.mul(other.top), bottom: @bottom.mul(other.bottom) }
 }
 
+pub fn Fraction.abs(self) -> Fraction { Fraction { top: @top.abs(), bottom: @bottom } }
+
 pub fn Fraction.squared(self) -> Fraction { @times(self) }
 
 // Returns none unless `other` is above zero.

@@ -1,6 +1,8 @@
 // Each of these plays a scene twice, with a secret of Ann's and without it. Everything that a
 // colleague or the editor is sent has to be the same in both, byte for byte.
 import settings
+import sim
+import server/auth
 import server/http { Request, SignedIn }
 import server/members
 import server/saved_state
@@ -27,13 +29,23 @@ fn main() {
       "127.0.0.1",
       8090,
       config,
-      real.sign_in,
+      sign_in_on_a_tick,
       refusals.respond,
       add_routes,
       store: database.upkeep(),
     )
   }
 }
+
+// How long a write takes isn't hidden. The store compacts its journal after so many bytes, Ann's
+// included, and that would set the two worlds' clocks apart for good. So each request begins on a
+// tick, and every time in a reply can still be compared.
+fn sign_in_on_a_tick(request: http.SignInRequest) -> auth.SignIn<Text> {
+  sim.sleep(Duration.from_ms(tick_ms - Clock.now().ms() % tick_ms))
+  real.sign_in(request)
+}
+
+const tick_ms = 50  // well over a write and a compaction together
 
 fn add_routes(edit router: http.Router<Text>) {
   real.add_all_but_totals(edit router)
@@ -50,7 +62,7 @@ type Secret = new_beat | redrawn_beat | deleted_beat | new_interest | deleted_in
 
 test "nobody can tell what Ann does at her desk, even after a reissue" {
   run_as_written()  // Shorter tests send each of these requests with damaged inputs.
-  set_time_limit(10m)
+  set_time_limit(30m)
   secret = each(Secret.all)
   two_worlds.run(with_server, worlds => {
     Desk { editor, ann, beat, interest } = desk_with_a_lead()

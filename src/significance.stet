@@ -15,6 +15,11 @@ fn Quantity.divisor(self) -> Total { @base else Total { value: 1, squared_margin
 
 pub fn Quantity.value(self) -> Fraction { Fraction(@estimate.value, @divisor().value) }
 
+// What a value is multiplied by for a reporter, who thinks of a rate as a percentage.
+pub fn Quantity.scale(self) -> Fraction {
+  Fraction(if @base is none { 1 } else { 100 }, 1)
+}
+
 // A rate's margin is sqrt(estimate's margin^2 + (rate * base's margin)^2) / base.
 pub fn Quantity.squared_margin(self) -> Fraction {
   claim result.top.value() == spread(self) and result.bottom.value() == fourth_power(base_of(self))
@@ -68,6 +73,13 @@ pub fn Comparison.exceeds_margin_times(self, factor: Fraction) -> Bool {
   @difference().squared().exceeds(@squared_margin().times(factor.squared()))
 }
 
+// Whether the difference is under `size` in either direction. For rates, that's in points.
+pub fn Comparison.is_smaller_than(self, size: Fraction) -> Bool {
+  claim result == not is_at_least(self, size.top.value(), size.bottom.value())
+
+  size.exceeds(@difference().abs().times(@beat.scale()))
+}
+
 // With rates x/b and y/c, this is (x/b - y/c)^2 > spread(x/b) / b^4 + spread(y/c) / c^4, with both
 // sides multiplied by b^4 * c^4.
 pub spec fn is_beyond_margin(comparison: Comparison) -> Bool {
@@ -79,6 +91,12 @@ pub spec fn is_beyond_margin(comparison: Comparison) -> Bool {
 pub spec fn is_beyond_margin_times(comparison: Comparison, top: Int, bottom: Int) -> Bool {
   scaled = gap(comparison) * base_of(comparison.beat) * base_of(comparison.reference)
   scaled * scaled * (bottom * bottom) > combined_spread(comparison) * (top * top)
+}
+
+// Whether the difference is `top / bottom` or more, as a count or in percentage points.
+pub spec fn is_at_least(comparison: Comparison, top: Int, bottom: Int) -> Bool {
+  size = max(gap(comparison), -gap(comparison)) * if comparison.beat.base is none { 1 } else { 100 }
+  size * bottom >= top * (base_of(comparison.beat) * base_of(comparison.reference))
 }
 
 // The difference, multiplied by both bases.

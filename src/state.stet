@@ -38,7 +38,7 @@ pub data InterestIndexes {
   beat: store.Index<(Text, Text)>,
   census_table: store.Index<Text>,
   own_table: store.Index<(Text, Text)>,
-  question: store.Index<(Text, Text, Text, Text, Int)>,
+  question: store.Index<(Text, Text, Text, Text, Int, Int)>,
 }
 
 pub InterestIndexes is store.Indexes<(Text, Text), Interest> {
@@ -47,9 +47,9 @@ pub InterestIndexes is store.Indexes<(Text, Text), Interest> {
     @census_table.add(interest.table_id)
     @own_table.add((key.0, interest.table_id))
 
-    Terms { confidence } = interest.terms
+    Terms { confidence, at_least } = interest.terms
     @question.add_unique(
-      (key.0, interest.beat_id, interest.table_id, interest.watch.name, confidence)
+      (key.0, interest.beat_id, interest.table_id, interest.watch.name, confidence, at_least.units)
     )
   }
 }

@@ -29,7 +29,10 @@ pub fn finding_view(state: State, finding: Finding) -> FindingView {
   census_table = state.tables.get(finding.sources.table_id) else panic("a table is never deleted")
   comparison: Comparison? = match finding.verdict {
     :lead(evidence) => evidence.comparison
-    :within_margin(compared) | :other_direction(compared) | :below_confidence(compared) => compared
+    :within_margin(compared)
+      | :other_direction(compared)
+      | :below_confidence(compared)
+      | :too_small(compared) => compared
     :no_beat_total(_) | :no_reference_total(_) | :no_earlier_release | :no_release => none
   }
 
@@ -53,6 +56,7 @@ fn status_of(finding: Finding) -> Str {
     :within_margin(_) => "within_margin"
     :other_direction(_) => "other_direction"
     :below_confidence(_) => "below_confidence"
+    :too_small(_) => "too_small"
     :no_beat_total(_) | :no_reference_total(_) => "no_total"
     :no_earlier_release | :no_release => "no_release"
   }
@@ -66,6 +70,7 @@ fn summary_of(finding: Finding, title: Str) -> Text {
     :other_direction(_) => "The difference isn't in the direction that you watch."
     :below_confidence(_) =>
       "The difference is no larger than its margin at {finding.terms.confidence}% confidence."
+    :too_small(_) => "The difference is smaller than the least that you asked for."
     :no_beat_total(why) => "For {finding.beat_name} in {year}, {explain(why)}."
     :no_reference_total(why) => "For {reference_name(finding)}, {explain(why)}."
     :no_earlier_release => "There is no release before {year} to compare with."
@@ -114,6 +119,10 @@ fn steps(finding: Finding, comparison: Comparison) -> List<Text> {
     factor = "{printed_z_score(terms.confidence)} / {printed_z_score(posted_confidence)}"
     product = "{shown.combined_margin} × {factor} = {widened}{unit}"
     lines.push("At {terms.confidence}% confidence, the margin widens to {product}.")
+  }
+
+  if terms.at_least > 0 {
+    lines.push("The smallest difference worth a lead is {round(terms.least_size(), 2)}{unit}.")
   }
 
   lines

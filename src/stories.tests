@@ -7,7 +7,7 @@ import ./fraction { Fraction }
 import ./newsroom { draw, open_newsroom, try_to_watch, with_server }
 import ./readings { Reading, reading_of }
 import ./state { CensusTable }
-import ./terms { Terms }
+import ./terms { LeastSize, Terms }
 import ./verdicts { Verdict, judge }
 
 with scenarios
@@ -54,6 +54,33 @@ test "a difference that equals its margin is printed as equal to it" {
   })
 }
 
+fn working_for(terms: Terms, earlier: Area, later: Area) -> List<Text> {
+  verdict = judge(:rate_change, terms, later.reading(:rate_change), earlier.reading(:rate_change))
+  expect_words_to_agree(:rate_change, terms, verdict)
+  view_of(:rate_change, terms, verdict).working
+}
+
+fn exact(estimate: Count, base: Count) -> Area {
+  Area { estimate, margin: 0, base, base_margin: 0 }
+}
+
+test "a difference that's too small isn't rounded up to the least size" {
+  lines = working_for(Terms { at_least: 10 }, exact(10_000, 100_000), exact(19_999, 100_000))
+  expect lines[2] == "The difference is 19.999% − 10% = 9.999 points."
+  expect lines[4] == "The smallest difference worth a lead is 10 points."
+}
+
+test "sides that differ by just the least size are printed so, though neither ends" {
+  lines = working_for(Terms { at_least: 1 }, exact(1, 3_000), exact(31, 3_000))
+  expect lines[2] == "The difference is 1.0333% − 0.0333% = 1 points."
+}
+
+test "a difference that equals its widened margin is printed as equal, though neither ends" {
+  later = Area { ..exact(3_920, 5_880), margin: 1_645 }
+  lines = working_for(Terms { confidence: 95 }, exact(1_960, 5_880), later)
+  expect lines[2].ends_with(" = 33.33 points.") and lines[4].ends_with(" = 33.33 points.")
+}
+
 // A printed number, exactly and without its sign. `unit` is the worth of its last digit.
 data Printed { number: Fraction, unit: Fraction }
 
@@ -80,14 +107,7 @@ fn Printed.is_rounding_of(self, number: F64) -> Bool {
   error <= min(@unit.to_float(), 0.01) / 2.0 + number.abs() * 1e-15
 }
 
-// Checks a finding's words as a reporter would, by comparing the numbers that they show.
-fn expect_words_to_agree(watch: Watch, terms: Terms, verdict: Verdict) {
-  comparison = match verdict {
-    :lead(evidence) => evidence.comparison
-    :within_margin(compared) | :below_confidence(compared) => compared
-    else => panic("both sides have totals, and either direction is watched")
-  }
-
+fn view_of(watch: Watch, terms: Terms, verdict: Verdict) -> FindingView {
   sources = Sources {
     table_id: "t",
     year: 2024,
@@ -98,7 +118,18 @@ fn expect_words_to_agree(watch: Watch, terms: Terms, verdict: Verdict) {
   finding = Finding { beat_name: "Eastside", watch, terms, sources, verdict }
   var state = State {}
   state.tables.put("t", CensusTable { title: "Vacant homes", areas: Frozen.of(Set()) })
-  FindingView { summary, working: lines, .. } = finding_view(state, finding)
+  finding_view(state, finding)
+}
+
+// Checks a finding's words as a reporter would, by comparing the numbers that they show.
+fn expect_words_to_agree(watch: Watch, terms: Terms, verdict: Verdict) {
+  comparison = match verdict {
+    :lead(evidence) => evidence.comparison
+    :within_margin(compared) | :below_confidence(compared) | :too_small(compared) => compared
+    else => panic("both sides have totals, and either direction is watched")
+  }
+
+  FindingView { summary, working: lines, .. } = view_of(watch, terms, verdict)
 
   (ours, theirs) = (printed_after(lines[2], " is "), printed_after(lines[2], " − "))
   (difference, margin) = (printed_after(lines[2], " = "), printed_after(lines[3], " = "))
@@ -128,6 +159,13 @@ fn expect_words_to_agree(watch: Watch, terms: Terms, verdict: Verdict) {
       expect subtracted.exceeds(widened.number) == is_confident
       expect subtracted.exceeds(margin.number.times(factor)) == is_confident
     }
+  }
+
+  if terms.at_least > 0 and verdict is :lead(_) | :too_small(_) {
+    least = printed_after(lines[lines.size - 1], " is ").number
+    expect least.minus(Fraction(terms.at_least.units, 100)).top.sign() == 0
+    expect least.exceeds(difference.number) == (verdict is :too_small(_))
+    expect least.exceeds(subtracted) == (verdict is :too_small(_))
   }
 
   if verdict is :lead(evidence) {
@@ -164,7 +202,12 @@ test "the printed numbers bear out the verdict, however close it was" (seed: u64
     for trial in 0..60 {
       (earlier, later) = (any_area(edit rng), any_area(edit rng))
       levels: [Confidence; 3] = [90, 95, 99]
-      terms = Terms { confidence: levels[trial % 3] }
+      hundredths = if watch.measure is :rate { rng.below(2_000) } else { any_count(edit rng) }
+      terms = Terms {
+        confidence: levels[trial % 3],
+        at_least: LeastSize.units(trial % 2 * hundredths),
+      }
+
       unchanged = match watch.measure {
         :count => earlier.estimate
         :rate => Int(i128(earlier.estimate) * later.base / earlier.base)

@@ -5,7 +5,10 @@ import ./fraction { Fraction }
 // A percentage.
 pub type Confidence = Int where it is 90 | 95 | 99, "must be 90, 95 or 99"
 
-pub data Terms { confidence: Confidence = 90 }
+// A count for a count, and percentage points for a rate.
+pub type LeastSize = Decimal(2) where 0 <= it <= 100_000_000_000
+
+pub data Terms { confidence: Confidence = 90, at_least: LeastSize = 0 }
 
 // Posted margins are the Census Bureau's.
 pub const posted_confidence: Confidence = 90
@@ -23,15 +26,19 @@ pub fn Terms.widening(self) -> Fraction? {
   Fraction(z_score(@confidence), z_score(posted_confidence))
 }
 
+pub fn Terms.least_size(self) -> Fraction { Fraction(@at_least.units, 100) }
+
 // Terms as a request gives them. One that's null or left out has its default.
-pub data SentTerms { confidence: Confidence? }
+pub data SentTerms { confidence: Confidence?, at_least: LeastSize? }
 pub SentTerms is Json
 
 pub fn SentTerms.with_defaults(self) -> Terms {
   usual = Terms {}
-  Terms { confidence: @confidence else usual.confidence }
+  Terms { confidence: @confidence else usual.confidence, at_least: @at_least else usual.at_least }
 }
 
-pub data TermsView is Json { confidence: Int }
+pub data TermsView is Json { confidence: Int, at_least: F64 }
 
-pub fn Terms.view(self) -> TermsView { TermsView { confidence: @confidence } }
+pub fn Terms.view(self) -> TermsView {
+  TermsView { confidence: @confidence, at_least: @least_size().to_float() }
+}

@@ -43,6 +43,17 @@ fn Desk.latest(self, id: Str, field: Str) -> Text {
   @ann.get("/interests/{id}").text_at("latest.{field}")
 }
 
+// Dismisses Ann's corrections, and returns the kind of each with its lead's year and status now.
+fn Desk.take_corrections(self) -> List<Text> {
+  inbox = @ann.get("/inbox")
+  List.filled_by(Size(inbox.int_at("corrections.size")), index => {
+    at = "corrections.{index}"
+    expect @ann.delete("/corrections/{inbox.text_at("{at}.id")}").status() == 204
+    (kind, status) = (inbox.text_at("{at}.kind"), inbox.text_at("{at}.now.status"))
+    "{kind} {inbox.int_at("{at}.now.year")} {status}"
+  })
+}
+
 test "a higher confidence takes a difference that's larger than a wider margin" {
   with_server(() => {
     desk = open()
@@ -80,15 +91,58 @@ test "a higher confidence takes a difference that's larger than a wider margin" 
   })
 }
 
+test "a difference of just the least size passes, in either direction" {
+  with_server(() => {
+    desk = open()
+    desk.post(2019, 1_000, 0, base: 10_000)
+    desk.post(2024, 1_010, 0, base: 10_000)
+    _ = desk.watch("rate_change", `"at_least":0.1`)
+    _ = desk.watch("count_change", `"at_least":10`)
+    inbox = desk.ann.get("/inbox")
+    expect inbox.json_at("leads.0.at_least") == "0.1" and inbox.json_at("leads.1.at_least") == "10"
+    expect of_leads(inbox, "working.4") == [
+      "The smallest difference worth a lead is 0.1 points.",
+      "The smallest difference worth a lead is 10.",
+    ]
+
+    desk.post(2024, 1_009, 0, base: 10_000)
+    expect desk.take_corrections() == ["withdrawn 2024 too_small", "withdrawn 2024 too_small"]
+
+    desk.post(2024, 990, 0, base: 10_000)
+    expect desk.take_corrections() == ["reinstated 2024 lead", "reinstated 2024 lead"]
+    expect of_leads(desk.ann.get("/inbox"), "summary") == [
+      "Vacant homes in Eastside fell from 10% in 2019 to 9.9% in 2024.",
+      "Vacant homes in Eastside fell from 1000 in 2019 to 990 in 2024.",
+    ]
+
+    expect desk.latest(desk.watch("rate_rising", `"at_least":5`), "status") == "other_direction"
+  })
+}
+
+test "a least size is shown as it was sent" {
+  with_server(() => {
+    desk = open()
+    for size in ["0", "0.01", "0.29", "99999999999.99", "100000000000"] {
+      expect desk.try_to_watch("count_change", "\"at_least\":{size}").json_at("at_least") == size
+    }
+  })
+}
+
 test "two interests are the same only if their terms are, with defaults filled in" {
   with_server(() => {
     desk = open()
-    for terms in ["", `"confidence":95`] {
+    for terms in ["", `"confidence":95`, `"at_least":0.01`, `"at_least":1`] {
       _ = desk.watch("rate_rising", terms)
       expect desk.try_to_watch("rate_rising", terms).status() == 409
     }
 
-    for terms in [`"confidence":90`, `"confidence":null`] {
+    for terms in [
+      `"confidence":90`,
+      `"confidence":null`,
+      `"at_least":0`,
+      `"at_least":null`,
+      `"at_least":1.00`,
+    ] {
       expect desk.try_to_watch("rate_rising", terms).status() == 409
     }
 
@@ -97,7 +151,12 @@ test "two interests are the same only if their terms are, with defaults filled i
 }
 
 // A watch, a field and its value.
-const bad_terms: [(Str, Str, Str)] = [("rate_rising", "confidence", "80")]
+const bad_terms: [(Str, Str, Str)] = [
+  ("rate_rising", "confidence", "80"),
+  ("rate_rising", "at_least", "-1"),
+  ("rate_rising", "at_least", "0.005"),
+  ("count_rising", "at_least", "100000000000.01"),
+]
 
 test "a bad term is refused by name, and nothing is saved" {
   with_server(() => {

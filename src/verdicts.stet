@@ -2,7 +2,9 @@
 import json
 import server/store
 import ./readings { Measure, Reading, Unknown }
-import ./significance { Comparison, Direction, gap, is_beyond_margin, is_beyond_margin_times }
+import ./significance {
+  Comparison, Direction, gap, is_at_least, is_beyond_margin, is_beyond_margin_times,
+}
 import ./terms { Terms }
 
 pub type Against = earlier_year | city
@@ -40,6 +42,7 @@ pub type Verdict =
   | within_margin(Comparison)
   | other_direction(Comparison)
   | below_confidence(Comparison)
+  | too_small(Comparison)
   | no_beat_total(Unknown)
   | no_reference_total(Unknown)
   | no_earlier_release
@@ -71,6 +74,7 @@ pub fn judge(watch: Watch, terms: Terms, beat: Reading, reference: Reading) -> V
     return :below_confidence(comparison)
   }
 
+  if comparison.is_smaller_than(terms.least_size()) { return :too_small(comparison) }
   :lead(Evidence { comparison, direction })
 }
 
@@ -85,4 +89,5 @@ pub spec fn is_wanted(watch: Watch, terms: Terms, comparison: Comparison) -> Boo
 spec fn meets(terms: Terms, comparison: Comparison) -> Bool {
   (terms.confidence != 95 or is_beyond_margin_times(comparison, 1_960, 1_645))
     and (terms.confidence != 99 or is_beyond_margin_times(comparison, 2_576, 1_645))
+    and is_at_least(comparison, terms.at_least.units, 100)
 }

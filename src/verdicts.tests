@@ -24,8 +24,9 @@ test "a side without a total is named, and isn't taken for zero" {
 }
 
 test "the reasons for no lead come in order" {
-  strict = Terms { confidence: 99 }
+  strict = Terms { confidence: 99, at_least: 20 }
   expect judge(:count_rising, strict, known(89), known(100)) is :other_direction(_)
   expect judge(:count_rising, strict, known(115), known(100)) is :below_confidence(_)
+  expect judge(:count_rising, strict, known(119), known(100)) is :too_small(_)
   expect judge(:count_rising, strict, known(120), known(100)) is :lead(_)
 }

@@ -27,16 +27,12 @@ fn total_view(total: Total) -> TotalView {
   TotalView { sum: total.value, squared_margin: total.squared_margin, margin }
 }
 
-fn scale_of(quantity: Quantity) -> Fraction {
-  Fraction(if quantity.base is none { 1 } else { 100 }, 1)
-}
-
 fn scaled_root(square: Fraction, scale: Fraction) -> F64 {
   square.times(scale).times(scale).to_float().sqrt()
 }
 
 fn quantity_view(quantity: Quantity) -> QuantityView {
-  scale = scale_of(quantity)
+  scale = quantity.scale()
   QuantityView {
     value: quantity.value().times(scale).to_float(),
     margin: scaled_root(quantity.squared_margin(), scale),
@@ -46,7 +42,7 @@ fn quantity_view(quantity: Quantity) -> QuantityView {
 }
 
 pub fn comparison_view(comparison: Comparison) -> ComparisonView {
-  scale = scale_of(comparison.beat)
+  scale = comparison.beat.scale()
   ComparisonView {
     beat: quantity_view(comparison.beat),
     reference: quantity_view(comparison.reference),
@@ -97,7 +93,9 @@ pub data Printed {
 pub fn printed(comparison: Comparison, terms: Terms) -> Printed {
   var shown = printed_to(comparison, terms, 2)
   if comparison.direction() is not none {
-    while not (shown.is_beyond_margin() and shown.bears_out_confidence(comparison, terms)) {
+    while not (shown.is_beyond_margin()
+        and shown.bears_out_confidence(comparison, terms)
+        and shown.bears_out_size(comparison, terms)) {
       shown = printed_to(comparison, terms, shown.places + 1)
     }
   }
@@ -106,7 +104,7 @@ pub fn printed(comparison: Comparison, terms: Terms) -> Printed {
 }
 
 fn printed_to(comparison: Comparison, terms: Terms, places: Size) -> Printed {
-  scale = scale_of(comparison.beat)
+  scale = comparison.beat.scale()
   squared_margin = comparison.squared_margin().times(scale.squared())
   Printed {
     places,
@@ -143,12 +141,21 @@ fn Printed.bears_out_confidence(self, comparison: Comparison, terms: Terms) -> B
   })
 }
 
+// A difference of just the least size has two places at most. So its sides differ by just that,
+// once they're printed to the same number of places.
+fn Printed.bears_out_size(self, comparison: Comparison, terms: Terms) -> Bool {
+  if terms.at_least == 0 { return true }
+  least = terms.least_size()
+  is_too_small = comparison.is_smaller_than(least)
+  @differences().all(difference => least.exceeds(difference.abs()) == is_too_small)
+}
+
 fn printed_value(quantity: Quantity, places: Size) -> Rounded {
-  round(quantity.value().times(scale_of(quantity)), places)
+  round(quantity.value().times(quantity.scale()), places)
 }
 
 pub fn printed_margin(quantity: Quantity, places: Size) -> Rounded {
-  scale = scale_of(quantity)
+  scale = quantity.scale()
   round_root(quantity.squared_margin().times(scale).times(scale), places)
 }
 
