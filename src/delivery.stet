@@ -52,31 +52,61 @@ fn release_changed(edit state: State, table_id: Str, year: Int, occasion: Occasi
     if is_affected(old state, key, table_id, year) { is_in_step_at(state, key) }
   }
 
-  // The next release is compared with this one, so its leads may change too. And retracting the
-  // newest release makes the one before it news again.
+  keys = state.interests.all_with_key(it => it.census_table, table_id).keys()
+  for done, (reporter, id) in keys {
+    invariant only_checks_leads(old state, state)
+    invariant every i in 0..done {
+      every other: Int {
+        if is_affected(old state, (keys[i].0, keys[i].1, other), table_id, year) {
+          is_in_step_at(state, (keys[i].0, keys[i].1, other))
+        }
+      }
+    }
+
+    check_affected(edit state, reporter, id, table_id, year, occasion)
+  }
+}
+
+// Whatever an interest's terms, a release bears on two of its years at most. One is the release's
+// own. The other is the year that's compared with it, or if the newest release was retracted, the
+// one before that, which is news again.
+fn check_affected(
+  edit state: State,
+  reporter: Str,
+  id: Str,
+  table_id: Str,
+  year: Int,
+  occasion: Occasion,
+) {
+  claim only_checks_leads(old state, state)
+  claim every other: Int {
+    if is_affected(old state, (reporter, id, other), table_id, year) {
+      is_in_step_at(state, (reporter, id, other))
+    }
+  }
+
+  interest = state.interests.get((reporter, id)) else panic("the caller found this interest")
   years = state.years(table_id)
-  neighbor = years.first_where(other => other > year) else years.last()
   newest = years.last()
-  prove every key: LeadKey {
-    if is_affected(state, key, table_id, year) { key.2 == year or neighbor == key.2 }
+  second: Int? = match (years.first_where(other => other > year), interest.terms.years_back) {
+    (none, _) => newest
+    (some(_), some(years_back)) => year + years_back
+    (some(next), none) => next
   }
 
   prove every other: Int {
     if in_step.is_newest(state.releases, table_id, other) { newest == other }
   }
 
-  keys = state.interests.all_with_key(it => it.census_table, table_id).keys()
-  for done, (reporter, id) in keys {
-    invariant only_checks_leads(old state, state)
-    invariant every i in 0..done {
-      is_in_step_at(state, (keys[i].0, keys[i].1, year))
-        and if neighbor is some(other) { is_in_step_at(state, (keys[i].0, keys[i].1, other)) }
+  prove every other: Int {
+    if is_affected(state, (reporter, id, other), table_id, year) {
+      other == year or second == other
     }
+  }
 
-    check_year(edit state, reporter, id, year, newest, occasion)
-    if neighbor is some(other) and other != year {
-      check_year(edit state, reporter, id, other, newest, occasion)
-    }
+  check_year(edit state, reporter, id, year, newest, occasion)
+  if second is some(other) and other != year {
+    check_year(edit state, reporter, id, other, newest, occasion)
   }
 }
 

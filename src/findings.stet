@@ -11,7 +11,7 @@ import ./verdicts { Verdict, Watch, is_wanted, judge }
 pub data Edition is json.Json { year: Int, issue: Int }
 
 // Which figures a finding rests on. `issue` is none if the year has no release, and `earlier` is
-// the closest earlier release, for a watch that compares years.
+// the release that it's compared with, for a watch that compares years.
 pub data Sources { table_id: Text, year: Int, issue: Int?, earlier: Edition? }
 
 // It has the beat's name and the interest's terms as they were then, since a correction outlasts
@@ -24,9 +24,15 @@ pub data Finding {
   verdict: Verdict,
 }
 
-pub fn current_sources(state: State, table_id: Str, year: Int, watch: Watch) -> Sources {
+pub fn current_sources(
+  state: State,
+  table_id: Str,
+  year: Int,
+  watch: Watch,
+  terms: Terms,
+) -> Sources {
   claim result.table_id == table_id and result.year == year
-  claim are_current(result, state.releases, watch)
+  claim are_current(result, state.releases, watch, terms)
 
   // A year with no release cites nothing, so no other year's reissue can put it out of date.
   release = state.releases.get((table_id, year))
@@ -34,12 +40,19 @@ pub fn current_sources(state: State, table_id: Str, year: Int, watch: Watch) -> 
 
   var earlier: Edition? = none
   if watch.against is :earlier_year
-      and state.years(table_id).last_where(other => other < year) is some(before) {
-    baseline = state.releases.get((table_id, before)) else panic("each year has its release")
+      and baseline_year(state, table_id, year, terms) is some(before)
+      and state.releases.get((table_id, before)) is some(baseline) {
     earlier = Edition { year: before, issue: baseline.issue }
   }
 
   Sources { table_id, year, issue: release.issue, earlier }
+}
+
+fn baseline_year(state: State, table_id: Str, year: Int, terms: Terms) -> Int? {
+  match terms.years_back {
+    some(years_back) => year - years_back
+    none => state.years(table_id).last_where(other => other < year)
+  }
 }
 
 pub fn find(state: State, reporter: Str, interest: Interest, year: Int) -> Finding {
@@ -48,7 +61,7 @@ pub fn find(state: State, reporter: Str, interest: Interest, year: Int) -> Findi
 
   Interest { beat_id, table_id, watch, terms } = interest
   beat = state.beats.get((reporter, beat_id)) else panic("an interest is deleted with its beat")
-  sources = current_sources(state, table_id, year, watch)
+  sources = current_sources(state, table_id, year, watch, terms)
   release = state.releases.get((table_id, year))
     else return Finding { beat_name: beat.name, watch, terms, sources, verdict: :no_release }
 
@@ -119,7 +132,7 @@ pub spec fn is_right(
     and terms == interest.terms
     and sources.table_id == interest.table_id
     and sources.year == year
-    and are_current(sources, releases, watch)
+    and are_current(sources, releases, watch, terms)
     and match verdict {
       :lead(evidence) => is_supported(evidence.comparison, sources, releases, watch, terms, beat)
       else => every comparison: Comparison {
@@ -167,12 +180,15 @@ spec fn is_story(
 }
 
 // Whether these cite the year's current issue, and for a watch that compares years, that of the
-// closest earlier release.
-pub spec fn are_current(sources: Sources, releases: Releases, watch: Watch) -> Bool {
+// release just `years_back` earlier, or without that term, of the closest earlier one.
+pub spec fn are_current(sources: Sources, releases: Releases, watch: Watch, terms: Terms) -> Bool {
   Sources { table_id, year, issue, earlier } = sources
   issue == releases.row((table_id, year))?.issue
     and if issue is none or watch.against is :city {
       earlier is none
+    } else if terms.years_back is some(years_back) {
+      earlier?.issue == releases.row((table_id, year - years_back))?.issue
+        and if earlier is some(edition) { edition.year == year - years_back }
     } else if earlier is some(edition) {
       edition.year < year
         and releases.row((table_id, edition.year))?.issue == edition.issue

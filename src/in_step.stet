@@ -39,7 +39,7 @@ pub spec fn has_lead(interest: Interest, beat: Beat, releases: Releases, year: I
   any sources: Sources, comparison: Comparison {
     sources.table_id == interest.table_id
       and sources.year == year
-      and are_current(sources, releases, interest.watch)
+      and are_current(sources, releases, interest.watch, interest.terms)
       and is_supported(comparison, sources, releases, interest.watch, interest.terms, beat)
   }
 }
@@ -65,10 +65,14 @@ pub proof fn one_verdict(
 }
 
 // Whether a finding for `year` could rest on the release for `changed`, or would if there were one.
-pub spec fn can_rest_on(releases: Releases, table_id: Str, year: Int, changed: Int) -> Bool {
+pub spec fn can_rest_on(releases: Releases, interest: Interest, year: Int, changed: Int) -> Bool {
+  Interest { table_id, terms, .. } = interest
   year == changed
-    or (year > changed and releases.row((table_id, year)) is not none and every between: Int {
-      if changed < between < year { releases.row((table_id, between)) is none }
+    or (year > changed and releases.row((table_id, year)) is not none and match terms.years_back {
+      some(years_back) => year == changed + years_back
+      none => every between: Int {
+        if changed < between < year { releases.row((table_id, between)) is none }
+      }
     })
 }
 
@@ -83,7 +87,7 @@ proof fn other_findings_stand(
   changed: Int,
 ) {
   require now.differs_only_at(was, (table_id, changed))
-  require interest.table_id != table_id or not can_rest_on(now, table_id, year, changed)
+  require interest.table_id != table_id or not can_rest_on(now, interest, year, changed)
   require is_right(finding, interest, beat, was, year)
   claim is_right(finding, interest, beat, now, year)
 }
@@ -98,7 +102,7 @@ proof fn no_other_lead_appears(
   changed: Int,
 ) {
   require now.differs_only_at(was, (table_id, changed))
-  require interest.table_id != table_id or not can_rest_on(now, table_id, year, changed)
+  require interest.table_id != table_id or not can_rest_on(now, interest, year, changed)
   claim if has_lead(interest, beat, now, year) { has_lead(interest, beat, was, year) }
 }
 
@@ -132,6 +136,6 @@ pub proof fn other_years_stay_in_step(
 pub spec fn is_affected(state: State, key: LeadKey, table_id: Str, changed: Int) -> Bool {
   state.interests.row((key.0, key.1)) is some(interest)
     and interest.table_id == table_id
-    and (can_rest_on(state.releases, table_id, key.2, changed)
+    and (can_rest_on(state.releases, interest, key.2, changed)
       or (key.2 < changed and is_newest(state.releases, table_id, key.2)))
 }

@@ -8,7 +8,7 @@ import ./delivery
 import ./findings
 import ./state { Interest, State, TableId, database }
 import ./stories { FindingView }
-import ./terms { SentTerms, TermsView }
+import ./terms { SentTerms, Terms, TermsView }
 import ./turns
 import ./verdicts { Watch }
 
@@ -57,8 +57,19 @@ fn full_view(state: State, reporter: Str, id: Str, interest: Interest) -> Intere
   InterestView { ..brief_view(id, interest), latest }
 }
 
+fn terms_for(watch: Watch, sent: SentTerms) -> Terms {
+  if watch.against is :city and sent.years_back is not none {
+    fail error.with_field(
+      error.bad_request("can't be given for a watch against the city"),
+      "years_back",
+    )
+  }
+
+  sent.with_defaults()
+}
+
 fn create(caller: SignedIn<Text>, request: Request, new: NewInterest) -> Response {
-  terms = new.terms.value.with_defaults()
+  terms = terms_for(new.watch, new.terms.value)
   interest = Interest { beat_id: new.beat_id, table_id: new.table_id, watch: new.watch, terms }
   turns.write(request, caller, (state, tx) => {
     if not state.beats.has((tx.user_id, new.beat_id)) {

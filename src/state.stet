@@ -33,12 +33,13 @@ pub data Release { issue: Int, posted_at: Moment, rows: Rows, citywide_rate: Rea
 pub data Beat { name: Title, areas: Frozen<Areas> }
 
 pub data Interest { beat_id: Text, table_id: TableId, watch: Watch, terms: Terms = Terms {} }
+  where terms.years_back is none or watch.against is :earlier_year
 
 pub data InterestIndexes {
   beat: store.Index<(Text, Text)>,
   census_table: store.Index<Text>,
   own_table: store.Index<(Text, Text)>,
-  question: store.Index<(Text, Text, Text, Text, Int, Int)>,
+  question: store.Index<(Text, Text, Text, Text, Int, Int, Int)>,
 }
 
 pub InterestIndexes is store.Indexes<(Text, Text), Interest> {
@@ -47,9 +48,18 @@ pub InterestIndexes is store.Indexes<(Text, Text), Interest> {
     @census_table.add(interest.table_id)
     @own_table.add((key.0, interest.table_id))
 
-    Terms { confidence, at_least } = interest.terms
+    // No `years_back` is 0, so that can stand for none.
+    Terms { years_back, confidence, at_least } = interest.terms
     @question.add_unique(
-      (key.0, interest.beat_id, interest.table_id, interest.watch.name, confidence, at_least.units)
+      (
+        key.0,
+        interest.beat_id,
+        interest.table_id,
+        interest.watch.name,
+        years_back else 0,
+        confidence,
+        at_least.units,
+      )
     )
   }
 }
@@ -155,12 +165,22 @@ pub fn State.remove_some_rows(edit self, member: Str) -> Bool {
   not @corrections.remove_range(:under(member), limit: 1_000).is_empty()
 }
 
-// Whether the leads that could rest on this release, which are its own and the next one's, all cite
-// the issues that are now current.
+// Whether the leads that could rest on this release all cite the issues that are now current. Those
+// are its own, the next one's, and any that look back just that far.
 fn State.leads_are_current(self, table_id: Str, year: Int) -> Bool {
   next = @years(table_id).first_where(other => other > year) else year
-  leads = @leads.all_by(it => it.release).from((table_id, year)).through((table_id, next)).values()
-  leads.all(lead => lead.sources == current_sources(self, table_id, lead.sources.year, lead.watch))
+  var leads =
+    @leads.all_by(it => it.release).from((table_id, year)).through((table_id, next)).values()
+  for row in @interests.all_with_key(it => it.census_table, table_id) {
+    years_back = row.value().terms.years_back else continue
+    (reporter, id) = row.key()
+    if @leads.get((reporter, id, year + years_back)) is some(lead) { leads.push(lead) }
+  }
+
+  leads.all(
+    lead => lead.sources
+      == current_sources(self, table_id, lead.sources.year, lead.watch, lead.terms)
+  )
 }
 
 pub const database = saved_state.Database<State>.new()

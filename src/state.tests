@@ -149,10 +149,12 @@ test "no limit counts a colleague's rows" {
 
 // Gives a reporter a finding for 2024, which compares it with 2019.
 fn add_lead(edit state: State, reporter: Str, verdict: Verdict = :no_earlier_release) {
-  sources = current_sources(state, "t", 2024, :rate_rising)
+  terms = state.interests.get((reporter, "i"))?.terms else Terms {}
+  sources = current_sources(state, "t", 2024, :rate_rising, terms)
   state.leads.put((reporter, "i", 2024), Finding {
     beat_name: "Eastside",
     watch: :rate_rising,
+    terms,
     sources,
     verdict,
   })
@@ -207,6 +209,23 @@ test "no lead rests on figures that have been replaced" {
   expect not is_allowed(with_a_lead(), "editor", state => add_release(edit state, year, issue: 2))
   expect is_allowed(with_a_lead(), "editor", state => {
     add_release(edit state, year, issue: 2)
+    add_lead(edit state, "ann")
+  })
+}
+
+fn set_terms(edit state: State, terms: Terms) {
+  expect state.interests.update(("ann", "i"), interest => { interest.terms = terms })
+}
+
+test "no lead rests on a baseline that has been replaced, however many releases lie between" {
+  var before = with_a_lead()
+  for year in 2020..2024 { add_release(edit before, year) }
+  set_terms(edit before, Terms { years_back: 5 })
+  add_lead(edit before, "ann")
+  expect not is_allowed(before, "editor", state => add_release(edit state, 2019, issue: 2))
+  expect is_allowed(before, "editor", state => add_release(edit state, 2023, issue: 2))
+  expect is_allowed(before, "editor", state => {
+    add_release(edit state, 2019, issue: 2)
     add_lead(edit state, "ann")
   })
 }

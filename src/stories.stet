@@ -73,7 +73,10 @@ fn summary_of(finding: Finding, title: Str) -> Text {
     :too_small(_) => "The difference is smaller than the least that you asked for."
     :no_beat_total(why) => "For {finding.beat_name} in {year}, {explain(why)}."
     :no_reference_total(why) => "For {reference_name(finding)}, {explain(why)}."
-    :no_earlier_release => "There is no release before {year} to compare with."
+    :no_earlier_release => match finding.terms.years_back {
+      some(years_back) => "There is no release for {year - years_back} to compare with."
+      none => "There is no release before {year} to compare with."
+    }
     :no_release => "There is no release for {year}."
   }
 }

@@ -2,13 +2,20 @@
 import json { Json }
 import ./fraction { Fraction }
 
+pub type YearsBack = Int where 1 <= it <= 50
+
 // A percentage.
 pub type Confidence = Int where it is 90 | 95 | 99, "must be 90, 95 or 99"
 
 // A count for a count, and percentage points for a rate.
 pub type LeastSize = Decimal(2) where 0 <= it <= 100_000_000_000
 
-pub data Terms { confidence: Confidence = 90, at_least: LeastSize = 0 }
+// Without `years_back`, a watch that compares years takes the closest earlier release.
+pub data Terms {
+  years_back: YearsBack? = none,
+  confidence: Confidence = 90,
+  at_least: LeastSize = 0,
+}
 
 // Posted margins are the Census Bureau's.
 pub const posted_confidence: Confidence = 90
@@ -29,16 +36,20 @@ pub fn Terms.widening(self) -> Fraction? {
 pub fn Terms.least_size(self) -> Fraction { Fraction(@at_least.units, 100) }
 
 // Terms as a request gives them. One that's null or left out has its default.
-pub data SentTerms { confidence: Confidence?, at_least: LeastSize? }
+pub data SentTerms { years_back: YearsBack?, confidence: Confidence?, at_least: LeastSize? }
 pub SentTerms is Json
 
 pub fn SentTerms.with_defaults(self) -> Terms {
   usual = Terms {}
-  Terms { confidence: @confidence else usual.confidence, at_least: @at_least else usual.at_least }
+  Terms {
+    years_back: @years_back,
+    confidence: @confidence else usual.confidence,
+    at_least: @at_least else usual.at_least,
+  }
 }
 
-pub data TermsView is Json { confidence: Int, at_least: F64 }
+pub data TermsView is Json { years_back: Int?, confidence: Int, at_least: F64 }
 
 pub fn Terms.view(self) -> TermsView {
-  TermsView { confidence: @confidence, at_least: @least_size().to_float() }
+  TermsView { years_back: @years_back, confidence: @confidence, at_least: @least_size().to_float() }
 }

@@ -1,5 +1,5 @@
 // A reporter says what counts as a story.
-import server/scenarios { Reply, TestClient }
+import server/scenarios { Reply, TestClient, start }
 import ./newsroom { draw, hire, log_in, of_leads, with_server }
 
 with scenarios
@@ -51,6 +51,78 @@ fn Desk.take_corrections(self) -> List<Text> {
     expect @ann.delete("/corrections/{inbox.text_at("{at}.id")}").status() == 204
     (kind, status) = (inbox.text_at("{at}.kind"), inbox.text_at("{at}.now.status"))
     "{kind} {inbox.int_at("{at}.now.year")} {status}"
+  })
+}
+
+// Ann watches for a rising rate with no terms, over five years and over four. Returns those ids.
+fn Desk.watch_three_ways(self) -> (Text, Text, Text) {
+  @post(2019, 100, 30)
+  @post(2023, 170, 30)
+  @post(2024, 200, 40)
+  (
+    @watch("rate_rising"),
+    @watch("rate_rising", `"years_back":5`),
+    @watch("rate_rising", `"years_back":4`),
+  )
+}
+
+fn rose(percent: Int, year: Int) -> Text {
+  "Vacant homes in Eastside rose from {percent}% in {year} to 20% in 2024."
+}
+
+test "years_back compares with just that year, and no other stands in" {
+  with_server(() => {
+    desk = open()
+    (plain, five, four) = desk.watch_three_ways()
+    expect desk.latest(plain, "status") == "within_margin"
+    expect desk.latest(plain, "earlier.year") == "2023"
+    expect desk.latest(four, "status") == "no_release"
+    expect desk.latest(four, "summary") == "There is no release for 2020 to compare with."
+
+    inbox = desk.ann.get("/inbox")
+    expect of_leads(inbox, "interest_id") == [five]
+      and of_leads(inbox, "summary") == [rose(10, 2019)]
+    expect inbox.int_at("leads.0.strength") == 2 and inbox.int_at("leads.0.years_back") == 5
+  })
+}
+
+test "posting, reissuing or retracting a baseline reaches past the releases between" {
+  with_server(() => {
+    desk = open()
+    (_, five, four) = desk.watch_three_ways()
+    desk.post(2019, 150, 30)
+    expect desk.take_corrections() == ["withdrawn 2024 within_margin"]
+    desk.post(2019, 120, 30)
+    expect desk.take_corrections() == ["reinstated 2024 lead"]
+    expect of_leads(desk.ann.get("/inbox"), "summary") == [rose(12, 2019)]
+
+    desk.post(2020, 100, 30)
+    expect desk.take_corrections().is_empty()
+    expect of_leads(desk.ann.get("/inbox"), "interest_id") == [four, five]
+
+    expect desk.editor.delete("/tables/vacancy/releases/2019").status() == 204
+    expect desk.take_corrections() == ["withdrawn 2024 no_release"]
+    expect of_leads(desk.ann.get("/inbox"), "interest_id") == [four]
+  })
+}
+
+test "a year that's no longer the newest is still corrected, but gives no new lead" {
+  with_server(() => {
+    desk = open()
+    _ = desk.watch_three_ways()
+    desk.post(2025, 200, 40)
+    expect desk.ann.get("/inbox").int_at("leads.size") == 0
+    expect of_leads(desk.ann.get("/inbox?year=2024"), "summary") == [rose(10, 2019)]
+
+    start([])
+    desk.post(2019, 110, 30)
+    expect desk.take_corrections() == ["revised 2024 lead"]
+    expect of_leads(desk.ann.get("/inbox?year=2024"), "summary") == [rose(11, 2019)]
+
+    // This is the baseline of 2024 over four years, and of 2025 over five.
+    desk.post(2020, 100, 30)
+    expect of_leads(desk.ann.get("/inbox?year=2024"), "years_back") == ["5"]
+    expect of_leads(desk.ann.get("/inbox"), "years_back") == ["5"]
   })
 }
 
@@ -131,12 +203,20 @@ test "a least size is shown as it was sent" {
 test "two interests are the same only if their terms are, with defaults filled in" {
   with_server(() => {
     desk = open()
-    for terms in ["", `"confidence":95`, `"at_least":0.01`, `"at_least":1`] {
+    for terms in [
+      "",
+      `"years_back":1`,
+      `"years_back":50`,
+      `"confidence":95`,
+      `"at_least":0.01`,
+      `"at_least":1`,
+    ] {
       _ = desk.watch("rate_rising", terms)
       expect desk.try_to_watch("rate_rising", terms).status() == 409
     }
 
     for terms in [
+      `"years_back":null`,
       `"confidence":90`,
       `"confidence":null`,
       `"at_least":0`,
@@ -146,12 +226,16 @@ test "two interests are the same only if their terms are, with defaults filled i
       expect desk.try_to_watch("rate_rising", terms).status() == 409
     }
 
-    expect desk.ann.get("/interests").int_at("interests.1.confidence") == 95
+    expect desk.ann.get("/interests").int_at("interests.3.confidence") == 95
   })
 }
 
 // A watch, a field and its value.
 const bad_terms: [(Str, Str, Str)] = [
+  ("rate_rising", "years_back", "0"),
+  ("rate_rising", "years_back", "51"),
+  ("rate_rising", "years_back", "2.5"),
+  ("city_gap", "years_back", "5"),
   ("rate_rising", "confidence", "80"),
   ("rate_rising", "at_least", "-1"),
   ("rate_rising", "at_least", "0.005"),
