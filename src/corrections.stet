@@ -4,7 +4,7 @@ import ./findings { Edition, Finding }
 // `reversed` withdraws a lead whose difference now goes the other way, and offers that one instead.
 pub type Kind = withdrawn | reversed | revised | reinstated
 
-pub type Cause = release(Edition) | retraction(year: Int) | redrawn_beat
+pub type Cause = release(Edition) | retraction(year: Int) | redrawn_beat | changed_interest
 
 pub data Correction {
   at: Moment,

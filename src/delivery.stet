@@ -160,6 +160,15 @@ pub fn add_interest(edit state: State, edit tx: Tx, reporter: Str, id: Str, inte
   check_interest(edit state, reporter, id, Occasion(edit tx, :redrawn_beat))
 }
 
+pub fn change_interest(edit state: State, edit tx: Tx, reporter: Str, id: Str, interest: Interest) {
+  require state.beats.has((reporter, interest.beat_id))
+  claim if is_in_step(old state) { is_in_step(state) }
+  claim identical(state.interests.row((reporter, id)), some(interest))
+
+  state.interests.put((reporter, id), interest)
+  check_interest(edit state, reporter, id, Occasion(edit tx, :changed_interest))
+}
+
 // Checks an interest against its table's newest release, and every year that has given it a lead.
 fn check_interest(edit state: State, reporter: Str, id: Str, occasion: Occasion) {
   claim only_checks_leads(old state, state)

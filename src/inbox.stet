@@ -177,6 +177,7 @@ fn correction_view(state: State, id: Str, correction: Correction) -> CorrectionV
     :release(edition) => "Issue {edition.issue} of the {edition.year} release was posted."
     :retraction(year) => "The {year} release was retracted."
     :redrawn_beat => "You redrew the beat."
+    :changed_interest => "You changed the interest."
   }
 
   CorrectionView {

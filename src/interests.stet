@@ -16,6 +16,7 @@ pub fn add_routes(edit router: http.Router<Text>) {
   router.read("GET /interests", list)
   router.read("GET /interests/:id", show)
   router.write("POST /interests", create)
+  router.write("PUT /interests/:id", change_terms)
   router.write("DELETE /interests/:id", delete)
 }
 
@@ -68,6 +69,12 @@ fn terms_for(watch: Watch, sent: SentTerms) -> Terms {
   sent.with_defaults()
 }
 
+fn check_unique(state: State, reporter: Str, id: Str, interest: Interest) {
+  if state.interests.has_conflict((reporter, id), interest) {
+    fail error.conflict("you already have that interest", code: "duplicate")
+  }
+}
+
 fn create(caller: SignedIn<Text>, request: Request, new: NewInterest) -> Response {
   terms = terms_for(new.watch, new.terms.value)
   interest = Interest { beat_id: new.beat_id, table_id: new.table_id, watch: new.watch, terms }
@@ -79,12 +86,19 @@ fn create(caller: SignedIn<Text>, request: Request, new: NewInterest) -> Respons
     if not state.tables.has(new.table_id) { fail error.not_found("there is no such table") }
 
     id = tx.new_id()
-    if state.interests.has_conflict((tx.user_id, id), interest) {
-      fail error.conflict("you already have that interest", code: "duplicate")
-    }
-
+    check_unique(state, tx.user_id, id, interest)
     delivery.add_interest(edit state, edit tx, tx.user_id, id, interest)
     http.json_of(201, full_view(state, tx.user_id, id, interest))
+  })
+}
+
+fn change_terms(caller: SignedIn<Text>, request: Request, id: Str, sent: SentTerms) -> Response {
+  turns.write(request, caller, (state, tx) => {
+    saved = error.found(state.interests.get((tx.user_id, id)))
+    interest = Interest { ..saved, terms: terms_for(saved.watch, sent) }
+    check_unique(state, tx.user_id, id, interest)
+    delivery.change_interest(edit state, edit tx, tx.user_id, id, interest)
+    http.json_of(200, full_view(state, tx.user_id, id, interest))
   })
 }
 

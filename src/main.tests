@@ -25,7 +25,8 @@ fn set_up_reporter(name: Str) -> Customer {
   (reporter, spare) = (log_in(name), log_in(name))
   beat = draw(reporter, "{name} side", ["a", "b"])
   _ = reporter.get("/beats/{beat}/totals/vacancy/2019")
-  _ = watch(reporter, beat, "rate_rising")
+  interest = watch(reporter, beat, "rate_rising")
+  _ = reporter.put("/interests/{interest}", `{"years_back":5,"confidence":95,"at_least":1}`)
 
   // This revises the lead, which leaves a correction.
   _ = reporter.put("/beats/{beat}", drawing("{name} side", ["b"]))
@@ -74,6 +75,8 @@ test "neither a colleague nor the editor can see or touch Ann's desk" {
       for path in ["/beats/{beat}", "/interests/{interest}", "/corrections/{correction}"] {
         expect other.delete(path).status() == 404
       }
+
+      expect other.put("/interests/{interest}", `{"at_least":99}`).status() == 404
     }
 
     expect ann.get("/inbox").body == before.body
@@ -120,5 +123,48 @@ test "no lead escapes a reissue by being made, redrawn or read at the same time"
     offered = if replies[1].text_at("latest.status") == "lead" { 2 } else { 1 }
     expect inbox.int_at("leads.size") == 0
     expect inbox.body.count(`"kind":"withdrawn"`) == offered
+  })
+}
+
+test "whatever fails, new terms, their withdrawal and its correction are saved together, once" {
+  with_server(() => {
+    Desk { ann, interest, .. } = desk_with_a_lead()
+    path = "/interests/{interest}"
+    reply = simulate(() => ann.put(path, `{"at_least":8}`))
+
+    was_saved = ann.get(path).int_at("at_least") == 8
+    if reply.end is :status(200) { expect was_saved }
+    inbox = ann.get("/inbox")
+    expect inbox.int_at("leads.size") == if was_saved { 0 } else { 1 }
+    expect inbox.int_at("corrections.size") == if was_saved { 1 } else { 0 }
+
+    expect ann.put(path, `{"at_least":8}`).status() == 200
+    retried = ann.get("/inbox")
+    expect retried.int_at("leads.size") == 0 and retried.int_at("corrections.size") == 1
+  })
+}
+
+test "a change of terms that races a reissue and a twin leaves no duplicate and no stale lead" {
+  with_server(() => {
+    Desk { editor, ann, beat, interest } = desk_with_a_lead()
+    publish(editor, 2023, [("a", 80), ("b", 80), ("c", 80)])
+    twin = json.object()
+      .put("beat_id", beat)
+      .put("table_id", "vacancy")
+      .put("watch", "rate_rising")
+      .put("years_back", 5)
+      .finish()
+    replies = simulate(only: [], () => tasks.map_index(3, who => match who {
+      0 => editor.put("/tables/vacancy/releases/2019", release([("a", 100), ("b", 200)]))
+      1 => ann.put("/interests/{interest}", `{"years_back":5}`)
+      else => ann.post("/interests", twin)
+    }))
+
+    statuses = replies.map(reply => reply.status())
+    expect statuses == [200, 200, 409] or statuses == [200, 409, 201]
+
+    // Only a comparison with 2023 is still a lead.
+    years = newsroom.of_leads(ann.get("/inbox"), "earlier.year")
+    expect if statuses[1] == 200 { years.is_empty() } else { years == ["2023"] }
   })
 }

@@ -58,7 +58,14 @@ fn show_totals(caller: SignedIn<Text>, request: Request, id: Str) -> beats.Total
 
 fn with_server(scene: fn()) { scenarios.run(main, settings: newsroom.settings, scene) }
 
-type Secret = new_beat | redrawn_beat | deleted_beat | new_interest | deleted_interest | dismissal
+type Secret =
+  | new_beat
+  | redrawn_beat
+  | deleted_beat
+  | new_interest
+  | changed_interest
+  | deleted_interest
+  | dismissal
 
 test "nobody can tell what Ann does at her desk, even after a reissue" {
   run_as_written()  // Shorter tests send each of these requests with damaged inputs.
@@ -76,6 +83,7 @@ test "nobody can tell what Ann does at her desk, even after a reissue" {
       :redrawn_beat => ann.put("/beats/{beat}", drawing("Westside", ["c"]))
       :deleted_beat => ann.delete("/beats/{beat}")
       :new_interest => try_to_watch(ann, beat, "count_rising")
+      :changed_interest => ann.put("/interests/{interest}", `{"years_back":5,"at_least":10}`)
       :deleted_interest => ann.delete("/interests/{interest}")
       :dismissal => ann.delete("/corrections/{correction}")
     })

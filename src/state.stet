@@ -278,14 +278,19 @@ pub State is saved_state.Stored {
       message: "You may have at most 500 interests.",
     )
 
-    // A release has to reach every inbox, however full, so this only stops a reporter's own
-    // redrawing.
+    // A release has to reach every inbox, however full, so these only stop a reporter's own edits.
     waiting = corrections.count_under(tx.user_id)
+    has_room = waiting <= max(10_000, before.corrections.count_under(tx.user_id))
     tx.guard_rule(
       "a reporter can't pile up over 10,000 corrections by redrawing",
-      waiting <= max(10_000, before.corrections.count_under(tx.user_id))
-        or beats.all_changes(before.beats, (_, _, _) => false),
+      has_room or beats.all_changes(before.beats, (_, _, _) => false),
       message: "Redrawing may leave at most 10000 corrections waiting. Dismiss some first.",
+    )
+
+    tx.guard_rule(
+      "a reporter can't pile up over 10,000 corrections by changing an interest",
+      has_room or interests.all_changes(before.interests, (_, _, _) => false),
+      message: "Changing an interest may leave at most 10000 corrections waiting. Dismiss some first.",
     )
 
     // These two bound the work of redrawing a beat, and what each reporter adds to that of posting

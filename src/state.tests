@@ -265,7 +265,26 @@ test "a full inbox stops its reporter's redrawing, but never a release" {
   })
 }
 
-type Limit = tables | releases | beats | interests | beat_interests | table_interests | corrections
+test "a full inbox stops a change of terms only if that adds a correction" {
+  var before = with_a_lead()
+  waiting = each(9_999, 10_000, 10_001)
+  for i in 0..waiting { add_correction(edit before, "ann", "{i}") }
+  expect is_allowed(before, "ann", state => set_terms(edit state, Terms { confidence: 99 }))
+  expect (waiting < 10_000) == is_allowed(before, "ann", state => {
+    set_terms(edit state, Terms { confidence: 99 })
+    add_correction(edit state, "ann", "c")
+  })
+}
+
+type Limit =
+  | tables
+  | releases
+  | beats
+  | interests
+  | beat_interests
+  | table_interests
+  | corrections
+  | term_corrections
 
 // Returns the refusal, if any, of having `count` of what this limit counts.
 fn refusal_at(limit: Limit, count: Int) -> Text? {
@@ -280,6 +299,11 @@ fn refusal_at(limit: Limit, count: Int) -> Text? {
         :interests => add_interest(edit state, "editor", "{i}", "{i}", table_id: "{i}")
         :beat_interests => add_interest(edit state, "editor", "{i}", table_id: "{i}")
         :table_interests => add_interest(edit state, "editor", "{i}", beat_id: "{i}")
+        :term_corrections => {
+          add_interest(edit state, "editor", "i")
+          add_lead(edit state, "editor")
+          add_correction(edit state, "editor", "{i}")
+        }
         :corrections => {
           add_beat(edit state, "editor", "b")
           add_lead(edit state, "editor")

@@ -39,6 +39,8 @@ fn Desk.watch(self, kind: Str, terms: Str = "") -> Text {
   reply.text_at("id")
 }
 
+fn Desk.change(self, id: Str, terms: Str) -> Reply { @ann.put("/interests/{id}", "\{{terms}}") }
+
 fn Desk.latest(self, id: Str, field: Str) -> Text {
   @ann.get("/interests/{id}").text_at("latest.{field}")
 }
@@ -109,7 +111,7 @@ test "posting, reissuing or retracting a baseline reaches past the releases betw
 test "a year that's no longer the newest is still corrected, but gives no new lead" {
   with_server(() => {
     desk = open()
-    _ = desk.watch_three_ways()
+    (_, five, _) = desk.watch_three_ways()
     desk.post(2025, 200, 40)
     expect desk.ann.get("/inbox").int_at("leads.size") == 0
     expect of_leads(desk.ann.get("/inbox?year=2024"), "summary") == [rose(10, 2019)]
@@ -118,6 +120,12 @@ test "a year that's no longer the newest is still corrected, but gives no new le
     desk.post(2019, 110, 30)
     expect desk.take_corrections() == ["revised 2024 lead"]
     expect of_leads(desk.ann.get("/inbox?year=2024"), "summary") == [rose(11, 2019)]
+
+    expect desk.change(five, `"years_back":1`).status() == 200
+    expect desk.take_corrections() == ["withdrawn 2024 within_margin"]
+    expect desk.ann.get("/inbox?year=2024").int_at("leads.size") == 0
+    expect desk.change(five, `"years_back":5`).status() == 200
+    expect desk.take_corrections() == ["reinstated 2024 lead"]
 
     // This is the baseline of 2024 over four years, and of 2025 over five.
     desk.post(2020, 100, 30)
@@ -242,15 +250,86 @@ const bad_terms: [(Str, Str, Str)] = [
   ("count_rising", "at_least", "100000000000.01"),
 ]
 
-test "a bad term is refused by name, and nothing is saved" {
+test "a bad term is refused by name on either route, and nothing is saved" {
   with_server(() => {
     desk = open()
+    (rising, gap) =
+      (desk.watch("rate_rising", `"at_least":1`), desk.watch("city_gap", `"at_least":1`))
     before = desk.ann.get("/interests").body
     for (kind, field, value) in bad_terms {
-      refusal = desk.try_to_watch(kind, "\"{field}\":{value}")
-      expect refusal.status() == 400 and refusal.text_at("field") == field
+      (id, terms) = (if kind == "city_gap" { gap } else { rising }, "\"{field}\":{value}")
+      for refusal in [desk.try_to_watch(kind, terms), desk.change(id, terms)] {
+        expect refusal.status() == 400 and refusal.text_at("field") == field
+      }
     }
 
+    // A mistyped term isn't taken for one that's left out, and only the terms can be changed.
+    expect desk.try_to_watch("rate_rising", `"year_back":5`).status() == 400
+    expect desk.change(rising, `"watch":"rate_falling"`).status() == 400
     expect desk.ann.get("/interests").body == before
+  })
+}
+
+test "changing an interest replaces all of its terms, and corrects its lead" {
+  with_server(() => {
+    desk = open()
+    (_, five, _) = desk.watch_three_ways()
+    changed = desk.change(five, `"years_back":5,"confidence":99`)
+    expect changed.status() == 200 and changed.body == desk.ann.get("/interests/{five}").body
+    expect of_leads(desk.ann.get("/inbox"), "confidence") == ["99"]
+    expect desk.take_corrections().is_empty()
+
+    _ = desk.change(five, `"years_back":5,"at_least":10.01`)
+    inbox = desk.ann.get("/inbox")
+    expect inbox.text_at("corrections.0.cause") == "You changed the interest."
+    expect inbox.int_at("corrections.0.was.confidence") == 99
+    expect inbox.int_at("corrections.0.now.confidence") == 90
+    expect desk.take_corrections() == ["withdrawn 2024 too_small"]
+
+    reinstating = desk.change(five, `"years_back":5,"at_least":10`)
+    expect desk.take_corrections() == ["reinstated 2024 lead"]
+
+    expect desk.change(five, `"confidence":90,"at_least":0`).status() == 409
+    for other in [desk.editor, hire(desk.editor, "bo")] {
+      expect other.put("/interests/{five}", `{"years_back":1}`).status() == 404
+    }
+
+    expect desk.ann.get("/interests/{five}").body == reinstating.body
+    expect desk.change(five, `"years_back":5,"at_least":10`).status() == 200
+    expect desk.take_corrections().is_empty()
+  })
+}
+
+test "a changed interest keeps its place in a tie, and another baseline revises its lead" {
+  with_server(() => {
+    desk = open()
+    (plain, five, four) = desk.watch_three_ways()
+    desk.post(2020, 100, 30)
+    _ = desk.change(five, `"years_back":4,"confidence":95`)
+    _ = desk.change(plain, `"years_back":5`)
+    expect of_leads(desk.ann.get("/inbox"), "interest_id") == [plain, five, four]
+    expect desk.take_corrections() == ["revised 2024 lead"]
+  })
+}
+
+test "a watch against the city that was saved with no terms can be given some" {
+  with_server(() => {
+    desk = open(["101", "102"])
+    desk.post_rows(2024, [
+      Row { area: "101", estimate: 200, margin: 30, base: 1_000, base_margin: 0 },
+      Row { area: "102", estimate: 40, margin: 40, base: 1_000, base_margin: 0 },
+    ])
+    id = desk.watch("above_city")
+    start([])
+
+    inbox = desk.ann.get("/inbox")
+    expect of_leads(inbox, "summary")
+      == ["Vacant homes in Eastside stood at 20% in 2024, above the citywide 12%."]
+    expect inbox.int_at("leads.0.confidence") == 90 and inbox.int_at("leads.0.at_least") == 0
+
+    expect desk.change(id, `"confidence":99,"at_least":8`).text_at("latest.status") == "lead"
+    expect desk.take_corrections().is_empty()
+    _ = desk.change(id, `"years_back":null,"confidence":99,"at_least":8.01`)
+    expect desk.take_corrections() == ["withdrawn 2024 too_small"]
   })
 }
