@@ -1,5 +1,6 @@
 // Compares the server with a plain model, which is written from the spec and calls none of its
 // code.
+import format
 import json { Json }
 import random
 import server/scenarios { TestClient, kill, start }
@@ -17,6 +18,9 @@ type Kind = Int where 0 <= it < 9
 // A roll picks one area's figures, or what it lacks. Small numbers make ties and zero bases common.
 type Roll = Int where 0 <= it < 2_560
 
+// This picks an interest's terms, and 0 leaves them all out.
+type TermsRoll = Int where 0 <= it < 80
+
 type Step =
   | declare(Topic, [Area; 4])
   | publish(Topic, Year, [Roll; 4], citywide: Roll?)
@@ -25,7 +29,8 @@ type Step =
   | retract(Topic, Year)
   | draw(Reporter, Slot, [Area; 2])
   | delete_beat(Reporter, Slot)
-  | watch(Reporter, Slot, Topic, Kind)
+  | watch(Reporter, Slot, Topic, Kind, TermsRoll)
+  | change_terms(which: u8, TermsRoll)
   | delete_interest(Reporter, Slot, Topic, Kind)
   | crash
 
@@ -40,6 +45,32 @@ data Citywide is Json {
 }
 
 data Posting is Json { rows: List<Row>, citywide: Citywide?, use_table_areas: Bool = false }
+
+data SentTerms is Json { years_back: Int?, confidence: Int?, at_least: F64? }
+
+data NewInterest is Json {
+  beat_id: Text,
+  table_id: Text,
+  watch: Text,
+  terms: format.Flat<SentTerms>,
+}
+
+data Terms is Json { years_back: Int?, confidence: Int, at_least: F64 }
+
+// Counts differ by multiples of 3, so some are of just the least size.
+fn terms_of(roll: TermsRoll) -> SentTerms {
+  levels: [Int?; 4] = [none, 90, 95, 99]
+  sizes: [F64?; 5] = [none, 0.0, 3.0, 6.0, 12.5]
+  SentTerms {
+    years_back: if roll % 4 == 0 { none } else { roll % 4 },
+    confidence: levels[roll / 4 % 4],
+    at_least: sizes[roll / 16],
+  }
+}
+
+fn SentTerms.filled_in(self) -> Terms {
+  Terms { years_back: @years_back, confidence: @confidence else 90, at_least: @at_least else 0.0 }
+}
 
 const codes: List<Text> = ["a", "b", "c", "d"]
 
@@ -119,7 +150,7 @@ fn Release.citywide(self) -> Sums? {
 }
 
 data Beat { id: Text, areas: List<Text> }
-data Question { reporter: Reporter, slot: Slot, topic: Topic, kind: Text }
+data Question { reporter: Reporter, slot: Slot, topic: Topic, kind: Text, terms: Terms }
 
 // `told` has what the reporter was last told of each year. None is a lead that has been withdrawn.
 data Interest { id: Text, question: Question, told: Map<Int, Lead?> = Map() }
@@ -141,14 +172,18 @@ fn Model.years(self, topic: Topic) -> List<Int> {
 }
 
 fn Model.lead(self, question: Question, year: Int) -> Lead? {
-  Question { reporter, slot, topic, kind } = question
+  Question { reporter, slot, topic, kind, terms } = question
   (release, is_rate) = (try @releases.get((topic, year)), not kind.starts_with("count"))
   areas = (try @beats.get((reporter, slot))).areas
   ours = try sums_of(release.posting.rows, areas, is_rate)
   lead = if kind.contains("city") {
     Lead { ours, theirs: try release.citywide(), earlier_year: none }
   } else {
-    before = try @years(topic).filter(other => other < year).max()
+    before = match terms.years_back {
+      some(count) => year - count
+      none => try @years(topic).filter(other => other < year).max()
+    }
+
     rows = (try @releases.get((topic, before))).posting.rows
     Lead { ours, theirs: try sums_of(rows, areas, is_rate), earlier_year: before }
   }
@@ -158,6 +193,16 @@ fn Model.lead(self, question: Question, year: Int) -> Lead? {
   if difference.abs() <= lead.margin() + 1e-12 { return none }
   if difference < 0.0 and (kind.contains("rising") or kind.contains("above")) { return none }
   if difference > 0.0 and (kind.contains("falling") or kind.contains("below")) { return none }
+  if terms.confidence == 95 and difference.abs() <= lead.margin() * 1.96 / 1.645 + 1e-12 {
+    return none
+  }
+
+  if terms.confidence == 99 and difference.abs() <= lead.margin() * 2.576 / 1.645 + 1e-12 {
+    return none
+  }
+
+  size = difference.abs() * if is_rate { 100.0 } else { 1.0 }
+  if size < terms.at_least - 1e-9 { return none }
   lead
 }
 
@@ -274,10 +319,24 @@ fn Model.draw(edit self, reporter: Reporter, slot: Slot, areas: List<Text>) {
   @beats[(reporter, slot)] = Beat { id: reply.text_at("id"), areas }
 }
 
-fn Model.watch(edit self, question: Question) {
-  Question { reporter, slot, topic, kind } = question
+fn Question.is_valid(self) -> Bool { @terms.years_back is none or not @kind.contains("city") }
+
+fn Model.watch(edit self, question: Question, sent: SentTerms) {
+  Question { reporter, slot, topic, kind, .. } = question
   beat = @beats.get((reporter, slot)) else return
-  reply = newsroom.try_to_watch(@reporters[Int(reporter)], beat.id, kind, topic.name)
+  new = NewInterest {
+    beat_id: beat.id,
+    table_id: topic.name,
+    watch: kind,
+    terms: format.Flat { value: sent },
+  }
+
+  reply = @reporters[Int(reporter)].post("/interests", json.encode(new))
+  if not question.is_valid() {
+    expect reply.status() == 400
+    return
+  }
+
   if @interests.any(interest => interest.question == question) {
     expect reply.status() == 409
     return
@@ -288,6 +347,20 @@ fn Model.watch(edit self, question: Question) {
   }
 
   @interests.push(Interest { id: reply.text_at("id"), question })
+}
+
+fn Model.change_terms(edit self, index: Int, sent: SentTerms) {
+  id = copy @interests[index].id
+  question = Question { ..@interests[index].question, terms: sent.filled_in() }
+  reply = @reporters[Int(question.reporter)].put("/interests/{id}", json.encode(sent))
+  if not question.is_valid() {
+    expect reply.status() == 400
+  } else if @interests.any(other => other.id != id and other.question == question) {
+    expect reply.status() == 409
+  } else {
+    expect reply.status() == 200
+    @interests[index].question = question
+  }
 }
 
 // Takes a step on the server and in the model.
@@ -322,11 +395,19 @@ fn Model.take_step(edit self, step: Step) {
       expect @reporters[Int(reporter)].delete("/beats/{beat.id}").status() == 204
       @interests.retain(it => it.question.reporter != reporter or it.question.slot != slot)
     }
-    :watch(reporter, slot, topic, kind) =>
-      @watch(Question { reporter, slot, topic, kind: kinds[kind] })
+    :watch(reporter, slot, topic, kind, roll) => {
+      sent = terms_of(roll)
+      @watch(Question { reporter, slot, topic, kind: kinds[kind], terms: sent.filled_in() }, sent)
+    }
+    :change_terms(which, roll) => if not @interests.is_empty() {
+      @change_terms(which % @interests.size, terms_of(roll))
+    }
     :delete_interest(reporter, slot, topic, kind) => {
-      question = Question { reporter, slot, topic, kind: kinds[kind] }
-      interest = @interests.remove(@interests.find_where(it => it.question == question) else return)
+      oldest = @interests.find_where(it => {
+        it.question == Question { ..it.question, reporter, slot, topic, kind: kinds[kind] }
+      })
+
+      interest = @interests.remove(oldest else return)
       expect @reporters[Int(reporter)].delete("/interests/{interest.id}").status() == 204
     }
     :crash => {
@@ -352,6 +433,7 @@ data ShownLead is Json {
   beat_id: Text,
   table_id: Text,
   watch: Text,
+  terms: format.Flat<Terms>,
   year: Int,
   issue: Int,
   earlier: ShownEdition?,
@@ -386,7 +468,9 @@ fn Model.expect_leads(self, reporter: Reporter, wanted: Int?) {
     (question, year) = due[shown.interest_id]
     Question { slot, topic, kind, .. } = question
     expect shown.beat_id == @beats[(reporter, slot)].id
-    expect shown.table_id == topic.name and shown.watch == kind
+    expect shown.table_id == topic.name
+      and shown.watch == kind
+      and shown.terms.value == question.terms
     expect shown.year == year and shown.issue == @releases[(topic, year)].issue
 
     lead = @lead(question, year) else panic("a lead that's shown is supported")
@@ -430,7 +514,8 @@ fn Model.play(edit self, steps: [Step]) {
   }
 }
 
-// Ann's first beat has every watch on vacancy. The other beats overlap it, and watch both tables.
+// Ann's first beat has every watch on vacancy, and some again with terms. The other beats overlap
+// it, and watch both tables.
 fn open_model() -> Model {
   editor = newsroom.log_in("editor")
   var model = Model { editor, reporters: Reporter.all.map(it => newsroom.hire(editor, it.name)) }
@@ -445,11 +530,15 @@ fn open_model() -> Model {
     model.take_step(step)
   }
 
-  for kind in 0..9 { model.take_step(:watch(:ann, 0, :vacancy, kind)) }
+  for kind in 0..9 { model.take_step(:watch(:ann, 0, :vacancy, kind, 0)) }
+  for (kind, roll) in [(2, 34), (2, 11), (5, 77), (5, 2), (8, 72)] {
+    model.take_step(:watch(:ann, 0, :vacancy, kind, roll))
+  }
+
   for kind in [2, 5, 8] {
-    model.take_step(:watch(:ann, 1, :poverty, kind))
-    model.take_step(:watch(:bo, 0, :vacancy, kind))
-    model.take_step(:watch(:bo, 1, :poverty, kind))
+    model.take_step(:watch(:ann, 1, :poverty, kind, 0))
+    model.take_step(:watch(:bo, 0, :vacancy, kind, 0))
+    model.take_step(:watch(:bo, 1, :poverty, kind, 0))
   }
 
   model
@@ -477,7 +566,7 @@ fn any_step(edit rng: random.Rng) -> Step {
   (topic, year, kind) = (Topic.all[rng.below(2)], 2021 + rng.below(4), rng.below(9))
   rolls: [Roll; 4] = [rng.below(2_560), rng.below(2_560), rng.below(2_560), rng.below(2_560)]
   areas: [Area; 4] = [rng.below(4), rng.below(4), rng.below(4), rng.below(4)]
-  match rng.below(40) {
+  match rng.below(46) {
     0..=8 => :publish(topic, year, rolls, none)
     9..=11 => :publish(topic, year, rolls, rng.below(2_560))
     12..=16 => :reissue_one(topic, year, areas[0], rolls[0])
@@ -487,8 +576,9 @@ fn any_step(edit rng: random.Rng) -> Step {
     24 => :declare(topic, [3, 2, 1, 0])
     25..=28 => :draw(reporter, slot, [areas[0], areas[1]])
     29 => :delete_beat(reporter, slot)
-    30..=35 => :watch(reporter, slot, topic, kind)
+    30..=35 => :watch(reporter, slot, topic, kind, rng.below(2) * rng.below(80))
     36..=38 => :delete_interest(reporter, slot, topic, kind)
+    39..=44 => :change_terms(u8(rng.below(256)), rng.below(80))
     else => :crash
   }
 }
