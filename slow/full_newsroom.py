@@ -4,6 +4,9 @@
 It takes a few minutes and 8 GB, so the gate doesn't run it. After `stet build`:
 
     slow/full_newsroom.py tmp/main
+    slow/full_newsroom.py tmp/main --terms
+
+With --terms, every interest has all three terms, and looks back past other releases.
 """
 import http.client
 import json
@@ -22,6 +25,7 @@ PASSWORD = "a long password"
 LARGEST = 100_000_000_000
 CITY = [str(number).zfill(64) for number in range(10_000)]  # the longest codes that are allowed
 TABLES = ["vacancy", "poverty", "rent", "age", "commute"]
+TERMS = {"years_back": 5, "confidence": 99, "at_least": 0.01} if "--terms" in sys.argv else {}
 
 with socket.socket() as probe:
     probe.bind(("127.0.0.1", 0))
@@ -65,7 +69,7 @@ def fill_desk(member):
     beats = [must(member, "POST", "/beats", drawing(number))["id"] for number in range(100)]
     for beat in beats:
         for table in TABLES:
-            interest = {"beat_id": beat, "table_id": table, "watch": "rate_change"}
+            interest = {"beat_id": beat, "table_id": table, "watch": "rate_change", **TERMS}
             must(member, "POST", "/interests", interest)
     return beats[0]
 
@@ -76,6 +80,12 @@ def publish(editor, table, year, percent, base=LARGEST):
     began = time.monotonic()
     must(editor, "PUT", f"/tables/{table}/releases/{year}", body)
     print(f"posted {table} {year} in {time.monotonic() - began:.1f} s", flush=True)
+
+
+def fill_in_years(editor, table):
+    """Gives a table all the releases that it may have. The new ones have no figures."""
+    for year in set(range(1975, 2024)) - {2014, 2019}:
+        must(editor, "PUT", f"/tables/{table}/releases/{year}", {"rows": [{"area": CITY[0]}]})
 
 
 def count_corrections(member):
@@ -106,6 +116,9 @@ def check(server):
     for table in TABLES:
         for year, percent in [(2014, 10), (2019, 50), (2024, 90)]:
             publish(editor, table, year, percent)
+
+    if TERMS:
+        fill_in_years(editor, "vacancy")
 
     is_done = threading.Event()
 

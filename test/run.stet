@@ -56,7 +56,7 @@ fn put(client: web.Client, path: Url, body: Text) {
   _ = client.request(path, web.Request { method: "PUT", body: :json(body) })
 }
 
-fn publish(editor: web.Client, year: Int, percent: Int) {
+fn publish(editor: web.Client, year: Int, percent: Int, table_id: Str = "vacancy") {
   rows = areas(city_size).map(area => Row {
     area,
     estimate: largest_figure / 100 * percent,
@@ -66,7 +66,7 @@ fn publish(editor: web.Client, year: Int, percent: Int) {
   })
 
   began = Clock.monotonic()
-  put(editor, "/tables/vacancy/releases/{year}", json.object().put("rows", rows).finish())
+  put(editor, "/tables/{table_id}/releases/{year}", json.object().put("rows", rows).finish())
   Console.print("posted {year} in {Clock.monotonic() - began}")
 }
 
@@ -79,9 +79,9 @@ fn invite(editor: web.Client, name: Str) -> web.Client {
   log_in(name)
 }
 
-fn watch(reporter: web.Client, beat: Created, table_id: Str, kind: Str) {
+fn watch(reporter: web.Client, beat: Created, table_id: Str, kind: Str) -> Created {
   interest = json.object().put("beat_id", beat.id).put("table_id", table_id).put("watch", kind)
-  _ = reporter.post("/interests", :json(interest.finish()))
+  reporter.post_json<Created>("/interests", interest.finish())
 }
 
 // Adds a reporter who has 100 of the largest beats, and watches the rate in each.
@@ -91,7 +91,7 @@ fn hire(editor: web.Client, name: Str) -> web.Client {
   for number in 0..100 {
     drawing = Drawing { name: "Beat {number}", areas: copy city[number * 75..][..beat_size] }
     beat = reporter.post_json<Created>("/beats", json.encode(drawing))
-    watch(reporter, beat, "vacancy", "rate_rising")
+    _ = watch(reporter, beat, "vacancy", "rate_rising")
   }
 
   reporter
@@ -119,7 +119,7 @@ fn reissue_to_a_crowd(editor: web.Client) -> List<web.Client> {
     for _ in 0..25 {
       beat = reporter.post_json<Created>("/beats", drawing)
       for kind in ["count_rising", "count_change", "rate_rising", "rate_change"] {
-        watch(reporter, beat, "poverty", kind)
+        _ = watch(reporter, beat, "poverty", kind)
       }
     }
 
@@ -135,6 +135,32 @@ fn reissue_to_a_crowd(editor: web.Client) -> List<web.Client> {
   // Five of the six areas go missing.
   publish_poverty(editor, 2019, 1, 50)
   crowd
+}
+
+// Changes an interest in the largest beat, which has a lead from each of a full table's releases.
+fn change_terms(editor: web.Client) {
+  put(editor, "/tables/rent", json.encode(Declaration {
+    title: "Renters",
+    areas: areas(city_size),
+  }))
+
+  drawing = json.encode(Drawing { name: "Downtown", areas: areas(beat_size) })
+  interest = watch(editor, editor.post_json<Created>("/beats", drawing), "rent", "rate_change")
+  for year in 1975..=2024 { publish(editor, year, 10 + year % 2 * 80, "rent") }
+
+  for (terms, lead_count) in [
+    (`{"years_back":1,"confidence":99,"at_least":80}`, 1),
+    (`{"years_back":1,"confidence":99,"at_least":80.01}`, 0),
+  ] {
+    began = Clock.monotonic()
+    put(editor, "/interests/{interest.id}", terms)
+    Console.print("changed an interest in {Clock.monotonic() - began}")
+    for year in 1976..=2024 {
+      if editor.get_json<Inbox>("/inbox?year={year}").leads.size != lead_count {
+        panic("a change of terms missed a year")
+      }
+    }
+  }
 }
 
 fn main() {
@@ -159,6 +185,7 @@ fn main() {
   // This revises every lead for 2019, and withdraws every one for 2024.
   publish(editor, 2019, 89)
   crowd = reissue_to_a_crowd(editor)
+  change_terms(editor)
 
   // It's all really on the disk.
   _ = exec.stop(server, :kill, 0s)
