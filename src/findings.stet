@@ -59,6 +59,14 @@ pub fn find(state: State, reporter: Str, interest: Interest, year: Int) -> Findi
   claim state.beats.row((reporter, interest.beat_id)) is some(own)
     and is_right(result, interest, own, state.releases, year)
 
+  // If I say how far to look back, no other year ever stands in.
+  claim if interest.terms.years_back is some(years_back) {
+    match result.sources.earlier {
+      some(edition) => edition.year + years_back == year
+      none => result.verdict is :no_earlier_release | :no_release
+    }
+  }
+
   Interest { beat_id, table_id, watch, terms } = interest
   beat = state.beats.get((reporter, beat_id)) else panic("an interest is deleted with its beat")
   sources = current_sources(state, table_id, year, watch, terms)
@@ -187,8 +195,13 @@ pub spec fn are_current(sources: Sources, releases: Releases, watch: Watch, term
     and if issue is none or watch.against is :city {
       earlier is none
     } else if terms.years_back is some(years_back) {
-      earlier?.issue == releases.row((table_id, year - years_back))?.issue
-        and if earlier is some(edition) { edition.year == year - years_back }
+      match earlier {
+        some(edition) => edition.year == year - years_back
+          and releases.row((table_id, edition.year))?.issue == edition.issue
+        none => every other: Int {
+          if other == year - years_back { releases.row((table_id, other)) is none }
+        }
+      }
     } else if earlier is some(edition) {
       edition.year < year
         and releases.row((table_id, edition.year))?.issue == edition.issue

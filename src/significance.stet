@@ -70,6 +70,13 @@ pub fn Comparison.direction(self) -> Direction? {
 pub fn Comparison.exceeds_margin_times(self, factor: Fraction) -> Bool {
   claim result == is_beyond_margin_times(self, factor.top.value(), factor.bottom.value())
 
+  spec top = factor.top.value()
+  proof cancel_bases(
+    gap(self) * factor.bottom.value(),
+    combined_spread(self) * (top * top),
+    base_of(@beat),
+    base_of(@reference),
+  )
   @difference().squared().exceeds(@squared_margin().times(factor.squared()))
 }
 

@@ -62,6 +62,18 @@ pub fn judge(watch: Watch, terms: Terms, beat: Reading, reference: Reading) -> V
     (evidence.direction is :higher) == (gap(evidence.comparison) > 0)
   }
 
+  // No terms get me a difference that could be noise.
+  claim if result is :lead(evidence) { is_beyond_margin(evidence.comparison) }
+
+  // A term is only blamed for what would otherwise be a lead, and confidence comes first.
+  claim if result is :below_confidence(compared) {
+    is_wanted(watch, Terms {}, compared) and not meets(Terms { ..terms, at_least: 0 }, compared)
+  }
+
+  claim if result is :too_small(compared) {
+    is_wanted(watch, Terms { ..terms, at_least: 0 }, compared)
+  }
+
   comparison = match (beat, reference) {
     (:unknown(why), _) => return :no_beat_total(why)
     (_, :unknown(why)) => return :no_reference_total(why)
