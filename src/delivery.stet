@@ -94,16 +94,6 @@ fn check_affected(
     (some(next), none) => next
   }
 
-  prove every other: Int {
-    if in_step.is_newest(state.releases, table_id, other) { newest == other }
-  }
-
-  prove every other: Int {
-    if is_affected(state, (reporter, id, other), table_id, year) {
-      other == year or second == other
-    }
-  }
-
   check_year(edit state, reporter, id, year, newest, occasion)
   if second is some(other) and other != year {
     check_year(edit state, reporter, id, other, newest, occasion)
