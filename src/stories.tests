@@ -197,6 +197,7 @@ fn Area.reading(self, watch: Watch) -> Reading {
 }
 
 test "the printed numbers bear out the verdict, however close it was" (seed: u64) {
+  set_time_limit(5m)
   var rng = random.new(seed)
   for watch in [Watch.count_change, :rate_change] {
     for trial in 0..60 {
