@@ -1,10 +1,10 @@
 # Notes
 
 ## Open questions
-None.
+- Should `start_with` offer an area whose own difference is within its margin, or misses the interest's `confidence` or `at_least`? Its ticket only asks that an area go the lead's way, but rule 1 forbids offering such a difference, so those areas are left out. The cost is that a real change that's spread thinly over a beat has an empty list. That's likeliest with noisy tracts, or with an `at_least` that was chosen for a whole beat's count.
 
 ## Rules that must always hold
-1. I'm never offered a difference that's no larger than its combined margin, whatever my terms, nor one that doesn't meet them.
+1. I'm never offered a difference that's no larger than its combined margin, whatever my terms, nor one that doesn't meet them. That goes for an area in `start_with` too, on its own figures.
 2. My beat's total is the exact sum of its areas, with each counted once.
 3. A missing figure is never treated as zero. If a total needs one, there's no total and no lead.
 4. Once a reissue, a retraction, a new baseline, my redrawn beat or a change to my terms is saved, no lead that it doesn't support is left standing, in any year.
@@ -15,6 +15,7 @@ None.
 9. A year's issue number is never used twice.
 10. With up to 100 members and the memory that README.md gives, a valid reissue is saved with all of its corrections, even while others write. It may get 503 for the server's own upkeep, as README.md describes, and then saves nothing.
 11. If I give `years_back`, I'm never shown a comparison with any other year. A correction keeps the terms and the years of its time.
+12. Every area that I'm pointed to is in my beat as it's now drawn, goes the way that my lead does, and has the figures of the releases as they now stand.
 
 ## Other rules
 - A rate's margin is by the Census Bureau's formula for a ratio, and not its narrower one for a proportion. The two sides of a comparison count as independent. Posted margins are taken to be the Bureau's, at 90%.
@@ -29,6 +30,7 @@ None.
 - Only a table's newest release gives new leads, so an earlier year's reissue gives none for that year, and nor does a late baseline or a change of terms. A new or changed interest is tried on the newest at once. Earlier years' leads leave the plain inbox, but stay under `?year=` and are still corrected.
 - Filling in a year between two releases makes it the later one's baseline, which revises or withdraws that one's leads, unless their interest has `years_back`.
 - A lead with no margin at all has no `strength`, and ranks first. A tie goes to the older interest.
+- A beat shows its areas in the order of their codes as text, so "10" comes before "9", however they were sent. That order settles a tie in `start_with`.
 - Redrawing a beat or changing an interest checks its leads of every year again, even withdrawn ones, and sends corrections as a reissue does. Deleting an interest or its beat deletes its leads with no correction, and no more come for them. Corrections never expire, and stay until they're dismissed.
 - Two interests are the same if their beat, table, watch and terms are, with defaults filled in, and neither saving nor changing one may make a duplicate. `years_back` 1 isn't the same as none, even in a table that's posted every year.
 - An invitation's code works once, within a week. One that has expired still counts as a member until it's removed, and inviting that name again works even in a full newsroom. `MAX_MEMBERS` has to be at least 1. Removing a reporter signs them out at once, and then deletes their beats, interests and inbox. An editor can keep beats too, and can't remove an editor. A forgotten password isn't reset, since a desk's privacy comes first.
