@@ -73,12 +73,7 @@ pub fn find(state: State, reporter: Str, interest: Interest, year: Int) -> Findi
   release = state.releases.get((table_id, year))
     else return Finding { beat_name: beat.name, watch, terms, sources, verdict: :no_release }
 
-  earlier = if sources.earlier is some(edition) {
-    state.releases.get((table_id, edition.year))
-  } else {
-    none
-  }
-
+  earlier = earlier_release(state, sources)
   Finding {
     beat_name: beat.name,
     watch,
@@ -88,7 +83,11 @@ pub fn find(state: State, reporter: Str, interest: Interest, year: Int) -> Findi
   }
 }
 
-fn assess(
+pub fn earlier_release(state: State, sources: Sources) -> Frozen<Release>? {
+  state.releases.get((sources.table_id, (try sources.earlier).year))
+}
+
+pub fn assess(
   watch: Watch,
   terms: Terms,
   areas: Areas,

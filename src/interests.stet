@@ -6,8 +6,9 @@ import server/http { Request, Response, SignedIn }
 import server/verbs { Verbs }
 import ./delivery
 import ./findings
+import ./starts
 import ./state { Interest, State, TableId, database }
-import ./stories { FindingView }
+import ./stories { FindingView, StartView }
 import ./terms { SentTerms, Terms, TermsView }
 import ./turns
 import ./verdicts { Watch }
@@ -27,7 +28,8 @@ data NewInterest is Json {
   terms: format.Flat<SentTerms>,
 }
 
-// `latest` is what the table's newest release says, whether or not that's a lead.
+// `latest` is what the table's newest release says, whether or not that's a lead. `start_with` is
+// there just when it is one.
 pub data InterestView is Json {
   id: Text,
   beat_id: Text,
@@ -35,6 +37,7 @@ pub data InterestView is Json {
   watch: Watch,
   terms: format.Flat<TermsView>,
   latest: FindingView? = none,
+  start_with: List<StartView>? = none,
 }
 
 pub data InterestList is Json { interests: List<InterestView> }
@@ -50,12 +53,16 @@ fn brief_view(id: Str, interest: Interest) -> InterestView {
 }
 
 fn full_view(state: State, reporter: Str, id: Str, interest: Interest) -> InterestView {
-  latest = state.years(interest.table_id).last().map(year => {
-    finding = findings.find(state, reporter, interest, year)
-    stories.finding_view(state, finding)
-  })
-
-  InterestView { ..brief_view(id, interest), latest }
+  year = state.years(interest.table_id).last() else return brief_view(id, interest)
+  finding = findings.find(state, reporter, interest, year)
+  beat =
+    state.beats.get((reporter, interest.beat_id)) else panic("an interest is deleted with its beat")
+  InterestView {
+    ..brief_view(id, interest),
+    latest: stories.finding_view(state, finding),
+    start_with: starts.pick(state, beat, finding)
+      .map(picked => stories.start_views(state, finding, picked)),
+  }
 }
 
 fn terms_for(watch: Watch, sent: SentTerms) -> Terms {

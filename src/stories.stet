@@ -5,6 +5,7 @@ import ./findings { Edition, Finding }
 import ./fraction { Fraction }
 import ./rounding { Rounded, round }
 import ./significance { Comparison }
+import ./starts { Start }
 import ./state { State }
 import ./terms { Confidence, TermsView, posted_confidence, z_score }
 import ./verdicts { Evidence, Watch }
@@ -26,7 +27,6 @@ pub data FindingView is Json {
 pub fn finding_view(state: State, finding: Finding) -> FindingView {
   claim result.year == finding.sources.year
 
-  census_table = state.tables.get(finding.sources.table_id) else panic("a table is never deleted")
   comparison: Comparison? = match finding.verdict {
     :lead(evidence) => evidence.comparison
     :within_margin(compared)
@@ -38,7 +38,7 @@ pub fn finding_view(state: State, finding: Finding) -> FindingView {
 
   FindingView {
     status: status_of(finding),
-    summary: summary_of(finding, census_table.title),
+    summary: summary_of(finding, title_of(state, finding)),
     watch: finding.watch,
     terms: format.Flat { value: finding.terms.view() },
     table_id: finding.sources.table_id,
@@ -48,6 +48,21 @@ pub fn finding_view(state: State, finding: Finding) -> FindingView {
     figures: comparison.map(working.comparison_view),
     working: if comparison is some(compared) { steps(finding, compared) } else { [] },
   }
+}
+
+pub data StartView is Json { area: Text, difference: F64, summary: Text }
+
+pub fn start_views(state: State, finding: Finding, starts: [Start]) -> List<StartView> {
+  title = title_of(state, finding)
+  starts.map(start => StartView {
+    area: start.area,
+    difference: working.comparison_view(start.evidence.comparison).difference,
+    summary: headline(finding, title, "area {start.area}", start.evidence),
+  })
+}
+
+fn title_of(state: State, finding: Finding) -> Text {
+  (state.tables.get(finding.sources.table_id) else panic("a table is never deleted")).title
 }
 
 fn status_of(finding: Finding) -> Str {
@@ -65,7 +80,7 @@ fn status_of(finding: Finding) -> Str {
 fn summary_of(finding: Finding, title: Str) -> Text {
   year = finding.sources.year
   match finding.verdict {
-    :lead(evidence) => headline(finding, title, evidence)
+    :lead(evidence) => headline(finding, title, finding.beat_name, evidence)
     :within_margin(_) => "The difference is no larger than its combined margin."
     :other_direction(_) => "The difference isn't in the direction that you watch."
     :below_confidence(_) =>
@@ -92,12 +107,12 @@ fn percent_sign(comparison: Comparison) -> Str {
   if comparison.beat.base is none { "" } else { "%" }
 }
 
-fn headline(finding: Finding, title: Str, evidence: Evidence) -> Text {
+fn headline(finding: Finding, title: Str, place: Str, evidence: Evidence) -> Text {
   (shown, sign) =
     (working.printed(evidence.comparison, finding.terms), percent_sign(evidence.comparison))
   (ours, theirs) = ("{shown.beat}{sign}", "{shown.reference}{sign}")
   (year, is_higher) = (finding.sources.year, evidence.direction is :higher)
-  subject = "{title} in {finding.beat_name}"
+  subject = "{title} in {place}"
   match finding.sources.earlier {
     some(earlier) => "{subject} {if is_higher { "rose" } else { "fell" }} from {theirs} in {earlier.year} to {ours} in {year}."
     none => "{subject} stood at {ours} in {year}, {if is_higher { "above" } else { "below" }} the citywide {theirs}."
