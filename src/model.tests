@@ -3,7 +3,7 @@
 import format
 import json { Json }
 import random
-import server/scenarios { TestClient, kill, start }
+import server/scenarios { Reply, TestClient, kill, start }
 import ./newsroom
 
 type Reporter = ann | bo
@@ -28,6 +28,7 @@ type Step =
   | post_again(Topic, Year, use_table_areas: Bool)
   | retract(Topic, Year)
   | draw(Reporter, Slot, [Area; 2])
+  | draw_all(Reporter, Slot, but: Area?)
   | delete_beat(Reporter, Slot)
   | watch(Reporter, Slot, Topic, Kind, TermsRoll)
   | change_terms(which: u8, TermsRoll)
@@ -172,9 +173,12 @@ fn Model.years(self, topic: Topic) -> List<Int> {
 }
 
 fn Model.lead(self, question: Question, year: Int) -> Lead? {
-  Question { reporter, slot, topic, kind, terms } = question
+  @lead_in((try @beats.get((question.reporter, question.slot))).areas, question, year)
+}
+
+fn Model.lead_in(self, areas: [Text], question: Question, year: Int) -> Lead? {
+  Question { topic, kind, terms, .. } = question
   (release, is_rate) = (try @releases.get((topic, year)), not kind.starts_with("count"))
-  areas = (try @beats.get((reporter, slot))).areas
   ours = try sums_of(release.posting.rows, areas, is_rate)
   lead = if kind.contains("city") {
     Lead { ours, theirs: try release.citywide(), earlier_year: none }
@@ -204,6 +208,41 @@ fn Model.lead(self, question: Question, year: Int) -> Lead? {
   size = difference.abs() * if is_rate { 100.0 } else { 1.0 }
   if size < terms.at_least - 1e-9 { return none }
   lead
+}
+
+// Every area that could be offered with the newest release's lead, best first, and its difference.
+fn Model.areas_to_offer(self, question: Question) -> List<(Text, F64)>? {
+  year = try @years(question.topic).max()
+  whole = try @lead(question, year)
+  areas = codes.filter(code => @beats[(question.reporter, question.slot)].areas.has(code))
+  if areas.size == 1 { return [] }
+
+  var found = List<(Text, F64)>()
+  for area in areas {
+    own = @lead_in([area], question, year) else continue
+    if own.difference() * whole.difference() < 0.0 { continue }
+    difference = own.difference() * if question.kind.starts_with("count") { 1.0 } else { 100.0 }
+    ahead = found.count(((_, other)) => other.abs() > difference.abs() - 1e-9)
+    found.insert(ahead, (area, difference))
+  }
+
+  found
+}
+
+data ShownStart is Json { area: Text, difference: F64 }
+data ShownInterest is Json { start_with: List<ShownStart>? }
+
+fn Model.expect_starts(self, question: Question, reply: Reply) {
+  expect reply.status() is 200 | 201
+  shown = json.decode<ShownInterest>(reply.body).start_with
+  due = @areas_to_offer(question)
+  expect (shown is none) == (due is none)
+  (some(starts), some(areas)) = (shown, due) else return
+
+  expect starts.size == min(areas.size, 3)
+  for index, entry in starts {
+    expect entry.area == areas[index].0 and (entry.difference - areas[index].1).abs() < 1e-9
+  }
 }
 
 // Works every lead out again, whatever has changed.
@@ -346,6 +385,7 @@ fn Model.watch(edit self, question: Question, sent: SentTerms) {
     expect (reply.text_at("latest.status") == "lead") == (@lead(question, newest) is not none)
   }
 
+  @expect_starts(question, reply)
   @interests.push(Interest { id: reply.text_at("id"), question })
 }
 
@@ -359,6 +399,7 @@ fn Model.change_terms(edit self, index: Int, sent: SentTerms) {
     expect reply.status() == 409
   } else {
     expect reply.status() == 200
+    @expect_starts(question, reply)
     @interests[index].question = question
   }
 }
@@ -390,6 +431,8 @@ fn Model.take_step(edit self, step: Step) {
       expect @editor.delete("/tables/{topic.name}/releases/{year}").status() == status
     }
     :draw(reporter, slot, areas) => @draw(reporter, slot, areas.map(area => codes[area]))
+    :draw_all(reporter, slot, but) =>
+      @draw(reporter, slot, [3, 2, 1, 0].filter(area => but != area).map(area => codes[area]))
     :delete_beat(reporter, slot) => {
       beat = @beats.swap_remove((reporter, slot)) else return
       expect @reporters[Int(reporter)].delete("/beats/{beat.id}").status() == 204
@@ -511,6 +554,10 @@ fn Model.play(edit self, steps: [Step]) {
     }
 
     @corrections.clear()
+    for interest in @interests {
+      question = interest.question
+      @expect_starts(question, @reporters[Int(question.reporter)].get("/interests/{interest.id}"))
+    }
   }
 }
 
@@ -592,5 +639,22 @@ test "the inboxes agree with the model through a long history" {
     var model = open_model()
     model.play(steps)
     expect model.kinds_of_correction.size == 4
+  })
+}
+
+// The other histories seldom have more areas to offer than there's room for.
+test "the areas to start with agree with the model in wider beats" {
+  set_time_limit(5m)
+  newsroom.with_server(() => {
+    var model = open_model(), rng = random.new(1), counts = Set<Int>()
+    model.play([:declare(:vacancy, [0, 1, 2, 3]), :draw_all(:ann, 0, none), :draw_all(:bo, 0, 1)])
+    for _ in 0..100 {
+      // No roll under 64 lacks a figure.
+      rolls: [Roll; 4] = [rng.below(64), rng.below(64), rng.below(64), rng.below(64)]
+      model.play([:publish(:vacancy, 2021 + rng.below(4), rolls, none)])
+      counts.extend(model.interests.filter_map(it => model.areas_to_offer(it.question)?.size))
+    }
+
+    expect counts == Set.of([0, 1, 2, 3, 4])
   })
 }
