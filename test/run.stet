@@ -16,6 +16,8 @@ data Row is Json { area: Text, estimate: Int, margin: Int, base: Int, base_margi
 data Correction is Json { kind: Text }
 data Lead is Json { summary: Text }
 data Inbox is Json { corrections: List<Correction>, leads: List<Lead> }
+data Start is Json { area: Text, difference: F64 }
+data Interest is Json { start_with: List<Start> }
 
 const password = "a long password"
 const city_size = 10_000
@@ -163,6 +165,40 @@ fn change_terms(editor: web.Client) {
   }
 }
 
+// Every area of the largest beat has a real rise of its own size, and they're listed out of order.
+fn pick_areas(editor: web.Client) {
+  city = areas(city_size)
+  put(editor, "/tables/age", json.encode(Declaration { title: "Over 65", areas: city }))
+  for (year, step) in [(2019, 0), (2024, 10_000_000)] {
+    rows = List.filled_by(city_size, i => Row {
+      area: city[i],
+      estimate: step * (5_000 - i * 1_667 % beat_size),
+      margin: largest_figure / 100,
+      base: largest_figure,
+      base_margin: largest_figure / 100,
+    })
+
+    put(editor, "/tables/age/releases/{year}", json.object().put("rows", rows).finish())
+  }
+
+  drawing = json.encode(Drawing { name: "Uptown", areas: areas(beat_size) })
+  interest = watch(editor, editor.post_json<Created>("/beats", drawing), "age", "rate_change")
+  put(editor, "/interests/{interest.id}", `{"years_back":5,"confidence":99,"at_least":0.01}`)
+
+  began = Clock.monotonic()
+  shown = editor.get_json<Interest>("/interests/{interest.id}")
+  took = Clock.monotonic() - began
+  Console.print("showed an interest in {took}")
+  if took >= 1s { panic("showing an interest is too slow") }
+
+  due = [
+    Start { area: city[0], difference: 50.0 },
+    Start { area: city[3], difference: 49.99 },
+    Start { area: city[6], difference: 49.98 },
+  ]
+  if shown.start_with != due { panic("the areas to start with are wrong") }
+}
+
 fn main() {
   var server = start()
   editor = log_in("editor")
@@ -186,6 +222,7 @@ fn main() {
   publish(editor, 2019, 89)
   crowd = reissue_to_a_crowd(editor)
   change_terms(editor)
+  pick_areas(editor)
 
   // It's all really on the disk.
   _ = exec.stop(server, :kill, 0s)
