@@ -73,7 +73,7 @@ pub fn find(state: State, reporter: Str, interest: Interest, year: Int) -> Findi
   release = state.releases.get((table_id, year))
     else return Finding { beat_name: beat.name, watch, terms, sources, verdict: :no_release }
 
-  earlier = earlier_release(state, sources)
+  earlier = earlier_release(state.releases, sources)
   Finding {
     beat_name: beat.name,
     watch,
@@ -83,8 +83,8 @@ pub fn find(state: State, reporter: Str, interest: Interest, year: Int) -> Findi
   }
 }
 
-pub fn earlier_release(state: State, sources: Sources) -> Frozen<Release>? {
-  state.releases.get((sources.table_id, (try sources.earlier).year))
+pub fn earlier_release(releases: Releases, sources: Sources) -> Frozen<Release>? {
+  releases.get((sources.table_id, (try sources.earlier).year))
 }
 
 pub fn assess(

@@ -6,6 +6,7 @@ import server/http { Request, Response, SignedIn }
 import server/verbs { Verbs }
 import ./delivery
 import ./findings
+import ./significance { Comparison }
 import ./starts
 import ./state { Interest, State, TableId, database }
 import ./stories { FindingView, StartView }
@@ -53,15 +54,32 @@ fn brief_view(id: Str, interest: Interest) -> InterestView {
 }
 
 fn full_view(state: State, reporter: Str, id: Str, interest: Interest) -> InterestView {
+  // I'm only pointed to areas of my own beat, which bear out what the newest release now says.
+  claim if result.start_with is some(entries) {
+    state.years(interest.table_id).last() is some(newest)
+      and state.beats.row((reporter, interest.beat_id)) is some(own)
+      and every entry in entries {
+        own.areas.has(entry.area) and any comparison: Comparison {
+          starts.bears_out(
+            state.releases,
+            findings.find(state, reporter, interest, newest),
+            entry.area,
+            comparison,
+          )
+        }
+      }
+  }
+
   year = state.years(interest.table_id).last() else return brief_view(id, interest)
   finding = findings.find(state, reporter, interest, year)
   beat =
     state.beats.get((reporter, interest.beat_id)) else panic("an interest is deleted with its beat")
+  title = stories.title_of(state, finding)
   InterestView {
     ..brief_view(id, interest),
     latest: stories.finding_view(state, finding),
-    start_with: starts.pick(state, beat, finding)
-      .map(picked => stories.start_views(state, finding, picked)),
+    start_with: starts.pick(state.releases, beat, finding)
+      .map(picked => stories.start_views(finding, title, picked)),
   }
 }
 

@@ -1,7 +1,7 @@
 // What a release says about a set of areas: their count or rate, or why it can't say.
-import ./figures { Areas, Column, Rows }
+import ./figures { AreaId, Areas, Column, Count, Rows }
 import ./significance { Quantity }
-import ./totals { add_up, is_total, missing_areas }
+import ./totals { Total, add_up, is_total, missing_areas }
 
 pub type Measure = count | rate
 
@@ -38,6 +38,34 @@ pub spec fn is_quantity(quantity: Quantity, rows: Rows, areas: Areas, measure: M
     none => measure is :count
     some(base) => measure is :rate and is_total(base, rows, areas, :base)
   }
+}
+
+// Whether a quantity has just the figures in this area's row.
+pub spec fn is_as_posted(quantity: Quantity, rows: Rows, area: AreaId, measure: Measure) -> Bool {
+  opaque
+  row = rows.get(area) else return false
+  is_figure(quantity.estimate, row.estimate, row.margin) and match quantity.base {
+    none => measure is :count
+    some(base) => measure is :rate and is_figure(base, row.base, row.base_margin)
+  }
+}
+
+spec fn is_figure(total: Total, value: Count?, margin: Count?) -> Bool {
+  value is some(posted)
+    and total.value == posted
+    and margin is some(width)
+    and total.squared_margin == width * width
+}
+
+pub proof fn one_area_is_as_posted(
+  quantity: Quantity,
+  rows: Rows,
+  areas: Areas,
+  area: AreaId,
+  measure: Measure,
+) {
+  require areas.keys() == [area]
+  claim is_quantity(quantity, rows, areas, measure) == is_as_posted(quantity, rows, area, measure)
 }
 
 fn lacking(rows: Rows, areas: Areas, column: Column) -> Unknown {

@@ -1,6 +1,7 @@
 // Puts a finding into words for its reporter, with the working.
 import format
 import json { Json }
+import ./figures { AreaId }
 import ./findings { Edition, Finding }
 import ./fraction { Fraction }
 import ./rounding { Rounded, round }
@@ -50,10 +51,12 @@ pub fn finding_view(state: State, finding: Finding) -> FindingView {
   }
 }
 
-pub data StartView is Json { area: Text, difference: F64, summary: Text }
+pub data StartView is Json { area: AreaId, difference: F64, summary: Text }
 
-pub fn start_views(state: State, finding: Finding, starts: [Start]) -> List<StartView> {
-  title = title_of(state, finding)
+pub fn start_views(finding: Finding, title: Str, starts: [Start]) -> List<StartView> {
+  claim result.size == starts.size
+    and every i in 0..starts.size { result[i].area == starts[i].area }
+
   starts.map(start => StartView {
     area: start.area,
     difference: working.comparison_view(start.evidence.comparison).difference,
@@ -61,7 +64,7 @@ pub fn start_views(state: State, finding: Finding, starts: [Start]) -> List<Star
   })
 }
 
-fn title_of(state: State, finding: Finding) -> Text {
+pub fn title_of(state: State, finding: Finding) -> Text {
   (state.tables.get(finding.sources.table_id) else panic("a table is never deleted")).title
 }
 
