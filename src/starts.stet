@@ -2,11 +2,11 @@
 // reply and never saved, so they can't go out of date or call for a correction.
 import ./figures { AreaId, Areas, Rows }
 import ./findings { Finding, Releases, assess, earlier_release }
-import ./readings { Measure, is_as_posted, is_quantity }
+import ./fraction { Fraction }
+import ./readings { is_as_posted, is_quantity }
 import ./significance { Comparison, Quantity, gap, is_beyond_margin }
 import ./state { Beat }
 import ./verdicts { Evidence, is_wanted }
-import ./fraction { Fraction }
 
 const max_starts = 3
 
