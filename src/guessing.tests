@@ -1,6 +1,8 @@
 // Someone guesses at passwords or codes while the newsroom works.
+import json
+import random
 import tasks
-import server/scenarios { Reply, anonymous, checkpoint, wait }
+import server/scenarios { Reply, TestClient, anonymous, checkpoint, start, wait }
 import ./newsroom { Desk, desk_with_a_lead, drawing, release, with_server }
 
 with scenarios
@@ -63,5 +65,79 @@ test "600 wrong logins at once don't hold up a correction" {
     )
 
     expect newsroom.log_in("ann").get("/inbox").status() == 200
+  })
+}
+
+fn change_password(member: TestClient, old_password: Str) -> Reply {
+  body = json.object().put("password", old_password).put("new_password", "something longer")
+  member.put("/me/password", body.finish())
+}
+
+type Target = one_name | many_names | a_member | codes | old_password
+
+// `address` is none for a guesser at the newsroom's own.
+data Guess { target: Target, address: Int?, after: Duration }
+
+// `thief` has a member's session, but not their password.
+fn Guess.send(self, number: Int, thief: TestClient) -> Reply {
+  var client = if @target is :old_password { copy thief } else { anonymous() }
+  if @address is some(last) {
+    client = client.with_header("x-forwarded-for", "203.0.113.{last}")
+  }
+
+  name = match @target {
+    :one_name => "nobody"
+    :many_names => "nobody{number}"
+    :a_member => "editor"
+    :codes => return client.post("/join", "\{\"code\":\"{number}\",\"password\":\"a wrong guess\"}")
+    :old_password => return change_password(client, "wrong guess {number}")
+  }
+
+  client.post("/login", "name={name}&password=wrong+guess+{number}", :form)
+}
+
+// Three waves, each sent at once or spread over up to ten seconds. The first is at `target`.
+fn any_guesses(edit rng: random.Rng, target: Target) -> List<Guess> {
+  var guesses = List<Guess>()
+  for aim in [target, Target.all[rng.below(5)], Target.all[rng.below(5)]] {
+    (begin, gap, addresses) = (1ms * rng.below(5_000), 20ms * rng.below(3), rng.below(3))
+    for number in 0..20 + rng.below(230) {
+      address = if addresses == 0 { none } else { some(number % addresses) }
+      guesses.push(Guess { target: aim, address, after: begin + gap * number })
+    }
+  }
+
+  guesses
+}
+
+test "whatever is guessed at, and however, members' work is saved within two seconds" {
+  run_as_written()  // Shorter tests send each of these requests with damaged inputs.
+  set_time_limit(5m)
+  seed = each(0..15)
+  var rng = random.new(seed)
+  guesses = any_guesses(edit rng, Target.all[seed % 5])
+  starts = List.filled_by(40, _ => 100ms * rng.below(150))
+  with_server(() => {
+    start(["STET_BEHIND_PROXY=http", "HOSTS=127.0.0.1"])
+    Desk { editor, ann, .. } = desk_with_a_lead()
+    (thief, bo) = (newsroom.hire(editor, "cy"), newsroom.hire(editor, "bo"))
+    _ = tasks.all(
+      () => tasks.each_index(guesses.size, number => {
+        wait(guesses[number].after)
+        expect guesses[number].send(number, thief).status() is 401 | 403 | 429
+      }),
+      () => tasks.each_index(starts.size, number => {
+        wait(starts[number])
+        year = "/tables/vacancy/releases/{1_900 + number}"
+        expect prompt_status(() => editor.put(year, release([("a", 1)]))) == 201
+        expect prompt_status(() => editor.put(year, release([("a", 2)]))) == 200
+        expect prompt_status(() => ann.post("/beats", drawing("Docks", ["c"]))) == 201
+        expect prompt_status(() => editor.delete(year)) == 204
+      }),
+      () => {
+        wait(starts[0])
+        expect prompt_status(() => change_password(bo, "bo password")) == 200
+      },
+    )
   })
 }
