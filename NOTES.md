@@ -1,7 +1,7 @@
 # Notes
 
 ## Open questions
-- Should `start_with` offer an area whose own difference is within its margin, or misses the interest's `confidence` or `at_least`? Its ticket only asks that an area go the lead's way, but rule 1 forbids offering such a difference, so those areas are left out. The cost is that a real change that's spread thinly over a beat has an empty list. That's likeliest with noisy tracts, or with an `at_least` that was chosen for a whole beat's count.
+None.
 
 ## Rules that must always hold
 1. I'm never offered a difference that's no larger than its combined margin, whatever my terms, nor one that doesn't meet them. That goes for an area in `start_with` too, on its own figures.
@@ -16,6 +16,7 @@
 10. With up to 100 members and the memory that README.md gives, a valid reissue is saved with all of its corrections, even while others write. It may get 503 for the server's own upkeep, as README.md describes, and then saves nothing.
 11. If I give `years_back`, I'm never shown a comparison with any other year. A correction keeps the terms and the years of its time.
 12. Every area that I'm pointed to is in my beat as it's now drawn, goes the way that my lead does, and has the figures of the releases as they now stand.
+13. Nobody's wrong passwords or codes hold up a reissue or a retraction, or get my other work refused while I'm signed in. Both are saved within two seconds, apart from the time that the newsroom's own writes take.
 
 ## Other rules
 - A rate's margin is by the Census Bureau's formula for a ratio, and not its narrower one for a proportion. The two sides of a comparison count as independent. Posted margins are taken to be the Bureau's, at 90%.
@@ -34,6 +35,7 @@
 - Redrawing a beat or changing an interest checks its leads of every year again, even withdrawn ones, and sends corrections as a reissue does. Deleting an interest or its beat deletes its leads with no correction, and no more come for them. Corrections never expire, and stay until they're dismissed.
 - Two interests are the same if their beat, table, watch and terms are, with defaults filled in, and neither saving nor changing one may make a duplicate. `years_back` 1 isn't the same as none, even in a table that's posted every year.
 - An invitation's code works once, within a week. One that has expired still counts as a member until it's removed, and inviting that name again works even in a full newsroom. `MAX_MEMBERS` has to be at least 1. Removing a reporter signs them out at once, and then deletes their beats, interests and inbox. An editor can keep beats too, and can't remove an editor. A forgotten password isn't reset, since a desk's privacy comes first.
+- The limits on guessing apply to a right password too. So a guesser at my address or my name can delay my login or get it refused, and ten wrong old passwords from one of my own sessions get my change of password 429 for a while.
 - `REMOVE_EDITOR` ignores case, and wins if `EDITOR_NAME` is the same. It can remove the last editor. A name that `EDITOR_NAME` has once added is never added again, so an editor who returns needs another. A removed editor's unused invitations stay.
 - Limits: 1,000 tables, each with 10,000 areas and 50 releases. A reporter has 100 beats and 500 interests, of which 100 may be in one table, and a beat 2,500 areas and 50 interests. A reporter can't redraw a beat or change an interest if the corrections that it adds would leave over 10,000 waiting. No limit counts a colleague's rows.
 - A refusal at one of those limits, or at the size of a value or a body, gives the number. The server library's own defenses don't: too many guesses or idempotency keys (429), an overlong path or header, and overload.

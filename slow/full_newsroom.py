@@ -127,9 +127,15 @@ def check(server):
         while not is_done.wait(0.5):
             call(member, "PUT", f"/beats/{beat}", drawing(0))
 
+    # A right password is a write too, and a wrong one is soon made to wait for its try.
+    def keep_logging_in(name):
+        while not is_done.wait(0.5):
+            call(None, "POST", "/login", {"name": name, "password": PASSWORD})
+
     # Each of these reissues corrects two years of leads for every interest in its table.
     with ThreadPoolExecutor(120) as pool:
         writers = [pool.submit(keep_writing, *desk) for desk in zip(members, beats)]
+        writers += [pool.submit(keep_logging_in, name) for name in ["reporter0", "nobody"]]
         try:
             publish(editor, "vacancy", 2019, 50, base=None)
             publish(editor, "vacancy", 2019, 20)

@@ -99,36 +99,34 @@ data Joining is Json { code: Text, password: account.Password }
 
 // server/members limits this and `log_in` itself.
 fn join(_: Anyone<NoLimit>, request: Request, joining: Joining) -> Response {
-  _turn = turns.wait()
-  password_reset.finish(
-    request,
-    joining.code,
-    joining.password,
-    database,
-    (_, _) => http.empty(204),
+  turns.giving_way(
+    () => password_reset.finish(
+      request,
+      joining.code,
+      joining.password,
+      database,
+      (_, _) => http.empty(204),
+    )
   )
 }
 
 fn log_in(_: Anyone<NoLimit>, request: Request) -> Response {
-  _turn = turns.wait()
-  members.log_in_by_name(request, database)
+  turns.giving_way(() => members.log_in_by_name(request, database))
 }
 
-fn log_out(caller: SignedIn<Text>, request: Request) -> Response {
-  _turn = turns.wait()
-  members.log_out(request, caller, database)
-}
+fn log_out(caller: SignedIn<Text>, request: Request) -> Response { turns.log_out(request, caller) }
 
 data PasswordChange is Json { password: account.Password, new_password: account.Password }
 
 fn change_password(caller: SignedIn<Text>, request: Request, change: PasswordChange) -> Response {
-  _turn = turns.wait()
-  members.new_password(
-    request,
-    caller,
-    change.password,
-    change.new_password,
-    database,
-    (_, member) => { member.to_response() },
+  turns.giving_way(
+    () => members.new_password(
+      request,
+      caller,
+      change.password,
+      change.new_password,
+      database,
+      (_, member) => { member.to_response() },
+    )
   )
 }

@@ -141,3 +141,70 @@ test "whatever is guessed at, and however, members' work is saved within two sec
     )
   })
 }
+
+// Runs `work` while the editor reissues a release every second.
+fn amid_reissues<T>(editor: TestClient, work: fn() -> T) -> T {
+  tasks.all(
+    work,
+    () => for estimate in 0..40 {
+      expect prompt_status(() => editor.put(path, release([("a", estimate)]))) == 200
+      wait(1s)
+    },
+  ).0
+}
+
+test "a right password that waits for its try is still accepted after reissues have passed it" {
+  run_as_written()  // Shorter tests send each of these requests with damaged inputs.
+  with_server(() => {
+    Desk { editor, ann, .. } = desk_with_a_lead()
+    for number in 0..32 { _ = wrong_login("ann", number) }
+    expect amid_reissues(editor, () => newsroom.log_in("ann")).get("/inbox").status() == 200
+
+    // After ten wrong ones, the library refuses a change of password in place of waiting.
+    for number in 0..9 { _ = change_password(ann, "wrong guess {number}") }
+    expect amid_reissues(editor, () => change_password(ann, "ann password")).status() == 200
+  })
+}
+
+// Guesses for 50 s, and returns how many guesses were tried in that time.
+fn count_tries(name: Str) -> Int {
+  var count = 0
+  end = checkpoint().at + 50_000
+  loop {
+    status = wrong_login(name, count).status()
+    if checkpoint().at > end { return count }
+    expect status == 401
+    count += 1
+  }
+}
+
+test "being interrupted by reissues gets a guesser no more tries" {
+  run_as_written()  // Shorter tests send each of these requests with damaged inputs.
+  with_server(() => {
+    Desk { editor, .. } = desk_with_a_lead()
+
+    // The library allows 30 at one name, and one more every 30 s.
+    expect count_tries("nobody") == 31
+    expect amid_reissues(editor, () => count_tries("ann")) == 31
+  })
+}
+
+test "right passwords and codes that race a slow reissue are all saved, and so is it" {
+  reissue_after = each(0ms, 100ms, 200ms)
+  with_server(() => {
+    Desk { editor, ann, .. } = desk_with_a_lead()
+    code = newsroom.invite(editor, "bo").text_at("code")
+    scenarios.set_disk_fault(:slow(1s))
+    replies = tasks.map_index(4, who => {
+      wait(if who == 0 { reissue_after } else { 100ms })
+      match who {
+        0 => editor.put(path, release([("a", 80)]))
+        1 => anonymous().post("/login", "name=editor&password=editor+password", :form)
+        2 => newsroom.join(code, "bo")
+        else => change_password(ann, "ann password")
+      }
+    })
+
+    expect replies.map(reply => reply.status()) == [200, 200, 204, 200]
+  })
+}
