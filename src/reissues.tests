@@ -176,6 +176,23 @@ test "a citywide figure is checked against just the rows that give it, margin or
   })
 }
 
+// These add up to 300 ± 50 of 2000, or 15%.
+const uneven: [(Str, Int)] = [("101", 200), ("102", 100)]
+
+test "a reissue that forgets the city's own figures is refused, and sends no lead" {
+  with_server(() => {
+    Newsroom { editor, ann } = open()
+    expect outcome(post(editor, 2024, uneven, citywide(500, 2_500))) == "201, issue 1, 20%"
+    start([])
+
+    refusal = post(editor, 2024, uneven, each("", `,"citywide":null`))
+    expect ann.get("/inbox").body == `{"corrections":[],"leads":[]}`
+    expect refusal.status() == 400 and refusal.text_at("field") == "citywide"
+    expect refusal.text_at("message").contains(`"use_rows_for_citywide": true`)
+    expect editor.get("/tables/vacancy/releases/2024").int_at("issue") == 1
+  })
+}
+
 test "a year's issue numbers go on after a retraction" {
   with_server(() => {
     Newsroom { editor, ann } = open()
