@@ -200,6 +200,15 @@ fn save(
       and is_near_sum(own.base, posting.rows.map(row => row.figures.value.base))
   }
 
+  // A year's own citywide figures aren't dropped by an oversight. A posting without any replaces
+  // only a release that had none, or whose rows added up to them.
+  claim if succeeds
+      and posting.citywide is none
+      and (old state).releases.row((table_id, year)) is some(before) {
+    before.citywide_rate is :unknown(:missing(_))
+      or before.citywide_rate == reading_of(before.rows, Set.of(before.rows.keys()), :rate)
+  }
+
   declared = error.found(state.tables.get(table_id)).areas
   previous = state.releases.get((table_id, year))
   city = areas_for(posting, previous, declared.value)
