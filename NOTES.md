@@ -1,7 +1,7 @@
 # Notes
 
 ## Open questions
-None.
+- Should a shown `citywide` include `"confirmed": true` where its figures need it? The ticket asks for "its four figures, ready to post again". It shows just the four, so figures that are far from the rows' sums have to be confirmed again. Otherwise a slip in an edited copy would skip the check.
 
 ## Rules that must always hold
 1. I'm never offered a difference that's no larger than its combined margin, whatever my terms, nor one that doesn't meet them. That goes for an area in `start_with` too, on its own figures.
@@ -17,6 +17,7 @@ None.
 11. If I give `years_back`, I'm never shown a comparison with any other year. A correction keeps the terms and the years of its time.
 12. Every area that I'm pointed to is in my beat as it's now drawn, goes the way that my lead does, and has the figures of the releases as they now stand.
 13. Nobody's wrong passwords or codes hold up a reissue or a retraction, or get my other work refused while I'm signed in. Both are saved within two seconds, apart from the time that the newsroom's own writes take.
+14. A year's own citywide figures are never dropped unless an editor asks for that, or retracts it.
 
 ## Other rules
 - A rate's margin is by the Census Bureau's formula for a ratio, and not its narrower one for a proportion. The two sides of a comparison count as independent. Posted margins are taken to be the Bureau's, at 90%.
@@ -25,6 +26,7 @@ None.
 - An estimate without its margin is missing. So is an area that a release leaves out, or that a beat names and the table doesn't have.
 - A release is refused if it lists an area twice, lists one that isn't the year's, or has an estimate over its base. A beat's or a table's repeated area just counts once, in its totals and toward its limit.
 - The check of a `citywide` figure adds up every row that gives that figure, even without its margin. It applies to each posting, so figures that needed `confirmed` need it when they're posted again.
+- Whether a release has its own citywide figures goes by its saved rows and areas, and not the reissue's. Figures are its own if its rows lack one and so have no sums. Of a `citywide` whose base is zero, only that fact is kept, so it isn't the release's own if the rows' base is zero too.
 - An area's code is 1 to 64 letters, digits, dots, hyphens or underscores, and case matters. A table's id is 1 to 64 lower-case letters, digits, hyphens or underscores. A year has four digits, and a title or a beat's name up to 120 characters.
 - A reissue replaces the whole release. Posting the same figures again makes no new issue, unless `use_table_areas` changes the year's areas. Issue numbers go on after a retraction, even for the same figures, unless it was made by a build that didn't record them.
 - Declaring a table again changes its title everywhere, with no correction. Its new areas apply only to a year's first posting, or its first after a retraction. A table can't be deleted.

@@ -45,7 +45,12 @@ data Citywide is Json {
   confirmed: Bool = false,
 }
 
-data Posting is Json { rows: List<Row>, citywide: Citywide?, use_table_areas: Bool = false }
+data Posting is Json {
+  rows: List<Row>,
+  citywide: Citywide?,
+  use_table_areas: Bool = false,
+  use_rows_for_citywide: Bool = false,
+}
 
 data SentTerms is Json { years_back: Int?, confidence: Int?, at_least: F64? }
 
@@ -148,6 +153,13 @@ fn Release.citywide(self) -> Sums? {
   own = @posting.citywide else return sums_of(@posting.rows, @city, true)
   if own.base == 0 { return none }
   (own.estimate, own.margin.pow(2), own.base, own.base_margin.pow(2))
+}
+
+// With a base of zero, nothing else about the figures is kept.
+fn Release.has_own_citywide(self) -> Bool {
+  own = @posting.citywide else return false
+  if own.base > 0 { return @citywide() != sums_of(@posting.rows, @city, true) }
+  not has_no_base(Release { ..self, posting: Posting { ..@posting, citywide: none } })
 }
 
 data Beat { id: Text, areas: List<Text> }
@@ -278,7 +290,7 @@ fn Model.settle(edit self) {
 }
 
 // If it's refused for areas that the year doesn't have, it's posted again with any other rows. If
-// it's refused for a citywide figure, that's confirmed.
+// it's refused for a citywide figure, that's confirmed, and if for having none, the rows are used.
 fn Model.publish(edit self, topic: Topic, year: Int, take wanted: Posting) {
   path = "/tables/{topic.name}/releases/{year}"
   var city = copy @cities[topic], posting = wanted
@@ -304,6 +316,12 @@ fn Model.publish(edit self, topic: Topic, year: Int, take wanted: Posting) {
     sent.citywide = Citywide { ..own, confirmed: true }
   }
 
+  if posting.citywide is none and @releases.get((topic, year))?.has_own_citywide() == true {
+    refusal = @editor.put(path, json.encode(posting))
+    expect refusal.status() == 400 and refusal.text_at("field") == "citywide"
+    sent.use_rows_for_citywide = true
+  }
+
   unused_issue = (@issue_counts.get((topic, year)) else 0) + 1
   var release = Release { posting, city, issue: unused_issue }, status = 201
   if @releases.get((topic, year)) is some(before) {
@@ -317,6 +335,10 @@ fn Model.publish(edit self, topic: Topic, year: Int, take wanted: Posting) {
 
   reply = @editor.put(path, json.encode(sent))
   expect reply.status() == status and reply.int_at("issue") == release.issue
+  is_shown = release.has_own_citywide() and posting.citywide?.base != 0
+  expect json.decode<Posting>(@editor.get(path).body).citywide
+    == if is_shown { posting.citywide } else { none }
+
   if release.issue == unused_issue { @issue_counts.increment((topic, year)) }
   @releases[(topic, year)] = release
 }

@@ -193,6 +193,79 @@ test "a reissue that forgets the city's own figures is refused, and sends no lea
   })
 }
 
+const use_rows = `,"use_rows_for_citywide":true`
+
+// The 2024 release's `citywide`, if it shows one.
+fn shown_citywide(member: TestClient) -> Text? {
+  shown = member.get("/tables/vacancy/releases/2024")
+  expect shown.status() == 200
+  if shown.body.contains(`"citywide":`) { shown.json_at("citywide") } else { none }
+}
+
+test "the city's own figures are shown ready to post again, until the editor gives them up" {
+  with_server(() => {
+    Newsroom { editor, ann } = open()
+    _ = post(editor, 2024, uneven, citywide(500, 2_500))
+    interest = ann.get("/interests").text_at("interests.0.id")
+    expect ann.get("/interests/{interest}").text_at("latest.status") == "within_margin"
+    start([])
+
+    path = "/tables/vacancy/releases/2024"
+    shown = editor.get(path)
+    expect shown.json_at("citywide") == `{"estimate":500,"margin":10,"base":2500,"base_margin":0}`
+    again = "\{\"rows\":{shown.json_at("rows")},\"citywide\":{shown.json_at("citywide")}}"
+    expect outcome(editor.put(path, again)) == "200, issue 1, 20%"
+
+    expect post(editor, 2024, [("101", 200), ("103", 100)]).text_at("field") == "rows[1].area"
+    both = post(editor, 2024, uneven, citywide(500, 2_500) + use_rows)
+    expect both.status() == 400 and both.text_at("field") == "use_rows_for_citywide"
+
+    for more in [use_rows, "", use_rows] {
+      expect outcome(post(editor, 2024, uneven, more)) == "200, issue 2, 15%"
+      expect shown_citywide(ann) is none
+    }
+
+    expect ann.get("/inbox").text_at("leads.0.summary")
+      == "Vacant homes in Eastside stood at 20% in 2024, above the citywide 15%."
+  })
+}
+
+test "citywide figures are the city's own if even a margin differs from the rows'" {
+  with_server(() => {
+    Newsroom { editor, .. } = open()
+    sums = `,"citywide":{"estimate":300,"margin":50,"base":2000,"base_margin":0}`
+    _ = post(editor, 2024, uneven, sums)
+    expect shown_citywide(editor) is none
+    expect outcome(post(editor, 2024, uneven)) == "200, issue 1, 15%"
+
+    own = each(sums.replace(":50", ":49"), sums.replace(":0", ":1"))
+    expect outcome(post(editor, 2024, uneven, own)) == "200, issue 2, 15%"
+    expect post(editor, 2024, uneven).text_at("field") == "citywide"
+
+    expect editor.delete("/tables/vacancy/releases/2024").status() == 204
+    expect outcome(post(editor, 2024, uneven)) == "201, issue 3, 15%"
+  })
+}
+
+test "the city's own base of zero isn't shown, and isn't dropped by an oversight" {
+  with_server(() => {
+    Newsroom { editor, .. } = open()
+    _ = post(editor, 2024, uneven, citywide(0, 0, confirmed))
+    expect shown_citywide(editor) is none
+    expect post(editor, 2024, uneven).text_at("field") == "citywide"
+  })
+}
+
+test "the largest citywide figures are shown exactly" {
+  with_server(() => {
+    Newsroom { editor, .. } = open()
+    figures =
+      `"estimate":99999999998,"margin":99999999999,"base":100000000000,"base_margin":100000000000`
+    _ = post(editor, 2024, uneven, ",\"citywide\":\{{figures}{confirmed}}")
+    expect shown_citywide(editor) == "\{{figures}}"
+  })
+}
+
 test "a year's issue numbers go on after a retraction" {
   with_server(() => {
     Newsroom { editor, ann } = open()

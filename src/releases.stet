@@ -1,4 +1,5 @@
 // The routes for a table's figures. A table has one release for each year, which can be reissued.
+import big { Integer }
 import error
 import format
 import json { Json }
@@ -12,6 +13,7 @@ import ./readings { Reading, reading_of }
 import ./refusals
 import ./significance { Quantity }
 import ./state { Release, State, TableId, Year, database }
+import ./totals { Total }
 import ./turns
 import ./working { ReadingView }
 
@@ -49,8 +51,14 @@ data Citywide is Json {
 
 type PostedRows = List<AreaRow> where 1 <= it.size <= max_areas
 
-// `use_table_areas` mends a year that was posted under a wrong list of areas.
-data Posting is Json { rows: PostedRows, citywide: Citywide?, use_table_areas: Bool = false }
+// `use_table_areas` mends a year that was posted under a wrong list of areas, and
+// `use_rows_for_citywide` gives up the year's own citywide figures.
+data Posting is Json {
+  rows: PostedRows,
+  citywide: Citywide?,
+  use_table_areas: Bool = false,
+  use_rows_for_citywide: Bool = false,
+}
 
 data Receipt is Json { year: Int, issue: Int, citywide_rate: ReadingView }
 
@@ -59,6 +67,7 @@ data ReleaseView is Json {
   issue: Int,
   posted_at: Moment,
   citywide_rate: ReadingView,
+  citywide: Row?,
   rows: List<AreaRow>,
 }
 
@@ -143,6 +152,43 @@ fn published_rate(citywide: Citywide) -> Reading {
   reading_of(Map.of_pairs([("city", row)]), Set.of(["city"]), :rate)
 }
 
+// The figures that `published_rate` made this from. A base of zero leaves no record of them.
+fn published_figures(rate: Reading) -> Row? {
+  :known(quantity) = rate else return none
+  (estimate, base) = (quantity.estimate, try quantity.base)
+  Row {
+    estimate: estimate.value,
+    margin: whole_margin(estimate),
+    base: base.value,
+    base_margin: whole_margin(base),
+  }
+}
+
+fn whole_margin(total: Total) -> Count {
+  root = Integer.from_i128(total.squared_margin).magnitude.sqrt()
+  Int(root.to_u64() else panic("it's the square of one posted margin"))
+}
+
+// Whether its citywide figures, with their margins, aren't just what its rows add up to. Posted
+// ones are never missing.
+fn has_own_citywide(release: Release) -> Bool {
+  release.citywide_rate is not :unknown(:missing(_))
+    and release.citywide_rate != reading_of(release.rows, Set.of(release.rows.keys()), :rate)
+}
+
+fn check_choice_of_citywide(posting: Posting, previous: Frozen<Release>?) {
+  if posting.use_rows_for_citywide {
+    if posting.citywide is not none {
+      fail invalid("use_rows_for_citywide", "can't be true beside citywide")
+    }
+  } else if posting.citywide is none and previous is some(saved) and has_own_citywide(saved.value) {
+    fail invalid(
+      "citywide",
+      "is needed, since this release has the city's own figures. To use the rows' sums instead, send \"use_rows_for_citywide\": true",
+    )
+  }
+}
+
 fn post(
   editor: Staff<Text>,
   request: Request,
@@ -200,10 +246,11 @@ fn save(
       and is_near_sum(own.base, posting.rows.map(row => row.figures.value.base))
   }
 
-  // A year's own citywide figures aren't dropped by an oversight. A posting without any replaces
-  // only a release that had none, or whose rows added up to them.
+  // A year's own citywide figures aren't dropped unless the editor asks. Otherwise a posting
+  // without any replaces only a release that had none, or whose rows added up to them.
   claim if succeeds
       and posting.citywide is none
+      and not posting.use_rows_for_citywide
       and (old state).releases.row((table_id, year)) is some(before) {
     before.citywide_rate is :unknown(:missing(_))
       or before.citywide_rate == reading_of(before.rows, Set.of(before.rows.keys()), :rate)
@@ -213,6 +260,7 @@ fn save(
   previous = state.releases.get((table_id, year))
   city = areas_for(posting, previous, declared.value)
   rows = rows_of(posting.rows, city, declared.value)
+  check_choice_of_citywide(posting, previous)
   if posting.citywide is some(own) and not own.confirmed {
     check_sum(
       own.estimate,
@@ -281,6 +329,11 @@ fn show(_: SignedIn<Text>, request: Request, table_id: TableId, year: Year) -> R
       issue: release.issue,
       posted_at: release.posted_at,
       citywide_rate: working.reading_view(release.citywide_rate),
+      citywide: if has_own_citywide(release.value) {
+        published_figures(release.citywide_rate)
+      } else {
+        none
+      },
       rows: area_rows(release.rows, release.rows.keys()),
     }
   })
