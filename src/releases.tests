@@ -74,3 +74,19 @@ test "the same figures make no new issue after the table's areas are reordered" 
     expect editor.put(path, taking_areas).int_at("issue") == 1
   })
 }
+
+test "a year before the first census or after this one is refused, and hides no lead" {
+  with_server(() => {
+    newsroom.Desk { editor, ann, .. } = newsroom.desk_with_a_lead("count_rising")
+    for year in [2204, 2028, 1789, 1024] {
+      refusal = editor.put("/tables/vacancy/releases/{year}", release([("a", 1)]))
+      expect newsroom.of_leads(ann.get("/inbox"), "year") == ["2024"]
+      expect refusal.status() == 400 and refusal.text_at("field") == "year"
+      expect newsroom.numbers_in(refusal) == [1790, 2027]
+    }
+
+    for year in [1790, 2027] {
+      expect editor.put("/tables/vacancy/releases/{year}", release([("a", 1)])).status() == 201
+    }
+  })
+}
