@@ -102,12 +102,12 @@ test "retracting either release withdraws the lead" {
 test "retracting a mistyped year brings out the leads that it hid" {
   with_server(() => {
     Desk { editor, ann, .. } = desk_with_a_lead()
-    publish(editor, 2902, [("a", 500), ("b", 500)])
-    publish(editor, 2029, [("a", 500), ("b", 500)])
+    publish(editor, 2027, [("a", 500), ("b", 500)])
+    publish(editor, 2025, [("a", 500), ("b", 500)])
     expect ann.get("/inbox").int_at("leads.size") == 0
 
-    _ = editor.delete("/tables/vacancy/releases/2902")
-    expect ann.get("/inbox").int_at("leads.0.year") == 2029
+    _ = editor.delete("/tables/vacancy/releases/2027")
+    expect ann.get("/inbox").int_at("leads.0.year") == 2025
   })
 }
 

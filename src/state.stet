@@ -1,4 +1,5 @@
 // The stored data, and the rules that every change to it follows.
+import time
 import server/saved_state { Tx }
 import server/store
 import ./corrections { Correction, kind_of }
@@ -25,6 +26,8 @@ pub type Title = Text
 pub data CensusTable { title: Title, areas: Frozen<Areas> }
 
 pub type Year = Int where 1000 <= it <= 9999
+
+pub const first_census = 1790
 
 // One year's figures. `issue` starts at 1, and goes up with each reissue, even after a retraction.
 // `rows` has a row for each of the year's areas, even one that wasn't posted.
@@ -209,6 +212,13 @@ pub State is saved_state.Stored {
         (key, _, _) => after.last_issue(key) >= before.last_issue(key),
       )
     tx.guard_rule("a year's issue number is never used twice", issues_go_on)
+
+    // An earlier build may have saved any year, and its release can still be reissued or retracted.
+    years_are_real = releases.all_changes(before.releases, ((_, year), old_release, _) => {
+      old_release is not none or first_census <= year <= time.date(tx.now).year
+    })
+
+    tx.guard_rule("a new release's year is from the first census to this one", years_are_real)
 
     only_own = beats.all_changes(before.beats, ((reporter, _), _, _) => reporter == tx.user_id)
       and interests.all_changes(before.interests, ((reporter, _), _, _) => reporter == tx.user_id)

@@ -5,6 +5,8 @@ import ./significance { Quantity }
 import ./totals { Sum, Total }
 import ./verdicts { Verdict, judge }
 
+const today = time.Date { year: 2050, month: 1, day: 1 }
+
 fn is_allowed(before: State, user_id: Str, make_edit: fn(edit State)) -> Bool {
   refusal(before, user_id, make_edit) is none
 }
@@ -12,7 +14,7 @@ fn is_allowed(before: State, user_id: Str, make_edit: fn(edit State)) -> Bool {
 // Returns what the rules tell this member about this edit, or none if they allow it.
 fn refusal(before: State, user_id: Str, make_edit: fn(edit State)) -> Text? {
   role = if user_id == "editor" { editor_role } else { 0 }
-  var after = copy before, tx = saved_state.fake_tx(user_id, Moment.epoch(), role)
+  var after = copy before, tx = saved_state.fake_tx(user_id, today.start_of_day(), role)
   make_edit(edit after)
   saved_state.run_rules(before, after, edit tx)
   tx.broken_rule?.public_message()
@@ -51,6 +53,16 @@ test "a year's issue number is never used twice" {
     state.releases.remove(("t", 2024))
     state.retracted.put(("t", 2024), 2)
   })
+}
+
+test "a new release's year is from the first census to this one" {
+  year = each(1789, 1790, 2050, 2051)
+  expect is_allowed(State {}, "editor", state => add_release(edit state, year))
+    == (year is 1790 | 2050)
+
+  var saved = State {}
+  add_release(edit saved, year)
+  expect is_allowed(saved, "editor", state => add_release(edit state, year, issue: 2))
 }
 
 test "there are at most 1,000 tables" {
@@ -294,7 +306,7 @@ fn refusal_at(limit: Limit, count: Int) -> Text? {
     state => for i in 0..count {
       match limit {
         :tables => add_table(edit state, "{i}")
-        :releases => add_release(edit state, 1000 + i)
+        :releases => add_release(edit state, 1900 + i)
         :beats => add_beat(edit state, "editor", "{i}")
         :interests => add_interest(edit state, "editor", "{i}", "{i}", table_id: "{i}")
         :beat_interests => add_interest(edit state, "editor", "{i}", table_id: "{i}")
