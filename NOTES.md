@@ -27,7 +27,7 @@
 - A release is refused if it lists an area twice, lists one that isn't the year's, or has an estimate over its base. A beat's or a table's repeated area just counts once, in its totals and toward its limit.
 - The check of a `citywide` figure adds up every row that gives that figure, even without its margin. It applies to each posting, so figures that needed `confirmed` need it when they're posted again.
 - Whether a release has its own citywide figures goes by its saved rows and areas, and not the reissue's. Figures are its own if its rows lack one and so have no sums. Of a `citywide` whose base is zero, only that fact is kept, so it isn't the release's own if the rows' base is zero too.
-- An area's code is 1 to 64 letters, digits, dots, hyphens or underscores, and case matters. A table's id is 1 to 64 lower-case letters, digits, hyphens or underscores. A year has four digits, and a title or a beat's name up to 120 characters.
+- An area's code is 1 to 64 letters, digits, dots, hyphens or underscores, and case matters. A table's id is 1 to 64 lower-case letters, digits, hyphens or underscores. A year in a path has four digits, and a title or a beat's name up to 120 characters.
 - A reissue replaces the whole release. Posting the same figures again makes no new issue, unless `use_table_areas` changes the year's areas. Issue numbers go on after a retraction, even for the same figures, unless it was made by a build that didn't record them.
 - Declaring a table again changes its title everywhere, with no correction. Its new areas apply only to a year's first posting, or its first after a retraction. A table can't be deleted.
 - Only a table's newest release gives new leads, so an earlier year's reissue gives none for that year, and nor does a late baseline or a change of terms. A new or changed interest is tried on the newest at once. Earlier years' leads leave the plain inbox, but stay under `?year=` and are still corrected.

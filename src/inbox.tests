@@ -52,7 +52,7 @@ test "a reissue of either year withdraws a lead that it no longer supports" {
 test "an earlier year's lead is kept, and is still withdrawn by a reissue" {
   with_server(() => {
     Desk { editor, ann, .. } = desk_with_a_lead()
-    publish(editor, 2029, [("a", 100), ("b", 200)])
+    publish(editor, 2025, [("a", 100), ("b", 200)])
     expect ann.get("/inbox").int_at("leads.size") == 0
     expect ann.get("/inbox?year=2024").int_at("leads.size") == 1
 

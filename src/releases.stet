@@ -4,6 +4,7 @@ import error
 import format
 import json { Json }
 import system
+import time
 import server/http { Request, Response, SignedIn, Staff }
 import server/saved_state { Tx }
 import server/verbs { Verbs }
@@ -12,7 +13,7 @@ import ./figures { AreaId, Areas, Count, Row, Rows, max_areas }
 import ./readings { Reading, reading_of }
 import ./refusals
 import ./significance { Quantity }
-import ./state { Release, State, TableId, Year, database }
+import ./state { Release, State, TableId, Year, database, first_census }
 import ./totals { Total }
 import ./turns
 import ./working { ReadingView }
@@ -73,6 +74,13 @@ data ReleaseView is Json {
 
 fn invalid(field: Str, reason: error.Sentence) -> error.Error {
   error.with_field(error.bad_request(reason), field)
+}
+
+fn check_new_year(year: Year, now: Moment) {
+  this_year = time.date(now).year
+  if year < first_census or year > this_year {
+    fail invalid("year", "must be from {first_census}, the first census, to {this_year}")
+  }
 }
 
 // A base is the whole that its estimate is part of, so a smaller one means swapped columns.
@@ -258,6 +266,7 @@ fn save(
 
   declared = error.found(state.tables.get(table_id)).areas
   previous = state.releases.get((table_id, year))
+  if previous is none { check_new_year(year, tx.now) }
   city = areas_for(posting, previous, declared.value)
   rows = rows_of(posting.rows, city, declared.value)
   check_choice_of_citywide(posting, previous)

@@ -90,3 +90,31 @@ test "a year before the first census or after this one is refused, and hides no 
     }
   })
 }
+
+test "a year can be posted from its first moment in UTC" {
+  with_server(() => {
+    new_year = time.Date { year: 2028, month: 1, day: 1 }.start_of_day()
+    scenarios.move_clock(new_year - Moment.from_ms(scenarios.checkpoint().at) - 5s)
+    editor = open_newsroom()
+    expect editor.put("/tables/vacancy/releases/2028", release([("a", 1)])).status() == 400
+    scenarios.wait(5s)
+    publish(editor, 2028, [("a", 1)])
+  })
+}
+
+test "a saved year that's outside the limits can still be shown, reissued and retracted" {
+  with_server(() => {
+    // This stands in for an earlier build, which took any year.
+    ahead = scenarios.day * 365 * 180
+    scenarios.move_clock(ahead)
+    publish(open_newsroom(), 2204, [("a", 1)])
+    scenarios.move_clock(-ahead)
+    scenarios.start([])
+
+    (editor, mistyped) = (open_newsroom(), "/tables/vacancy/releases/2204")
+    expect editor.get(mistyped).int_at("issue") == 1
+    expect editor.put(mistyped, release([("a", 2)])).int_at("issue") == 2
+    expect editor.delete(mistyped).status() == 204
+    expect editor.put(mistyped, release([("a", 2)])).status() == 400
+  })
+}
