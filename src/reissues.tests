@@ -67,6 +67,20 @@ test "an earlier year can be corrected after its tracts are redrawn" {
   })
 }
 
+test "an area that's split under new codes gives no total, and so no false fall" {
+  with_server(() => {
+    Newsroom { editor, ann } = open()
+    _ = post(editor, 2019, [("101", 200), ("102", 100)])
+    declare(editor, ["101a", "101b", "102"])
+    _ = post(editor, 2024, [("101a", 100), ("101b", 100), ("102", 100)])
+
+    found = newsroom.try_to_watch(ann, draw(ann, "Eastside", ["101"]), "count_change")
+    expect found.text_at("latest.status") == "no_total"
+    expect found.text_at("latest.summary")
+      == "For Eastside in 2024, the estimate or its margin is missing for 1 area (101)."
+  })
+}
+
 test "the same figures withdraw nothing after the table gains an area" {
   with_server(() => {
     Newsroom { editor, ann } = open()
