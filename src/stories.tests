@@ -54,6 +54,20 @@ test "a difference that equals its margin is printed as equal to it" {
   })
 }
 
+test "a near miss doesn't read as a lead to a reporter who subtracts" {
+  with_server(() => {
+    found = watch_change(
+      "rate_rising",
+      Row { estimate: 1_554, margin: 7, base: 4_746, base_margin: 47 },
+      Row { estimate: 1_573, margin: 20, base: 4_710, base_margin: 49 },
+    )
+    expect found.text_at("latest.status") == "within_margin"
+    expect found.text_at("latest.working.2")
+      == "The difference is 33.397% − 32.743% = 0.654 points."
+    expect found.text_at("latest.working.3").ends_with(" = 0.654 points.")
+  })
+}
+
 fn working_for(terms: Terms, earlier: Area, later: Area) -> List<Text> {
   verdict = judge(:rate_change, terms, later.reading(:rate_change), earlier.reading(:rate_change))
   expect_words_to_agree(:rate_change, terms, verdict)
