@@ -159,6 +159,11 @@ fn expect_words_to_agree(watch: Watch, terms: Terms, verdict: Verdict) {
     theirs.number.minus(ours.number)
   }
 
+  // No number of places may settle a tie.
+  if comparison.difference().squared().minus(comparison.squared_margin()).top.sign() != 0 {
+    expect subtracted.exceeds(margin.number) == (verdict is not :within_margin(_))
+  }
+
   if terms.confidence > 90 {
     factor = Fraction(if terms.confidence == 95 { 1_960 } else { 2_576 }, 1_645)
     widened = printed_after(lines[4], " = ")
