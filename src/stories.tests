@@ -89,6 +89,12 @@ test "sides that differ by just the least size are printed so, though neither en
   expect lines[2] == "The difference is 1.0333% − 0.0333% = 1 points."
 }
 
+test "a difference that equals its margin gets no more places, though its sides round apart" {
+  lines = working_for(Terms {}, exact(1_000, 3_000), Area { ..exact(2_000, 3_000), margin: 1_000 })
+  expect lines[2] == "The difference is 66.67% − 33.33% = 33.33 points."
+  expect lines[3].ends_with(" = 33.33 points.")
+}
+
 test "a difference that equals its widened margin is printed as equal, though neither ends" {
   later = Area { ..exact(3_920, 5_880), margin: 1_645 }
   lines = working_for(Terms { confidence: 95 }, exact(1_960, 5_880), later)

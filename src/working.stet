@@ -87,9 +87,9 @@ pub data Printed {
   widened_margin: Rounded?,
 }
 
-// Rounds to two places, or to as many as it takes for a real difference to look like one, and to
-// look as it should beside each term. Some number of places always does, since each of those tests
-// is of numbers that strictly differ, or says what it does with a tie.
+// Rounds to two places, or to as many as it takes for a difference to look as it should beside its
+// margin, and a real one beside each term. Some number of places always does, since each of those
+// tests is of numbers that strictly differ, or says what it does with a tie.
 pub fn printed(comparison: Comparison, terms: Terms) -> Printed {
   var shown = printed_to(comparison, terms, 2)
   if comparison.direction() is not none {
@@ -98,6 +98,8 @@ pub fn printed(comparison: Comparison, terms: Terms) -> Printed {
         and shown.bears_out_size(comparison, terms)) {
       shown = printed_to(comparison, terms, shown.places + 1)
     }
+  } else if comparison.squared_margin().exceeds(comparison.difference().squared()) {
+    while not shown.is_within_margin() { shown = printed_to(comparison, terms, shown.places + 1) }
   }
 
   shown
@@ -125,6 +127,11 @@ fn Printed.differences(self) -> [Fraction; 2] {
 fn Printed.is_beyond_margin(self) -> Bool {
   margin = @combined_margin.exact()
   @differences().all(difference => difference.squared().exceeds(margin.squared()))
+}
+
+fn Printed.is_within_margin(self) -> Bool {
+  margin = @combined_margin.exact()
+  not @differences().any(difference => difference.abs().exceeds(margin))
 }
 
 // A reporter may also take the widened margin as it's printed, or multiply it out. A difference
