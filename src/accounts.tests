@@ -1,7 +1,7 @@
 import random
 import tasks
 import server/scenarios { Reply, TestClient, anonymous, checkpoint, start, stored_rows, wait }
-import ./newsroom
+import ./newsroom { abc_rows }
 
 with scenarios
 
@@ -73,8 +73,8 @@ test "a large desk is deleted without holding up other writers" {
       _ = newsroom.watch(ann, newsroom.draw(ann, "Docks", ["a"]), "count_rising")
     }
 
-    newsroom.publish(editor, 2019, [("a", 0)])
-    for estimate in 100..=220 { newsroom.publish(editor, 2024, [("a", estimate)]) }
+    newsroom.publish(editor, 2019, abc_rows([0]))
+    for estimate in 100..=220 { newsroom.publish(editor, 2024, abc_rows([estimate])) }
     expect stored_rows("corrections").size == 12_000
 
     since = checkpoint()
@@ -98,15 +98,15 @@ test "whatever fails, and though a reissue comes meanwhile, just the removed des
     }
 
     member = "/members/{editor.get("/members").text_at("members.1.id")}"
-    reissue = newsroom.release([("a", 100), ("b", 300)])
+    reissue = abc_rows([100, 300])
     simulate(() => {
       _ = editor.delete(member)
-      _ = editor.put("/tables/vacancy/releases/2024", reissue)
+      _ = newsroom.try_to_publish(editor, 2024, reissue)
     })
 
     // An editor who got no reply sends each again.
     expect editor.delete(member).status() is 204 | 404
-    expect editor.put("/tables/vacancy/releases/2024", reissue).status() == 200
+    expect newsroom.try_to_publish(editor, 2024, reissue).status() == 200
     wait(10m)
     for name in ["beats", "interests", "leads", "corrections"] {
       expect stored_rows(name).size == 1
@@ -140,7 +140,7 @@ test "REMOVE_EDITOR removes an editor and her desk, and leaves her releases" {
       _ = newsroom.watch(member, newsroom.draw(member, "Eastside", ["a"]), "above_city")
     }
 
-    newsroom.publish(eve, 2019, [("a", 200), ("b", 40), ("c", 40)])
+    newsroom.publish(eve, 2019, abc_rows([200, 40, 40]))
     expect editor.delete("/members/{editor.get("/members").text_at("members.1.id")}").status()
       == 403
 

@@ -1,13 +1,15 @@
 import json
 import server/scenarios
-import ./newsroom { draw, drawing, hire, open_newsroom, publish, with_server }
+import ./newsroom {
+  TestRow, abc_rows, draw, drawing, hire, open_newsroom, publish, row, with_server,
+}
 
 with scenarios
 
 test "a beat's total counts each area once, and shows its rows" {
   with_server(() => {
     editor = open_newsroom()
-    publish(editor, 2024, [("a", 100), ("b", 200), ("c", 400)])
+    publish(editor, 2024, abc_rows([100, 200, 400]))
     ann = hire(editor, "ann")
     totals = ann.get("/beats/{draw(ann, "Eastside", ["b", "a", "b"])}/totals/vacancy/2024")
     expect totals.json_at("count.total.estimate")
@@ -21,7 +23,7 @@ test "a beat's total counts each area once, and shows its rows" {
 test "a beat with a missing or unknown area has no total" {
   with_server(() => {
     editor = open_newsroom()
-    publish(editor, 2024, [("a", 100), ("b", 200)])
+    publish(editor, 2024, abc_rows([100, 200]))
     ann = hire(editor, "ann")
     totals = ann.get("/beats/{draw(ann, "Eastside", ["a", "c", "typo"])}/totals/vacancy/2024")
     expect totals.json_at("count")
@@ -32,8 +34,8 @@ test "a beat with a missing or unknown area has no total" {
 test "a beat has a count but no rate if its base is zero or missing" {
   with_server(() => {
     editor = open_newsroom()
-    rows = `{"rows":[{"area":"a","estimate":0,"margin":9,"base":0,"base_margin":9},{"area":"b","estimate":5,"margin":1}]}`
-    _ = editor.put("/tables/vacancy/releases/2024", rows)
+    empty = TestRow { area: "a", estimate: 0, margin: 9, base: 0, base_margin: 9 }
+    publish(editor, 2024, [empty, row("b", 5, margin: 1, base: none)])
     for (area, count, why) in [
       ("a", 0, "the base is zero"),
       ("b", 5, "the base or its margin is missing"),

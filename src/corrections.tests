@@ -1,12 +1,12 @@
 import server/scenarios
-import ./newsroom { Desk, desk_with_a_lead, drawing, publish, with_server }
+import ./newsroom { Desk, abc_rows, desk_with_a_lead, drawing, publish, with_server }
 
 with scenarios
 
 test "a withdrawal says what was offered, and why it no longer holds" {
   with_server(() => {
     Desk { editor, ann, interest, .. } = desk_with_a_lead()
-    publish(editor, 2024, [("a", 80), ("b", 94)])
+    publish(editor, 2024, abc_rows([80, 94]))
     inbox = ann.get("/inbox")
     expect inbox.int_at("corrections.size") == 1
     expect inbox.text_at("corrections.0.kind") == "withdrawn"
@@ -22,7 +22,7 @@ test "a withdrawal says what was offered, and why it no longer holds" {
 test "a reissue that only changes other areas sends no correction" {
   with_server(() => {
     Desk { editor, ann, .. } = desk_with_a_lead()
-    publish(editor, 2024, [("a", 100), ("b", 200), ("c", 999)])
+    publish(editor, 2024, abc_rows([100, 200, 999]))
     inbox = ann.get("/inbox")
     expect inbox.int_at("corrections.size") == 0 and inbox.int_at("leads.0.issue") == 2
   })
@@ -37,7 +37,7 @@ test "a lead can be revised, reversed, withdrawn and reinstated" {
       (60, "withdrawn"),
       (200, "reinstated"),
     ] {
-      publish(editor, 2024, [("a", 100), ("b", estimate)])
+      publish(editor, 2024, abc_rows([100, estimate]))
       expect ann.get("/inbox").text_at("corrections.0.kind") == kind
     }
 
@@ -48,7 +48,7 @@ test "a lead can be revised, reversed, withdrawn and reinstated" {
 test "a year that's filled in becomes the baseline, even with the same figures" {
   with_server(() => {
     Desk { editor, ann, .. } = desk_with_a_lead()
-    publish(editor, 2022, [("a", 80), ("b", 80)])
+    publish(editor, 2022, abc_rows([80, 80]))
     inbox = ann.get("/inbox")
     expect inbox.text_at("corrections.0.kind") == "revised"
     expect inbox.int_at("leads.0.earlier.year") == 2022
@@ -74,7 +74,7 @@ test "a correction outlasts its beat, until it's dismissed" {
 test "corrections come in pages, newest first" {
   with_server(() => {
     Desk { editor, ann, .. } = desk_with_a_lead()
-    for extra in 1..=52 { publish(editor, 2024, [("a", 100), ("b", 200 + extra)]) }
+    for extra in 1..=52 { publish(editor, 2024, abc_rows([100, 200 + extra])) }
     inbox = ann.get("/inbox")
     expect inbox.int_at("corrections.size") == 50 and inbox.int_at("corrections.0.now.issue") == 53
 
@@ -102,8 +102,8 @@ test "retracting either release withdraws the lead" {
 test "retracting a mistyped year brings out the leads that it hid" {
   with_server(() => {
     Desk { editor, ann, .. } = desk_with_a_lead()
-    publish(editor, 2027, [("a", 500), ("b", 500)])
-    publish(editor, 2025, [("a", 500), ("b", 500)])
+    publish(editor, 2027, abc_rows([500, 500]))
+    publish(editor, 2025, abc_rows([500, 500]))
     expect ann.get("/inbox").int_at("leads.size") == 0
 
     _ = editor.delete("/tables/vacancy/releases/2027")
@@ -115,7 +115,7 @@ test "the baseline of a retracted release can still be reissued and retracted" {
   with_server(() => {
     Desk { editor, ann, .. } = desk_with_a_lead()
     expect editor.delete("/tables/vacancy/releases/2024").status() == 204
-    publish(editor, 2019, [("a", 1), ("b", 1)])
+    publish(editor, 2019, abc_rows([1, 1]))
     expect editor.delete("/tables/vacancy/releases/2019").status() == 204
     expect ann.get("/inbox").int_at("corrections.size") == 1
   })

@@ -3,11 +3,12 @@ import json
 import random
 import tasks
 import server/scenarios { Reply, TestClient, anonymous, checkpoint, start, wait }
-import ./newsroom { Desk, desk_with_a_lead, drawing, release, with_server }
+import ./newsroom {
+  Desk, abc_rows, desk_with_a_lead, drawing, hire, invite, join, log_in, release_path,
+  try_to_publish, with_server,
+}
 
 with scenarios
-
-const path = "/tables/vacancy/releases/2024"
 
 // Sends a request, and returns its status. It has to be answered within two seconds.
 fn prompt_status(send: fn() -> Reply) -> Int {
@@ -27,8 +28,8 @@ fn expect_prompt_correction(desk: Desk, is_retraction: Bool) {
   statuses = tasks.map_index(2, who => {
     wait(1s * (who + 1))
     prompt_status(() => match who {
-      0 if is_retraction => editor.delete(path)
-      0 => editor.put(path, release([("a", 80), ("b", 80), ("c", 80)]))
+      0 if is_retraction => editor.delete(release_path(2024))
+      0 => try_to_publish(editor, 2024, abc_rows([80, 80, 80]))
       else => ann.post("/beats", drawing("Docks", ["c"]))
     })
   })
@@ -64,7 +65,7 @@ test "600 wrong logins at once don't hold up a correction" {
       () => tasks.map_index(600, number => wrong_login("nobody{number}", number)),
     )
 
-    expect newsroom.log_in("ann").get("/inbox").status() == 200
+    expect log_in("ann").get("/inbox").status() == 200
   })
 }
 
@@ -120,7 +121,7 @@ test "whatever is guessed at, and however, members' work is saved within two sec
   with_server(() => {
     start(["STET_BEHIND_PROXY=http", "HOSTS=127.0.0.1"])
     Desk { editor, ann, .. } = desk_with_a_lead()
-    (thief, bo) = (newsroom.hire(editor, "cy"), newsroom.hire(editor, "bo"))
+    (thief, bo) = (hire(editor, "cy"), hire(editor, "bo"))
     _ = tasks.all(
       () => tasks.each_index(guesses.size, number => {
         wait(guesses[number].after)
@@ -128,11 +129,11 @@ test "whatever is guessed at, and however, members' work is saved within two sec
       }),
       () => tasks.each_index(starts.size, number => {
         wait(starts[number])
-        year = "/tables/vacancy/releases/{1_900 + number}"
-        expect prompt_status(() => editor.put(year, release([("a", 1)]))) == 201
-        expect prompt_status(() => editor.put(year, release([("a", 2)]))) == 200
+        year = 1_900 + number
+        expect prompt_status(() => try_to_publish(editor, year, abc_rows([1]))) == 201
+        expect prompt_status(() => try_to_publish(editor, year, abc_rows([2]))) == 200
         expect prompt_status(() => ann.post("/beats", drawing("Docks", ["c"]))) == 201
-        expect prompt_status(() => editor.delete(year)) == 204
+        expect prompt_status(() => editor.delete(release_path(year))) == 204
       }),
       () => {
         wait(starts[0])
@@ -147,7 +148,7 @@ fn amid_reissues<T>(editor: TestClient, work: fn() -> T) -> T {
   tasks.all(
     work,
     () => for estimate in 0..40 {
-      expect prompt_status(() => editor.put(path, release([("a", estimate)]))) == 200
+      expect prompt_status(() => try_to_publish(editor, 2024, abc_rows([estimate]))) == 200
       wait(1s)
     },
   ).0
@@ -158,7 +159,7 @@ test "a right password that waits for its try is still accepted after reissues h
   with_server(() => {
     Desk { editor, ann, .. } = desk_with_a_lead()
     for number in 0..32 { _ = wrong_login("ann", number) }
-    expect amid_reissues(editor, () => newsroom.log_in("ann")).get("/inbox").status() == 200
+    expect amid_reissues(editor, () => log_in("ann")).get("/inbox").status() == 200
 
     // After ten wrong ones, the library refuses a change of password in place of waiting.
     for number in 0..9 { _ = change_password(ann, "wrong guess {number}") }
@@ -193,14 +194,14 @@ test "right passwords and codes that race a slow reissue are all saved, and so i
   reissue_after = each(0ms, 100ms, 200ms)
   with_server(() => {
     Desk { editor, ann, .. } = desk_with_a_lead()
-    code = newsroom.invite(editor, "bo").text_at("code")
+    code = invite(editor, "bo").text_at("code")
     scenarios.set_disk_fault(:slow(1s))
     replies = tasks.map_index(4, who => {
       wait(if who == 0 { reissue_after } else { 100ms })
       match who {
-        0 => editor.put(path, release([("a", 80)]))
+        0 => try_to_publish(editor, 2024, abc_rows([80]))
         1 => anonymous().post("/login", "name=editor&password=editor+password", :form)
-        2 => newsroom.join(code, "bo")
+        2 => join(code, "bo")
         else => change_password(ann, "ann password")
       }
     })

@@ -1,5 +1,8 @@
 import server/scenarios
-import ./newsroom { Desk, desk_with_a_lead, draw, drawing, of_leads, publish, watch, with_server }
+import ./newsroom {
+  Desk, abc_rows, desk_with_a_lead, draw, drawing, of_leads, publish, try_to_watch, watch,
+  with_server,
+}
 
 with scenarios
 
@@ -30,7 +33,7 @@ test "a difference with no margin ranks first, and a tie goes to the older inter
     _ = editor.put("/tables/exact", `{"title":"People","areas":["a"]}`)
     _ = editor.put("/tables/exact/releases/2010", `{"rows":[{"area":"a","estimate":5,"margin":0}]}`)
     _ = editor.put("/tables/exact/releases/2020", `{"rows":[{"area":"a","estimate":6,"margin":0}]}`)
-    exact = newsroom.try_to_watch(ann, draw(ann, "a", ["a"]), "count_rising", "exact").text_at("id")
+    exact = try_to_watch(ann, draw(ann, "a", ["a"]), "count_rising", "exact").text_at("id")
     expect of_leads(ann.get("/inbox"), "interest_id") == [exact, interest, tied]
   })
 }
@@ -39,10 +42,10 @@ test "a reissue of either year withdraws a lead that it no longer supports" {
   with_server(() => {
     Desk { editor, ann, .. } = desk_with_a_lead()
     match each(0..4) {
-      0 => publish(editor, 2024, [("a", 80), ("b", 94)])  // within the margin
-      1 => publish(editor, 2024, [("a", 900)])            // with an area missing
-      2 => publish(editor, 2019, [("a", 100), ("b", 190)])
-      else => publish(editor, 2019, [("a", 1)])
+      0 => publish(editor, 2024, abc_rows([80, 94]))  // within the margin
+      1 => publish(editor, 2024, abc_rows([900]))     // with an area missing
+      2 => publish(editor, 2019, abc_rows([100, 190]))
+      else => publish(editor, 2019, abc_rows([1]))
     }
 
     expect ann.get("/inbox").int_at("leads.size") == 0
@@ -52,11 +55,11 @@ test "a reissue of either year withdraws a lead that it no longer supports" {
 test "an earlier year's lead is kept, and is still withdrawn by a reissue" {
   with_server(() => {
     Desk { editor, ann, .. } = desk_with_a_lead()
-    publish(editor, 2025, [("a", 100), ("b", 200)])
+    publish(editor, 2025, abc_rows([100, 200]))
     expect ann.get("/inbox").int_at("leads.size") == 0
     expect ann.get("/inbox?year=2024").int_at("leads.size") == 1
 
-    publish(editor, 2024, [("a", 80), ("b", 80)])
+    publish(editor, 2024, abc_rows([80, 80]))
     expect ann.get("/inbox").int_at("leads.0.earlier.issue") == 2
     expect ann.get("/inbox?year=2024").int_at("leads.size") == 0
   })

@@ -1,15 +1,15 @@
 import json
 import server/scenarios
-import ./newsroom { draw, hire, open_newsroom, publish, try_to_watch, watch, with_server }
+import ./newsroom { abc_rows, draw, hire, open_newsroom, publish, try_to_watch, watch, with_server }
 
 with scenarios
 
 test "an interest shows the working for its latest finding" {
   with_server(() => {
     editor = open_newsroom()
-    publish(editor, 2014, [("a", 900), ("b", 900), ("c", 900)])
-    publish(editor, 2024, [("a", 100), ("b", 200), ("c", 60)])
-    publish(editor, 2019, [("a", 80), ("b", 80), ("c", 80)])
+    publish(editor, 2014, abc_rows([900, 900, 900]))
+    publish(editor, 2024, abc_rows([100, 200, 60]))
+    publish(editor, 2019, abc_rows([80, 80, 80]))
     ann = hire(editor, "ann")
     beat = draw(ann, "Eastside", ["a", "b"])
 
@@ -38,15 +38,15 @@ test "an interest says why it has no lead" {
     path = "/interests/{watch(ann, draw(ann, "Eastside", ["a", "b"]), "count_rising")}"
     expect not ann.get(path).contains("latest")
 
-    publish(editor, 2024, [("a", 100), ("b", 200)])
+    publish(editor, 2024, abc_rows([100, 200]))
     expect ann.get(path).text_at("latest.summary")
       == "There is no release before 2024 to compare with."
 
-    publish(editor, 2019, [("a", 100)])
+    publish(editor, 2019, abc_rows([100]))
     expect ann.get(path).text_at("latest.summary")
       == "For Eastside in 2019, the estimate or its margin is missing for 1 area (b)."
 
-    publish(editor, 2019, [("a", 100), ("b", 186)])
+    publish(editor, 2019, abc_rows([100, 186]))
     expect ann.get(path).text_at("latest.status") == "within_margin"
   })
 }

@@ -2,7 +2,8 @@
 import json
 import server/scenarios { served_routes }
 import ./newsroom {
-  draw, drawing, hire, numbers_in, open_newsroom, try_to_watch, watch, with_server,
+  TestRow, abc_rows, draw, drawing, hire, invite, numbers_in, open_newsroom, try_to_publish,
+  try_to_watch, watch, with_server,
 }
 
 with scenarios
@@ -44,19 +45,19 @@ test "each value that's too long or too large is refused with its limit" {
   run_as_written()
   with_server(() => {
     editor = open_newsroom()
-    (long, release) = ("x".repeat(65), "/tables/vacancy/releases/2024")
+    long = "x".repeat(65)
     areas = List.filled_by(10_001, i => "{i}")
     declaration = json.object().put("title", "T").put("areas", areas).finish()
-    rows = "\{\"rows\":[{List.filled(10_001, `{"area":"a"}`).join(",")}]}"
+    rows = List.filled(10_001, TestRow { area: "a" })
     password = json.object().put("password", "editor password").put("new_password", long.repeat(99))
     for (refusal, status, limit) in [
-      (newsroom.invite(editor, long), 400, 64),
+      (invite(editor, long), 400, 64),
       (editor.put("/me/password", password.finish()), 400, 4_096),
       (editor.put("/tables/{long}", `{"title":"T","areas":["a"]}`), 404, 64),
       (editor.put("/tables/vacancy", declaration), 400, 10_000),
-      (editor.put("{release}0", newsroom.release([("a", 1)])), 404, 9_999),
-      (editor.put(release, rows), 400, 10_000),
-      (editor.put(release, newsroom.release([("a", 100_000_000_001)])), 400, 100_000_000_000),
+      (try_to_publish(editor, 20_240, abc_rows([1])), 404, 9_999),
+      (try_to_publish(editor, 2024, rows), 400, 10_000),
+      (try_to_publish(editor, 2024, abc_rows([100_000_000_001])), 400, 100_000_000_000),
       (editor.post("/beats", drawing(long.repeat(2), ["a"])), 400, 120),
       (editor.post("/beats", drawing("Docks", [long])), 400, 64),
       (editor.post("/beats", drawing("Docks", areas.map(area => area[..]))), 400, 2_500),
@@ -66,7 +67,7 @@ test "each value that's too long or too large is refused with its limit" {
       expect refusal.status() == status and numbers_in(refusal).has(limit)
     }
 
-    expect newsroom.invite(editor, long).text_at("error") == "bad_name"
-    expect newsroom.invite(editor, long[1..]).status() == 201
+    expect invite(editor, long).text_at("error") == "bad_name"
+    expect invite(editor, long[1..]).status() == 201
   })
 }

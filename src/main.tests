@@ -5,8 +5,8 @@ import server/access_test { Customer }
 import server/request_search
 import server/scenarios
 import ./newsroom {
-  Desk, desk_with_a_lead, draw, drawing, hire, log_in, open_newsroom, publish, release, watch,
-  with_server,
+  Desk, abc_rows, desk_with_a_lead, draw, drawing, hire, log_in, of_leads, open_newsroom, publish,
+  try_to_publish, try_to_watch, watch, with_server,
 }
 
 with scenarios
@@ -14,8 +14,8 @@ with scenarios
 // Each reporter is a customer, whose desk is kept apart from the others'.
 fn set_up_reporter(name: Str) -> Customer {
   editor = open_newsroom()
-  publish(editor, 2019, [("a", 80), ("b", 80), ("c", 80)])
-  publish(editor, 2024, [("a", 100), ("b", 200), ("c", 60)])
+  publish(editor, 2019, abc_rows([80, 80, 80]))
+  publish(editor, 2024, abc_rows([100, 200, 60]))
   _ = hire(editor, name)
 
   password = "{name} password"
@@ -57,7 +57,7 @@ test "no sequence of requests breaks a rule" (seed: request_search.Seed) {
 test "neither a colleague nor the editor can see or touch Ann's desk" {
   with_server(() => {
     Desk { editor, ann, beat, interest } = desk_with_a_lead()
-    publish(editor, 2024, [("a", 100), ("b", 300), ("c", 60)])
+    publish(editor, 2024, abc_rows([100, 300, 60]))
     before = ann.get("/inbox")
     correction = before.text_at("corrections.0.id")
 
@@ -83,12 +83,12 @@ test "neither a colleague nor the editor can see or touch Ann's desk" {
   })
 }
 
-const noise: [(Str, Int)] = [("a", 80), ("b", 81), ("c", 80)]
+const noise = abc_rows([80, 81, 80])
 
 test "whatever fails, a reissue, its withdrawal and its correction are saved together, once" {
   with_server(() => {
     Desk { editor, ann, .. } = desk_with_a_lead()
-    reply = simulate(() => editor.put("/tables/vacancy/releases/2024", release(noise)))
+    reply = simulate(() => try_to_publish(editor, 2024, noise))
 
     was_saved = ann.get("/tables/vacancy/releases/2024").int_at("issue") == 2
     if reply.end is :status(200) { expect was_saved }
@@ -107,8 +107,8 @@ test "no lead escapes a reissue by being made, redrawn or read at the same time"
   with_server(() => {
     Desk { editor, ann, beat, .. } = desk_with_a_lead()
     replies = simulate(only: [], () => tasks.map_index(4, who => match who {
-      0 => editor.put("/tables/vacancy/releases/2024", release(noise))
-      1 => newsroom.try_to_watch(ann, beat, "count_rising")
+      0 => try_to_publish(editor, 2024, noise)
+      1 => try_to_watch(ann, beat, "count_rising")
       2 => ann.put("/beats/{beat}", drawing("Eastside", ["b"]))
       else => ann.get("/inbox")
     }))
@@ -147,7 +147,7 @@ test "whatever fails, new terms, their withdrawal and its correction are saved t
 test "a change of terms that races a reissue and a twin leaves no duplicate and no stale lead" {
   with_server(() => {
     Desk { editor, ann, beat, interest } = desk_with_a_lead()
-    publish(editor, 2023, [("a", 80), ("b", 80), ("c", 80)])
+    publish(editor, 2023, abc_rows([80, 80, 80]))
     twin = json.object()
       .put("beat_id", beat)
       .put("table_id", "vacancy")
@@ -155,7 +155,7 @@ test "a change of terms that races a reissue and a twin leaves no duplicate and 
       .put("years_back", 5)
       .finish()
     replies = simulate(only: [], () => tasks.map_index(3, who => match who {
-      0 => editor.put("/tables/vacancy/releases/2019", release([("a", 100), ("b", 200)]))
+      0 => try_to_publish(editor, 2019, abc_rows([100, 200]))
       1 => ann.put("/interests/{interest}", `{"years_back":5}`)
       else => ann.post("/interests", twin)
     }))
@@ -164,7 +164,7 @@ test "a change of terms that races a reissue and a twin leaves no duplicate and 
     expect statuses == [200, 200, 409] or statuses == [200, 409, 201]
 
     // Only a comparison with 2023 is still a lead.
-    years = newsroom.of_leads(ann.get("/inbox"), "earlier.year")
+    years = of_leads(ann.get("/inbox"), "earlier.year")
     expect if statuses[1] == 200 { years.is_empty() } else { years == ["2023"] }
   })
 }

@@ -1,5 +1,6 @@
-// Helpers for tests that run the real server on a simulated network, disk and clock.
-import json
+// The helpers for every test that runs the real server on a simulated network, disk and clock. One
+// whose name begins with `try_to` returns the reply, and its namesake expects the request to work.
+import json { Json }
 import server/scenarios { Reply, TestClient, anonymous, as_user }
 import ./main
 
@@ -27,32 +28,76 @@ pub fn hire(editor: TestClient, name: Str) -> TestClient {
   log_in(name)
 }
 
-// Logs the editor in, and declares a table for a city of the areas a, b and c.
-pub fn open_newsroom() -> TestClient {
+// Declares the vacancy table, which the other helpers post to and watch.
+pub fn declare(editor: TestClient, city: [Str], title: Str = "Vacant homes") {
+  body = json.object().put("title", title).put("areas", city.map(area => "{area}")).finish()
+  expect editor.put("/tables/vacancy", body).status() is 200 | 201
+}
+
+// Logs the editor in, and declares the table.
+pub fn open_newsroom(city: [Str] = ["a", "b", "c"]) -> TestClient {
   editor = log_in("editor")
-  expect editor.put("/tables/vacancy", `{"title":"Vacant homes","areas":["a","b","c"]}`).status()
-    < 300
+  declare(editor, city)
   editor
 }
 
-// A release in which area a has a margin of 6, and the others 8. Each has exactly 1,000 homes.
-pub fn release(estimates: [(Str, Int)]) -> Text {
-  rows = estimates.map(((area, estimate)) => {
-    json.object()
-      .put("area", area)
-      .put("estimate", estimate)
-      .put("margin", if area == "a" { 6 } else { 8 })
-      .put("base", 1_000)
-      .put("base_margin", 0)
-      .finish()
-  })
-
-  "\{\"rows\":[{rows.join(",")}]}"
+// A figure that's none is left out of the request.
+pub data TestRow {
+  area: Text,
+  estimate: Int? = none,
+  margin: Int? = none,
+  base: Int? = none,
+  base_margin: Int? = none,
 }
 
-// Posts or reissues the vacancy table, and expects that to work.
-pub fn publish(editor: TestClient, year: Int, estimates: [(Str, Int)]) {
-  expect editor.put("/tables/vacancy/releases/{year}", release(estimates)).status() is 200 | 201
+pub TestRow is Json
+
+// The base is exact, if there is one.
+pub fn row(area: Str, estimate: Int, margin: Int? = 5, base: Int? = 1_000) -> TestRow {
+  TestRow { area, estimate, margin, base, base_margin: base.map(_ => 0) }
+}
+
+// Rows for the areas a, b and c, or for as many as have an estimate here. Their margins are 6, 8
+// and 8, so that of a and b together is just 10.
+pub fn abc_rows(estimates: [Int]) -> List<TestRow> {
+  (areas, margins) = (["a", "b", "c"], [6, 8, 8])
+  List.filled_by(estimates.size, i => row(areas[i], estimates[i], margins[i]))
+}
+
+pub data TestCitywide {
+  estimate: Int,
+  margin: Int,
+  base: Int,
+  base_margin: Int,
+  confirmed: Bool? = none,
+}
+
+pub TestCitywide is Json
+
+data Posting is Json {
+  rows: List<TestRow>,
+  citywide: TestCitywide?,
+  use_table_areas: Bool?,
+  use_rows_for_citywide: Bool?,
+}
+
+pub fn release_path(year: Int) -> Text { "/tables/vacancy/releases/{year}" }
+
+// Posts or reissues a year. An argument that's none is left out of the request.
+pub fn try_to_publish(
+  editor: TestClient,
+  year: Int,
+  rows: [TestRow],
+  citywide: TestCitywide? = none,
+  use_table_areas: Bool? = none,
+  use_rows_for_citywide: Bool? = none,
+) -> Reply {
+  posting = Posting { rows, citywide, use_table_areas, use_rows_for_citywide }
+  editor.put(release_path(year), json.encode(posting))
+}
+
+pub fn publish(editor: TestClient, year: Int, rows: [TestRow], citywide: TestCitywide? = none) {
+  expect try_to_publish(editor, year, rows, citywide).status() is 200 | 201
 }
 
 pub fn drawing(name: Str, areas: [Str]) -> Text {
@@ -104,8 +149,8 @@ pub fn desk_with_a_lead(kind: Str = "rate_rising") -> Desk {
   ann = hire(editor, "ann")
   beat = draw(ann, "Eastside", ["a", "b"])
   interest = watch(ann, beat, kind)
-  publish(editor, 2019, [("a", 80), ("b", 80), ("c", 80)])
-  publish(editor, 2024, [("a", 100), ("b", 200), ("c", 60)])
+  publish(editor, 2019, abc_rows([80, 80, 80]))
+  publish(editor, 2024, abc_rows([100, 200, 60]))
   expect of_leads(ann.get("/inbox"), "interest_id") == [interest]
   Desk { editor, ann, beat, interest }
 }

@@ -12,7 +12,9 @@ import server/verbs { Verbs }
 import ./accounts
 import ./beats
 import ./main as real
-import ./newsroom { Desk, desk_with_a_lead, draw, drawing, hire, publish, try_to_watch, watch }
+import ./newsroom {
+  Desk, abc_rows, desk_with_a_lead, draw, drawing, hire, publish, try_to_watch, watch,
+}
 import ./refusals
 import ./state { database, editor_role }
 
@@ -75,7 +77,7 @@ test "nobody can tell what Ann does at her desk, even after a reissue" {
     Desk { editor, ann, beat, interest } = desk_with_a_lead()
     bo = hire(editor, "bo")
     _ = watch(bo, draw(bo, "Docks", ["b"]), "count_rising")
-    publish(editor, 2024, [("a", 100), ("b", 300), ("c", 60)])
+    publish(editor, 2024, abc_rows([100, 300, 60]))
     correction = ann.get("/inbox").text_at("corrections.0.id")
 
     _ = worlds.secretly(owner: ann, outsiders: [bo, editor], () => match secret {
@@ -88,7 +90,7 @@ test "nobody can tell what Ann does at her desk, even after a reissue" {
       :dismissal => ann.delete("/corrections/{correction}")
     })
 
-    publish(editor, 2024, [("a", 100), ("b", 200), ("c", 60)])
+    publish(editor, 2024, abc_rows([100, 200, 60]))
 
     // `two_worlds` can't make this request up.
     for outsider in [bo, editor] {

@@ -1,10 +1,9 @@
-import json
 import random
 import server/scenarios { Reply }
 import ./figures { Count, Row }
 import ./findings { Sources }
 import ./fraction { Fraction }
-import ./newsroom { draw, open_newsroom, try_to_watch, with_server }
+import ./newsroom { TestRow, draw, open_newsroom, row, try_to_publish, try_to_watch, with_server }
 import ./readings { Reading, reading_of }
 import ./state { CensusTable }
 import ./terms { LeastSize, Terms }
@@ -12,16 +11,11 @@ import ./verdicts { Verdict, judge }
 
 with scenarios
 
-fn share(estimate: Count, margin: Count, base: Count) -> Row {
-  Row { estimate, margin, base, base_margin: 0 }
-}
-
-// Posts one area's figures for two years, and watches it.
-fn watch_change(kind: Str, earlier: Row, later: Row) -> Reply {
+// Posts area a's figures for two years, and watches it.
+fn watch_change(kind: Str, earlier: TestRow, later: TestRow) -> Reply {
   editor = open_newsroom()
-  for (year, row) in [(2019, earlier), (2024, later)] {
-    body = json.encode(row).replace("\{", `{"rows":[{"area":"a",`) + "]}"
-    expect editor.put("/tables/vacancy/releases/{year}", body).status() == 201
+  for (year, area) in [(2019, earlier), (2024, later)] {
+    expect try_to_publish(editor, year, [area]).status() == 201
   }
 
   try_to_watch(editor, draw(editor, "Eastside", ["a"]), kind)
@@ -29,7 +23,7 @@ fn watch_change(kind: Str, earlier: Row, later: Row) -> Reply {
 
 test "a lead's margin isn't rounded up to its difference" {
   with_server(() => {
-    found = watch_change("count_rising", share(1_000, 68, 9_000), share(1_105, 80, 9_000))
+    found = watch_change("count_rising", row("a", 1_000, 68, 9_000), row("a", 1_105, 80, 9_000))
     expect found.text_at("latest.status") == "lead"
     expect found.text_at("latest.working.2") == "The difference is 1105 − 1000 = 105."
     expect found.text_at("latest.working.3") == "The combined margin is √(80² + 68²) = 104.995."
@@ -38,7 +32,7 @@ test "a lead's margin isn't rounded up to its difference" {
 
 test "a rate doesn't rise from a figure to the same figure" {
   with_server(() => {
-    found = watch_change("rate_rising", share(8_000, 0, 100_000), share(8_001, 0, 100_003))
+    found = watch_change("rate_rising", row("a", 8_000, 0, 100_000), row("a", 8_001, 0, 100_003))
     expect found.text_at("latest.summary")
       == "Vacant homes in Eastside rose from 8% in 2019 to 8.001% in 2024."
   })
@@ -47,7 +41,7 @@ test "a rate doesn't rise from a figure to the same figure" {
 test "a difference that equals its margin is printed as equal to it" {
   with_server(() => {
     // Both are exactly 1.975 points.
-    found = watch_change("rate_rising", share(1_000, 237, 20_000), share(1_395, 316, 20_000))
+    found = watch_change("rate_rising", row("a", 1_000, 237, 20_000), row("a", 1_395, 316, 20_000))
     expect found.text_at("latest.status") == "within_margin"
     expect found.text_at("latest.working.2").ends_with(" = 1.98 points.")
     expect found.text_at("latest.working.3").ends_with(" = 1.98 points.")
@@ -58,8 +52,8 @@ test "a near miss doesn't read as a lead to a reporter who subtracts" {
   with_server(() => {
     found = watch_change(
       "rate_rising",
-      Row { estimate: 1_554, margin: 7, base: 4_746, base_margin: 47 },
-      Row { estimate: 1_573, margin: 20, base: 4_710, base_margin: 49 },
+      TestRow { area: "a", estimate: 1_554, margin: 7, base: 4_746, base_margin: 47 },
+      TestRow { area: "a", estimate: 1_573, margin: 20, base: 4_710, base_margin: 49 },
     )
     expect found.text_at("latest.status") == "within_margin"
     expect found.text_at("latest.working.2")
@@ -217,8 +211,8 @@ fn any_area(edit rng: random.Rng) -> Area {
 
 fn Area.reading(self, watch: Watch) -> Reading {
   Area { estimate, margin, base, base_margin } = self
-  row = Row { estimate, margin, base, base_margin }
-  reading_of(Map.of_pairs([("a", row)]), Set.of(["a"]), watch.measure)
+  posted = Row { estimate, margin, base, base_margin }
+  reading_of(Map.of_pairs([("a", posted)]), Set.of(["a"]), watch.measure)
 }
 
 test "the printed numbers bear out the verdict, however close it was" (seed: u64) {
