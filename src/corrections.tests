@@ -1,11 +1,12 @@
 import server/scenarios
-import ./newsroom { Desk, abc_rows, desk_with_a_lead, drawing, publish, with_server }
+import ./newsroom { Desk, abc_rows, desk_with_a_lead, drawing, only_interest, publish, with_server }
 
 with scenarios
 
 test "a withdrawal says what was offered, and why it no longer holds" {
   with_server(() => {
-    Desk { editor, ann, interest, .. } = desk_with_a_lead()
+    Desk { editor, ann, .. } = desk_with_a_lead()
+    interest = only_interest(ann)
     publish(editor, 2024, abc_rows([80, 94]))
     inbox = ann.get("/inbox")
     expect inbox.int_at("corrections.size") == 1
@@ -57,7 +58,7 @@ test "a year that's filled in becomes the baseline, even with the same figures" 
 
 test "a correction outlasts its beat, until it's dismissed" {
   with_server(() => {
-    Desk { editor, ann, beat, .. } = desk_with_a_lead()
+    Desk { editor, ann, beat } = desk_with_a_lead()
     _ = ann.put("/beats/{beat}", drawing("Westside", ["c"]))
     _ = ann.delete("/beats/{beat}")
     inbox = ann.get("/inbox")

@@ -1,7 +1,7 @@
 import server/scenarios
 import ./newsroom {
-  Desk, abc_rows, desk_with_a_lead, draw, drawing, of_leads, publish, try_to_watch, watch,
-  with_server,
+  Desk, abc_rows, desk_with_a_lead, draw, drawing, of_leads, only_interest, publish, try_to_watch,
+  watch, with_server,
 }
 
 with scenarios
@@ -28,7 +28,8 @@ test "leads are ranked by how many times their margin they are" {
 
 test "a difference with no margin ranks first, and a tie goes to the older interest" {
   with_server(() => {
-    Desk { editor, ann, beat, interest } = desk_with_a_lead()
+    Desk { editor, ann, beat } = desk_with_a_lead()
+    interest = only_interest(ann)
     tied = watch(ann, beat, "count_rising")
     _ = editor.put("/tables/exact", `{"title":"People","areas":["a"]}`)
     _ = editor.put("/tables/exact/releases/2010", `{"rows":[{"area":"a","estimate":5,"margin":0}]}`)

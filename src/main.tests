@@ -5,8 +5,8 @@ import server/access_test { Customer }
 import server/request_search
 import server/scenarios
 import ./newsroom {
-  Desk, abc_rows, desk_with_a_lead, draw, drawing, hire, log_in, of_leads, open_newsroom, publish,
-  try_to_publish, try_to_watch, watch, with_server,
+  Desk, abc_rows, desk_with_a_lead, draw, drawing, hire, log_in, of_leads, only_interest,
+  open_newsroom, publish, try_to_publish, try_to_watch, watch, with_server,
 }
 
 with scenarios
@@ -56,7 +56,8 @@ test "no sequence of requests breaks a rule" (seed: request_search.Seed) {
 // The access test lets staff see everything, so this one covers the editor.
 test "neither a colleague nor the editor can see or touch Ann's desk" {
   with_server(() => {
-    Desk { editor, ann, beat, interest } = desk_with_a_lead()
+    Desk { editor, ann, beat } = desk_with_a_lead()
+    interest = only_interest(ann)
     publish(editor, 2024, abc_rows([100, 300, 60]))
     before = ann.get("/inbox")
     correction = before.text_at("corrections.0.id")
@@ -105,7 +106,7 @@ test "whatever fails, a reissue, its withdrawal and its correction are saved tog
 
 test "no lead escapes a reissue by being made, redrawn or read at the same time" {
   with_server(() => {
-    Desk { editor, ann, beat, .. } = desk_with_a_lead()
+    Desk { editor, ann, beat } = desk_with_a_lead()
     replies = simulate(only: [], () => tasks.map_index(4, who => match who {
       0 => try_to_publish(editor, 2024, noise)
       1 => try_to_watch(ann, beat, "count_rising")
@@ -128,7 +129,8 @@ test "no lead escapes a reissue by being made, redrawn or read at the same time"
 
 test "whatever fails, new terms, their withdrawal and its correction are saved together, once" {
   with_server(() => {
-    Desk { ann, interest, .. } = desk_with_a_lead()
+    Desk { ann, .. } = desk_with_a_lead()
+    interest = only_interest(ann)
     path = "/interests/{interest}"
     reply = simulate(() => ann.put(path, `{"at_least":8}`))
 
@@ -146,7 +148,8 @@ test "whatever fails, new terms, their withdrawal and its correction are saved t
 
 test "a change of terms that races a reissue and a twin leaves no duplicate and no stale lead" {
   with_server(() => {
-    Desk { editor, ann, beat, interest } = desk_with_a_lead()
+    Desk { editor, ann, beat } = desk_with_a_lead()
+    interest = only_interest(ann)
     publish(editor, 2023, abc_rows([80, 80, 80]))
     twin = json.object()
       .put("beat_id", beat)

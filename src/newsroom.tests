@@ -140,17 +140,30 @@ pub fn numbers_in(refusal: Reply) -> List<Int> {
 
 const punctuation = ascii_set(".,")
 
-pub data Desk { editor: TestClient, ann: TestClient, beat: Text, interest: Text }
+// The id of the one interest that a reporter has.
+pub fn only_interest(reporter: TestClient) -> Text {
+  listed = reporter.get("/interests")
+  expect listed.int_at("interests.size") == 1
+  listed.text_at("interests.0.id")
+}
+
+// `beat` is the id of Ann's beat, Eastside.
+pub data Desk { editor: TestClient, ann: TestClient, beat: Text }
+
+// Declares the table and hires Ann, who draws her beat.
+pub fn open_desk(city: [Str], eastside: [Str]) -> Desk {
+  editor = open_newsroom(city)
+  ann = hire(editor, "ann")
+  Desk { editor, ann, beat: draw(ann, "Eastside", eastside) }
+}
 
 // Ann covers the areas a and b, and has a lead that their vacancy rose from 8% in 2019 to 15% in
 // 2024.
 pub fn desk_with_a_lead(kind: Str = "rate_rising") -> Desk {
-  editor = open_newsroom()
-  ann = hire(editor, "ann")
-  beat = draw(ann, "Eastside", ["a", "b"])
-  interest = watch(ann, beat, kind)
-  publish(editor, 2019, abc_rows([80, 80, 80]))
-  publish(editor, 2024, abc_rows([100, 200, 60]))
-  expect of_leads(ann.get("/inbox"), "interest_id") == [interest]
-  Desk { editor, ann, beat, interest }
+  desk = open_desk(["a", "b", "c"], eastside: ["a", "b"])
+  interest = watch(desk.ann, desk.beat, kind)
+  publish(desk.editor, 2019, abc_rows([80, 80, 80]))
+  publish(desk.editor, 2024, abc_rows([100, 200, 60]))
+  expect of_leads(desk.ann.get("/inbox"), "interest_id") == [interest]
+  desk
 }

@@ -13,7 +13,8 @@ import ./accounts
 import ./beats
 import ./main as real
 import ./newsroom {
-  Desk, abc_rows, desk_with_a_lead, draw, drawing, hire, publish, try_to_watch, watch,
+  Desk, abc_rows, desk_with_a_lead, draw, drawing, hire, only_interest, publish, try_to_watch,
+  watch,
 }
 import ./refusals
 import ./state { database, editor_role }
@@ -74,7 +75,8 @@ test "nobody can tell what Ann does at her desk, even after a reissue" {
   set_time_limit(30m)
   secret = each(Secret.all)
   two_worlds.run(with_server, worlds => {
-    Desk { editor, ann, beat, interest } = desk_with_a_lead()
+    Desk { editor, ann, beat } = desk_with_a_lead()
+    interest = only_interest(ann)
     bo = hire(editor, "bo")
     _ = watch(bo, draw(bo, "Docks", ["b"]), "count_rising")
     publish(editor, 2024, abc_rows([100, 300, 60]))
