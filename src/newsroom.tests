@@ -100,6 +100,12 @@ pub fn publish(editor: TestClient, year: Int, rows: [TestRow], citywide: TestCit
   expect try_to_publish(editor, year, rows, citywide).status() is 200 | 201
 }
 
+// The status, issue and citywide rate in the reply to a posting.
+pub fn outcome(reply: Reply) -> Text {
+  rate = reply.json_at("citywide_rate.total.value")
+  "{reply.status()}, issue {reply.int_at("issue")}, {rate}%"
+}
+
 pub fn drawing(name: Str, areas: [Str]) -> Text {
   json.object().put("name", name).put("areas", areas.map(area => "{area}")).finish()
 }
@@ -165,5 +171,12 @@ pub fn desk_with_a_lead(kind: Str = "rate_rising") -> Desk {
   publish(desk.editor, 2019, abc_rows([80, 80, 80]))
   publish(desk.editor, 2024, abc_rows([100, 200, 60]))
   expect of_leads(desk.ann.get("/inbox"), "interest_id") == [interest]
+  desk
+}
+
+// The city is the areas 101 and 102, and Ann watches for 101 to stand above it.
+pub fn desk_watching_the_city() -> Desk {
+  desk = open_desk(["101", "102"], eastside: ["101"])
+  _ = watch(desk.ann, desk.beat, "above_city")
   desk
 }

@@ -1,103 +1,19 @@
-// An editor corrects the record: an earlier year, a citywide figure or a retracted release.
+// An editor posts, shows and gives up the city's own figures.
 import json
-import server/scenarios { Reply, TestClient, start }
+import server/scenarios { TestClient, start }
 import ./newsroom {
-  Desk, TestCitywide, TestRow, declare, numbers_in, only_interest, open_desk, publish, release_path,
-  row, try_to_publish, try_to_watch, watch, with_server,
+  Desk, TestCitywide, TestRow, desk_watching_the_city, numbers_in, only_interest, open_newsroom,
+  outcome, publish, release_path, row, try_to_publish, with_server,
 }
 
 with scenarios
 
-// The city is the areas 101 and 102, and Ann watches for 101 to stand above it.
-fn desk_watching_the_city() -> Desk {
-  desk = open_desk(["101", "102"], eastside: ["101"])
-  _ = watch(desk.ann, desk.beat, "above_city")
-  desk
-}
-
-// The reply's status, issue and citywide rate.
-fn outcome(reply: Reply) -> Text {
-  rate = reply.json_at("citywide_rate.total.value")
-  "{reply.status()}, issue {reply.int_at("issue")}, {rate}%"
-}
-
-// These give Ann the lead 20% against the citywide 12%.
-const first_figures = [row("101", 200, margin: 30), row("102", 40, margin: 40)]
-
-test "an earlier year can be corrected after its tracts are redrawn" {
+test "a published citywide figure takes the place of the sum" {
   with_server(() => {
-    Desk { editor, ann, .. } = desk_watching_the_city()
-    expect outcome(try_to_publish(editor, 2019, first_figures)) == "201, issue 1, 12%"
-    declare(editor, ["101", "102a", "102b"])
-    split = [row("101", 50, margin: 30), row("102a", 50, margin: 0), row("102b", 50, margin: 0)]
-    expect try_to_publish(editor, 2024, split).status() == 201
-    start([])
-
-    corrected = [row("101", 50, margin: 30), row("102", 40, margin: 40)]
-    expect outcome(try_to_publish(editor, 2019, corrected)) == "200, issue 2, 4.5%"
-    inbox = ann.get("/inbox?year=2019")
-    expect inbox.int_at("leads.size") == 0 and inbox.int_at("corrections.size") == 1
-    expect inbox.text_at("corrections.0.kind") == "withdrawn"
-  })
-}
-
-test "an area that's split under new codes gives no total, and so no false fall" {
-  with_server(() => {
-    Desk { editor, ann, beat } = desk_watching_the_city()
-    publish(editor, 2019, [row("101", 200, margin: 30), row("102", 100, margin: 40)])
-    declare(editor, ["101a", "101b", "102"])
-    publish(editor, 2024, [
-      row("101a", 100, margin: 0),
-      row("101b", 100, margin: 0),
-      row("102", 100, margin: 40),
-    ])
-
-    found = try_to_watch(ann, beat, "count_change")
-    expect found.text_at("latest.status") == "no_total"
-    expect found.text_at("latest.summary")
-      == "For Eastside in 2024, the estimate or its margin is missing for 1 area (101)."
-  })
-}
-
-test "the same figures withdraw nothing after the table gains an area" {
-  with_server(() => {
-    Desk { editor, ann, .. } = desk_watching_the_city()
-    publish(editor, 2019, first_figures)
-    declare(editor, ["101", "102", "103"])
-
-    expect outcome(try_to_publish(editor, 2019, first_figures)) == "200, issue 1, 12%"
-    inbox = ann.get("/inbox")
-    expect inbox.int_at("leads.size") == 1 and inbox.int_at("corrections.size") == 0
-  })
-}
-
-test "a year takes the table's areas when the editor asks, and keeps those" {
-  with_server(() => {
-    Desk { editor, ann, .. } = desk_watching_the_city()
-    publish(editor, 2019, first_figures)
-    declare(editor, ["101", "102", "103"])
-
-    three = [row("101", 200, margin: 30), row("102", 40, margin: 40), row("103", 60, margin: 0)]
-    refusal = try_to_publish(editor, 2019, three)
-    expect refusal.status() == 400 and refusal.text_at("field") == "rows[2].area"
-    expect refusal.text_at("message").contains("use_table_areas")
-
-    expect outcome(try_to_publish(editor, 2019, three, use_table_areas: true))
-      == "200, issue 2, 10%"
-    expect ann.get("/inbox").text_at("corrections.0.kind") == "revised"
-    expect outcome(try_to_publish(editor, 2019, three)) == "200, issue 2, 10%"
-  })
-}
-
-test "a year takes the table's areas after a retraction" {
-  with_server(() => {
-    Desk { editor, .. } = desk_watching_the_city()
-    publish(editor, 2019, first_figures)
-    declare(editor, ["101", "103"])
-    expect editor.delete(release_path(2019)).status() == 204
-    expect try_to_publish(editor, 2019, first_figures).text_at("field") == "rows[1].area"
-    new_areas = [row("101", 200, margin: 30), row("103", 60, margin: 0)]
-    expect try_to_publish(editor, 2019, new_areas).status() == 201
+    citywide = TestCitywide { estimate: 50, margin: 3, base: 100, base_margin: 8 }
+    reply = try_to_publish(open_newsroom(), 2024, [TestRow { area: "a" }], citywide)
+    expect reply.json_at("citywide_rate.total.value") == "50"
+    expect reply.json_at("citywide_rate.total.margin") == "5"
   })
 }
 
@@ -266,26 +182,5 @@ test "the largest citywide figures are shown exactly" {
 
     publish(editor, 2024, uneven, TestCitywide { ..largest, confirmed: true })
     expect shown_citywide(editor) == json.encode(largest)
-  })
-}
-
-test "a year's issue numbers go on after a retraction" {
-  with_server(() => {
-    Desk { editor, ann, .. } = desk_watching_the_city()
-    publish(editor, 2019, first_figures)
-    publish(editor, 2019, [row("101", 210, margin: 30), row("102", 40, margin: 40)])
-    expect editor.delete(release_path(2019)).status() == 204
-    start([])
-
-    replacement = [row("101", 300, margin: 30), row("102", 40, margin: 40)]
-    expect outcome(try_to_publish(editor, 2019, replacement)) == "201, issue 3, 17%"
-    inbox = ann.get("/inbox")
-    expect inbox.text_at("leads.0.summary")
-      == "Vacant homes in Eastside stood at 30% in 2019, above the citywide 17%."
-    expect inbox.int_at("leads.0.issue") == 3 and inbox.int_at("corrections.0.now.issue") == 3
-    expect inbox.text_at("corrections.0.kind") == "reinstated"
-    expect inbox.text_at("corrections.0.cause") == "Issue 3 of the 2019 release was posted."
-
-    expect try_to_publish(editor, 2024, first_figures).int_at("issue") == 1
   })
 }
