@@ -3,7 +3,7 @@ import json
 import server/scenarios { TestClient, start }
 import ./newsroom {
   Desk, TestCitywide, TestRow, desk_watching_the_city, numbers_in, only_interest, open_newsroom,
-  outcome, publish, release_path, row, try_to_publish, with_server,
+  outcome, publish, release_path, row, show_interest, try_to_publish, with_server,
 }
 
 with scenarios
@@ -117,7 +117,7 @@ test "the city's own figures are shown ready to post again, until the editor giv
   with_server(() => {
     Desk { editor, ann, .. } = desk_watching_the_city()
     publish(editor, 2024, uneven, city_figures(500, 2_500))
-    expect ann.get("/interests/{only_interest(ann)}").text_at("latest.status") == "within_margin"
+    expect show_interest(ann, only_interest(ann)).text_at("latest.status") == "within_margin"
     start([])
 
     path = release_path(2024)

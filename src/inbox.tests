@@ -34,7 +34,8 @@ test "a difference with no margin ranks first, and a tie goes to the older inter
     _ = editor.put("/tables/exact", `{"title":"People","areas":["a"]}`)
     _ = editor.put("/tables/exact/releases/2010", `{"rows":[{"area":"a","estimate":5,"margin":0}]}`)
     _ = editor.put("/tables/exact/releases/2020", `{"rows":[{"area":"a","estimate":6,"margin":0}]}`)
-    exact = try_to_watch(ann, draw(ann, "a", ["a"]), "count_rising", "exact").text_at("id")
+    exact =
+      try_to_watch(ann, draw(ann, "a", ["a"]), "count_rising", table_id: "exact").text_at("id")
     expect of_leads(ann.get("/inbox"), "interest_id") == [exact, interest, tied]
   })
 }

@@ -57,7 +57,7 @@ test "an interest needs the caller's own beat and a table, and goes with its bea
     ann = hire(editor, "ann")
     beat = draw(ann, "Eastside", ["a"])
     expect try_to_watch(editor, beat, "city_gap").status() == 404
-    expect try_to_watch(ann, beat, "city_gap", "other").status() == 404
+    expect try_to_watch(ann, beat, "city_gap", table_id: "other").status() == 404
     expect try_to_watch(ann, beat, "sideways").status() == 400
 
     first = watch(ann, beat, "city_gap")

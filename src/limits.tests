@@ -61,7 +61,7 @@ test "each value that's too long or too large is refused with its limit" {
       (editor.post("/beats", drawing(long.repeat(2), ["a"])), 400, 120),
       (editor.post("/beats", drawing("Docks", [long])), 400, 64),
       (editor.post("/beats", drawing("Docks", areas.map(area => area[..]))), 400, 2_500),
-      (try_to_watch(editor, "b", "city_gap", long), 400, 64),
+      (try_to_watch(editor, "b", "city_gap", table_id: long), 400, 64),
       (editor.get("/inbox?year=10000"), 400, 9_999),
     ] {
       expect refusal.status() == status and numbers_in(refusal).has(limit)

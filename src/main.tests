@@ -5,8 +5,9 @@ import server/access_test { Customer }
 import server/request_search
 import server/scenarios
 import ./newsroom {
-  Desk, abc_rows, desk_with_a_lead, draw, drawing, hire, log_in, of_leads, only_interest,
-  open_newsroom, publish, try_to_publish, try_to_watch, watch, with_server,
+  Desk, abc_rows, change_terms, desk_with_a_lead, draw, drawing, hire, log_in, of_leads,
+  only_interest, open_newsroom, publish, release_path, show_interest, try_to_publish, try_to_watch,
+  watch, with_server,
 }
 
 with scenarios
@@ -26,7 +27,7 @@ fn set_up_reporter(name: Str) -> Customer {
   beat = draw(reporter, "{name} side", ["a", "b"])
   _ = reporter.get("/beats/{beat}/totals/vacancy/2019")
   interest = watch(reporter, beat, "rate_rising")
-  _ = reporter.put("/interests/{interest}", `{"years_back":5,"confidence":95,"at_least":1}`)
+  _ = change_terms(reporter, interest, `{"years_back":5,"confidence":95,"at_least":1}`)
 
   // This revises the lead, which leaves a correction.
   _ = reporter.put("/beats/{beat}", drawing("{name} side", ["b"]))
@@ -77,7 +78,7 @@ test "neither a colleague nor the editor can see or touch Ann's desk" {
         expect other.delete(path).status() == 404
       }
 
-      expect other.put("/interests/{interest}", `{"at_least":99}`).status() == 404
+      expect change_terms(other, interest, `{"at_least":99}`).status() == 404
     }
 
     expect ann.get("/inbox").body == before.body
@@ -91,7 +92,7 @@ test "whatever fails, a reissue, its withdrawal and its correction are saved tog
     Desk { editor, ann, .. } = desk_with_a_lead()
     reply = simulate(() => try_to_publish(editor, 2024, noise))
 
-    was_saved = ann.get("/tables/vacancy/releases/2024").int_at("issue") == 2
+    was_saved = ann.get(release_path(2024)).int_at("issue") == 2
     if reply.end is :status(200) { expect was_saved }
     inbox = ann.get("/inbox")
     expect inbox.int_at("leads.size") == if was_saved { 0 } else { 1 }
@@ -131,16 +132,15 @@ test "whatever fails, new terms, their withdrawal and its correction are saved t
   with_server(() => {
     Desk { ann, .. } = desk_with_a_lead()
     interest = only_interest(ann)
-    path = "/interests/{interest}"
-    reply = simulate(() => ann.put(path, `{"at_least":8}`))
+    reply = simulate(() => change_terms(ann, interest, `{"at_least":8}`))
 
-    was_saved = ann.get(path).int_at("at_least") == 8
+    was_saved = show_interest(ann, interest).int_at("at_least") == 8
     if reply.end is :status(200) { expect was_saved }
     inbox = ann.get("/inbox")
     expect inbox.int_at("leads.size") == if was_saved { 0 } else { 1 }
     expect inbox.int_at("corrections.size") == if was_saved { 1 } else { 0 }
 
-    expect ann.put(path, `{"at_least":8}`).status() == 200
+    expect change_terms(ann, interest, `{"at_least":8}`).status() == 200
     retried = ann.get("/inbox")
     expect retried.int_at("leads.size") == 0 and retried.int_at("corrections.size") == 1
   })
@@ -151,16 +151,10 @@ test "a change of terms that races a reissue and a twin leaves no duplicate and 
     Desk { editor, ann, beat } = desk_with_a_lead()
     interest = only_interest(ann)
     publish(editor, 2023, abc_rows([80, 80, 80]))
-    twin = json.object()
-      .put("beat_id", beat)
-      .put("table_id", "vacancy")
-      .put("watch", "rate_rising")
-      .put("years_back", 5)
-      .finish()
     replies = simulate(only: [], () => tasks.map_index(3, who => match who {
       0 => try_to_publish(editor, 2019, abc_rows([100, 200]))
-      1 => ann.put("/interests/{interest}", `{"years_back":5}`)
-      else => ann.post("/interests", twin)
+      1 => change_terms(ann, interest, `{"years_back":5}`)
+      else => try_to_watch(ann, beat, "rate_rising", `{"years_back":5}`)
     }))
 
     statuses = replies.map(reply => reply.status())

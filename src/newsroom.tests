@@ -115,21 +115,31 @@ pub fn draw(reporter: TestClient, name: Str, areas: [Str]) -> Text {
   reporter.post("/beats", drawing(name, areas)).text_at("id")
 }
 
+// `terms` is a JSON object, as it is for `change_terms`. Its values are sent just as they're written.
 pub fn try_to_watch(
   reporter: TestClient,
   beat: Str,
   kind: Str,
+  terms: Str = `{}`,
   table_id: Str = "vacancy",
 ) -> Reply {
-  reporter.post(
-    "/interests",
-    json.object().put("beat_id", beat).put("table_id", table_id).put("watch", kind).finish(),
-  )
+  sent = json.try_decode<Map<Text, json.RawJson>>(terms) else panic("the terms are a JSON object")
+  var body = json.object().put("beat_id", beat).put("table_id", table_id).put("watch", kind)
+  for name, value in sent { body = body.json(name, value) }
+  reporter.post("/interests", body.finish())
 }
 
-// Returns the id of a new interest in the vacancy table.
-pub fn watch(reporter: TestClient, beat: Str, kind: Str) -> Text {
-  try_to_watch(reporter, beat, kind).text_at("id")
+// Returns the new interest's id.
+pub fn watch(reporter: TestClient, beat: Str, kind: Str, terms: Str = `{}`) -> Text {
+  reply = try_to_watch(reporter, beat, kind, terms)
+  expect reply.status() == 201
+  reply.text_at("id")
+}
+
+pub fn show_interest(reporter: TestClient, id: Str) -> Reply { reporter.get("/interests/{id}") }
+
+pub fn change_terms(reporter: TestClient, id: Str, terms: Str) -> Reply {
+  reporter.put("/interests/{id}", terms)
 }
 
 // One field of each lead in an inbox, in order.

@@ -12,10 +12,7 @@ import server/verbs { Verbs }
 import ./accounts
 import ./beats
 import ./main as real
-import ./newsroom {
-  Desk, abc_rows, desk_with_a_lead, draw, drawing, hire, only_interest, publish, try_to_watch,
-  watch,
-}
+import ./newsroom { Desk, abc_rows, change_terms, desk_with_a_lead, draw, drawing, hire, only_interest, publish, try_to_watch, watch }
 import ./refusals
 import ./state { database, editor_role }
 
@@ -87,7 +84,7 @@ test "nobody can tell what Ann does at her desk, even after a reissue" {
       :redrawn_beat => ann.put("/beats/{beat}", drawing("Westside", ["c"]))
       :deleted_beat => ann.delete("/beats/{beat}")
       :new_interest => try_to_watch(ann, beat, "count_rising")
-      :changed_interest => ann.put("/interests/{interest}", `{"years_back":5,"at_least":10}`)
+      :changed_interest => change_terms(ann, interest, `{"years_back":5,"at_least":10}`)
       :deleted_interest => ann.delete("/interests/{interest}")
       :dismissal => ann.delete("/corrections/{correction}")
     })
