@@ -189,6 +189,28 @@ test "the only editor can be removed, and another added later" {
   })
 }
 
+test "a removed editor's unused invitation still works" {
+  newsroom.with_server(() => {
+    code = newsroom.invite(add_eve(), "bo").text_at("code")
+    start(["REMOVE_EDITOR=eve"])
+    expect newsroom.join(code, "bo").status() == 204 and can_log_in("bo")
+  })
+}
+
+test "EDITOR_NAME uses up a name even when it adds nobody" {
+  newsroom.with_server(() => {
+    editor = newsroom.log_in("editor")
+    cy = newsroom.invite(editor, "cy").text_at("id")
+    start(["EDITOR_NAME=cy", "EDITOR_PASSWORD=cy password"])
+    expect member_names(editor) == ["editor", "cy"]
+    expect editor.get("/members").json_at("members.1.is_editor") == "false"
+
+    expect editor.delete("/members/{cy}").status() == 204
+    start(["EDITOR_NAME=cy", "EDITOR_PASSWORD=cy password"])
+    expect member_names(editor) == ["editor"]
+  })
+}
+
 test "an invitation past MAX_MEMBERS is refused until someone is removed" {
   newsroom.with_server(() => {
     start(["MAX_MEMBERS=3"])
@@ -200,6 +222,22 @@ test "an invitation past MAX_MEMBERS is refused until someone is removed" {
 
     expect editor.delete("/members/{bob}").status() == 204
     expect newsroom.invite(editor, "cy").status() == 201
+  })
+}
+
+test "an invitation expires after a week, and keeps its place in a full newsroom" {
+  newsroom.with_server(() => {
+    start(["MAX_MEMBERS=3"])
+    editor = newsroom.log_in("editor")
+    (ann, bo) = (newsroom.invite(editor, "ann"), newsroom.invite(editor, "bo"))
+    wait(6 * scenarios.day)
+    expect newsroom.join(ann.text_at("code"), "ann").status() == 204
+
+    wait(2 * scenarios.day)
+    expect newsroom.join(bo.text_at("code"), "bo").status() == 403
+    expect newsroom.invite(editor, "cy").status() == 409
+    again = newsroom.invite(editor, "bo")
+    expect again.status() == 201 and newsroom.join(again.text_at("code"), "bo").status() == 204
   })
 }
 

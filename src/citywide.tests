@@ -2,8 +2,8 @@
 import json
 import server/scenarios { TestClient, start }
 import ./newsroom {
-  Desk, TestCitywide, TestRow, desk_watching_the_city, numbers_in, only_interest, open_newsroom,
-  outcome, publish, release_path, row, show_interest, try_to_publish, with_server,
+  Desk, TestCitywide, TestRow, desk_watching_the_city, numbers_in, only_interest, open_desk,
+  open_newsroom, outcome, publish, release_path, row, show_interest, try_to_publish, with_server,
 }
 
 with scenarios
@@ -141,6 +141,23 @@ test "the city's own figures are shown ready to post again, until the editor giv
 
     expect ann.get("/inbox").text_at("leads.0.summary")
       == "Vacant homes in Eastside stood at 20% in 2024, above the citywide 15%."
+  })
+}
+
+test "shown figures that had to be confirmed have to be confirmed again" {
+  with_server(() => {
+    Desk { editor, .. } = open_desk(["101", "102"], eastside: ["101", "102"])
+    rows = [row("101", 100), row("102", 100)]
+    far_off = TestCitywide { estimate: 20, margin: 5, base: 2_000, base_margin: 0, confirmed: true }
+    expect try_to_publish(editor, 2024, rows, far_off).status() == 201
+    shown = editor.get(release_path(2024)).json_at("citywide")
+    expect shown == `{"estimate":20,"margin":5,"base":2000,"base_margin":0}`
+
+    figures = json.decode<TestCitywide>(shown)
+    refusal = try_to_publish(editor, 2024, rows, figures)
+    expect refusal.status() == 400 and refusal.text_at("field") == "citywide.estimate"
+    again = try_to_publish(editor, 2024, rows, TestCitywide { ..figures, confirmed: true })
+    expect outcome(again) == "200, issue 1, 1%"
   })
 }
 

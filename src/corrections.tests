@@ -1,5 +1,8 @@
 import server/scenarios
-import ./newsroom { Desk, abc_rows, desk_with_a_lead, drawing, only_interest, publish, with_server }
+import ./newsroom {
+  Desk, abc_rows, declare, desk_with_a_lead, drawing, of_leads, only_interest, open_desk, publish,
+  row, watch, with_server,
+}
 
 with scenarios
 
@@ -53,6 +56,25 @@ test "a year that's filled in becomes the baseline, even with the same figures" 
     inbox = ann.get("/inbox")
     expect inbox.text_at("corrections.0.kind") == "revised"
     expect inbox.int_at("leads.0.earlier.year") == 2022
+  })
+}
+
+test "a new title shows in a lead and in its correction, and sends no correction itself" {
+  with_server(() => {
+    Desk { editor, ann, beat } = open_desk(["101", "102"], eastside: ["101", "102"])
+    publish(editor, 2019, [row("101", 100), row("102", 100)])
+    publish(editor, 2024, [row("101", 200), row("102", 100)])
+    _ = watch(ann, beat, "count_rising")
+    publish(editor, 2024, [row("101", 250), row("102", 100)])
+    declare(editor, ["101", "102"], title: "Empty homes")
+
+    inbox = ann.get("/inbox")
+    expect of_leads(inbox, "summary")
+      == ["Empty homes in Eastside rose from 200 in 2019 to 350 in 2024."]
+    expect inbox.int_at("corrections.size") == 1
+      and inbox.text_at("corrections.0.kind") == "revised"
+    expect inbox.text_at("corrections.0.was.summary")
+      == "Empty homes in Eastside rose from 200 in 2019 to 300 in 2024."
   })
 }
 

@@ -1,6 +1,9 @@
 import json
 import server/scenarios
-import ./newsroom { abc_rows, draw, hire, open_newsroom, publish, try_to_watch, watch, with_server }
+import ./newsroom {
+  Desk, abc_rows, draw, hire, only_interest, open_desk, open_newsroom, publish, row, try_to_watch,
+  watch, with_server,
+}
 
 with scenarios
 
@@ -68,5 +71,25 @@ test "an interest needs the caller's own beat and a table, and goes with its bea
 
     expect ann.delete("/beats/{beat}").status() == 204
     expect ann.get("/interests").int_at("interests.size") == 0
+  })
+}
+
+test "a repeated Idempotency-Key gets its first reply, even with a lead that's been withdrawn" {
+  with_server(() => {
+    Desk { editor, ann, beat } = open_desk(["101", "102"], eastside: ["101", "102"])
+    publish(editor, 2019, [row("101", 100), row("102", 100)])
+    publish(editor, 2024, [row("101", 200), row("102", 100)])
+    with_key = ann.with_header("Idempotency-Key", "k1")
+    first = try_to_watch(with_key, beat, "count_rising")
+    expect first.status() == 201 and first.text_at("latest.status") == "lead"
+
+    publish(editor, 2024, [row("101", 100), row("102", 100)])
+    again = try_to_watch(with_key, beat, "count_rising")
+    expect again.status() == 201 and again.body == first.body
+    expect only_interest(ann) == first.text_at("id")
+
+    inbox = ann.get("/inbox")
+    expect inbox.int_at("leads.size") == 0 and inbox.int_at("corrections.size") == 1
+    expect inbox.text_at("corrections.0.kind") == "withdrawn"
   })
 }

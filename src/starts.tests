@@ -74,6 +74,21 @@ test "the areas follow a reissue and a redrawing, and a tie goes to the one that
   })
 }
 
+test "a beat's areas are shown in the order of their codes as text, which settles a tie" {
+  with_server(() => {
+    areas = ["9", "a", "10", "A"]
+    Desk { editor, ann, beat } = open_desk(areas, eastside: areas)
+    publish(editor, 2019, areas.map(area => row(area, 100)))
+    publish(editor, 2024, areas.map(area => row(area, 200)))
+    expect ann.get("/beats/{beat}").json_at("areas") == `["10","9","A","a"]`
+
+    saved = try_to_watch(ann, beat, "count_rising")
+    expect saved.text_at("latest.summary")
+      == "Vacant homes in Eastside rose from 400 in 2019 to 800 in 2024."
+    expect offered(saved) == ["10: 100", "9: 100", "A: 100"]
+  })
+}
+
 test "an area is set against the same citywide rate as its beat" {
   with_server(() => {
     Desk { ann, beat, .. } = desk_with_two_years(eastside)
