@@ -6,6 +6,7 @@ import server/http { Request, Response, SignedIn }
 import server/verbs { Verbs }
 import ./delivery
 import ./findings
+import ./refusals { invalid }
 import ./significance { Comparison }
 import ./starts
 import ./state { Interest, State, TableId, database }
@@ -85,10 +86,7 @@ fn full_view(state: State, reporter: Str, id: Str, interest: Interest) -> Intere
 
 fn terms_for(watch: Watch, sent: SentTerms) -> Terms {
   if watch.against is :city and sent.years_back is not none {
-    fail error.with_field(
-      error.bad_request("can't be given for a watch against the city"),
-      "years_back",
-    )
+    fail invalid("years_back", "can't be given for a watch against the city")
   }
 
   sent.with_defaults()

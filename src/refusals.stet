@@ -1,4 +1,5 @@
-// Turns a failure into a reply, adding the limit's number where the library's refusal has none.
+// Words the refusals that routes share. It turns a failure into a reply, adding the limit's number
+// where the library's refusal has none.
 import error
 import server/http { Request, Response }
 
@@ -13,6 +14,11 @@ table max_body_of(method: Str, route: Str) -> Int {
   _               | "/tables/:table_id"                => max_table_body
   _               | "/tables/:table_id/releases/:year" => max_release_body
   _               | _                                  => max_body
+}
+
+// A 400 that names the field at fault.
+pub fn invalid(field: Str, reason: error.Sentence) -> error.Error {
+  error.with_field(error.bad_request(reason), field)
 }
 
 pub fn respond(request: Request, failure: error.Error) -> Response {

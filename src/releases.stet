@@ -11,7 +11,7 @@ import server/verbs { Verbs }
 import ./delivery
 import ./figures { AreaId, Areas, Count, Row, Rows, max_areas }
 import ./readings { Reading, reading_of }
-import ./refusals
+import ./refusals { invalid }
 import ./significance { Quantity }
 import ./state { Release, State, TableId, Year, database, first_census }
 import ./totals { Total }
@@ -70,10 +70,6 @@ data ReleaseView is Json {
   citywide_rate: ReadingView,
   citywide: Row?,
   rows: List<AreaRow>,
-}
-
-fn invalid(field: Str, reason: error.Sentence) -> error.Error {
-  error.with_field(error.bad_request(reason), field)
 }
 
 fn check_new_year(year: Year, now: Moment) {
