@@ -5,10 +5,9 @@ import json { Json }
 import server/http { Request, Response, SignedIn }
 import server/verbs { Verbs }
 import ./delivery
-import ./figures { AreaId }
+import ./figures { AreaId, AreaRow, area_rows }
 import ./readings { reading_of }
 import ./refusals
-import ./releases { AreaRow }
 import ./state { Beat, State, TableId, Title, Year, database }
 import ./turns
 import ./working { ReadingView }
@@ -115,6 +114,6 @@ pub fn totals_for(state: State, reporter: Str, id: Str, table_id: Str, year: Int
     issue: release.issue,
     count: working.reading_view(reading_of(release.rows, areas.value, :count)),
     rate: working.reading_view(reading_of(release.rows, areas.value, :rate)),
-    rows: releases.area_rows(release.rows, areas.keys()),
+    rows: area_rows(release.rows, areas.keys()),
   }
 }

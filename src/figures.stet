@@ -1,5 +1,7 @@
 // Small areas, and the figures that a census table gives for them.
+import format
 import json { Json }
+import ./refusals { invalid }
 
 const area_letters = ascii_set_where(c => c is 'a'..='z' | 'A'..='Z' | '0'..='9' | '.' | '-' | '_')
 
@@ -30,6 +32,21 @@ pub data Row {
 pub Row is Json { writes_null = true }
 
 pub type Rows = Map<AreaId, Row>
+
+// A row as it's posted and shown. A figure that's null or left out is missing.
+pub data AreaRow { area: AreaId, figures: format.Flat<Row> }
+pub AreaRow is Json
+
+pub fn area_rows(rows: Rows, areas: [AreaId]) -> List<AreaRow> {
+  areas.map(area => AreaRow { area, figures: format.Flat { value: rows.get(area) else Row {} } })
+}
+
+// A base is the whole that its estimate is part of, so a smaller one means swapped columns.
+pub fn check_base(estimate: Count?, base: Count?, field: Str) {
+  if estimate is some(part) and base is some(whole) and part > whole {
+    fail invalid("{field}.base", "is less than the estimate")
+  }
+}
 
 pub type Column = estimate | base
 

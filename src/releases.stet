@@ -1,20 +1,18 @@
 // The routes for a table's figures. A table has one release for each year, which can be reissued.
-import big { Integer }
 import error
-import format
 import json { Json }
 import system
 import time
 import server/http { Request, Response, SignedIn, Staff }
 import server/saved_state { Tx }
 import server/verbs { Verbs }
+import ./citywide { Citywide, is_near_sum }
 import ./delivery
-import ./figures { AreaId, Areas, Count, Row, Rows, max_areas }
+import ./figures { AreaId, AreaRow, Areas, Row, Rows, area_rows, check_base, max_areas }
 import ./readings { Reading, reading_of }
 import ./refusals { invalid }
 import ./significance { Quantity }
 import ./state { Release, State, TableId, Year, database, first_census }
-import ./totals { Total }
 import ./turns
 import ./working { ReadingView }
 
@@ -36,20 +34,6 @@ pub fn add_routes(edit router: http.Router<Text>) {
   })
 }
 
-// A figure that's null or left out is missing.
-pub data AreaRow { area: AreaId, figures: format.Flat<Row> }
-pub AreaRow is Json
-
-// The city's own published figures, which usually have a narrower margin than the sum of its areas.
-// `confirmed` says that they're right, however far they are from that sum.
-data Citywide is Json {
-  estimate: Count,
-  margin: Count,
-  base: Count,
-  base_margin: Count,
-  confirmed: Bool = false,
-}
-
 type PostedRows = List<AreaRow> where 1 <= it.size <= max_areas
 
 // `use_table_areas` mends a year that was posted under a wrong list of areas, and
@@ -68,7 +52,7 @@ data ReleaseView is Json {
   issue: Int,
   posted_at: Moment,
   citywide_rate: ReadingView,
-  citywide: Row?,
+  citywide: Citywide?,
   rows: List<AreaRow>,
 }
 
@@ -76,13 +60,6 @@ fn check_new_year(year: Year, now: Moment) {
   this_year = time.date(now).year
   if year < first_census or year > this_year {
     fail invalid("year", "must be from {first_census}, the first census, to {this_year}")
-  }
-}
-
-// A base is the whole that its estimate is part of, so a smaller one means swapped columns.
-fn check_base(row: Row, field: Str) {
-  if row.estimate is some(estimate) and row.base is some(base) and estimate > base {
-    fail invalid("{field}.base", "is less than the estimate")
   }
 }
 
@@ -117,80 +94,13 @@ fn rows_of(posted: [AreaRow], city: Areas, declared: Areas) -> Rows {
     }
 
     if rows.has(row.area) { fail invalid("rows[{index}].area", "is listed twice") }
-    check_base(row.figures.value, "rows[{index}]")
+    check_base(row.figures.value.estimate, row.figures.value.base, "rows[{index}]")
     rows[row.area] = row.figures.value
   }
 
   for area in city { _ = rows.get_or_insert(area, Row {}) }
 
   rows
-}
-
-// Catches a dropped or an extra digit in a citywide figure. `parts` has what each row gives for it.
-fn check_sum(figure: Count, parts: [Count?], field: Str) {
-  claim succeeds == is_near_sum(figure, parts)
-
-  if parts.all(part => part is none) { return }
-  sum = parts.sum(part => Int(part else 0))
-  if 2 * figure < sum or figure > 2 * sum {
-    fail invalid(
-      field,
-      "is {figure}, which is under half or over twice the rows' sum of {sum}. If it's right, set confirmed to true",
-    )
-  }
-}
-
-fn published_rate(citywide: Citywide) -> Reading {
-  claim if succeeds { (result is :known(_)) == (citywide.base > 0) }
-  claim if succeeds and result is :known(rate) {
-    rate.estimate.value == citywide.estimate
-      and rate.estimate.squared_margin == citywide.margin * citywide.margin
-      and rate.base is some(total)
-      and total.value == citywide.base
-      and total.squared_margin == citywide.base_margin * citywide.base_margin
-  }
-
-  Citywide { estimate, margin, base, base_margin, .. } = citywide
-  row = Row { estimate, margin, base, base_margin }
-  check_base(row, "citywide")
-  reading_of(Map.of_pairs([("city", row)]), Set.of(["city"]), :rate)
-}
-
-// The figures that `published_rate` made this from. A base of zero leaves no record of them.
-fn published_figures(rate: Reading) -> Row? {
-  :known(quantity) = rate else return none
-  (estimate, base) = (quantity.estimate, try quantity.base)
-  Row {
-    estimate: estimate.value,
-    margin: whole_margin(estimate),
-    base: base.value,
-    base_margin: whole_margin(base),
-  }
-}
-
-fn whole_margin(total: Total) -> Count {
-  root = Integer.from_i128(total.squared_margin).magnitude.sqrt()
-  Int(root.to_u64() else panic("it's the square of one posted margin"))
-}
-
-// Whether its citywide figures, with their margins, aren't just what its rows add up to. Posted
-// ones are never missing.
-fn has_own_citywide(release: Release) -> Bool {
-  release.citywide_rate is not :unknown(:missing(_))
-    and release.citywide_rate != reading_of(release.rows, Set.of(release.rows.keys()), :rate)
-}
-
-fn check_choice_of_citywide(posting: Posting, previous: Frozen<Release>?) {
-  if posting.use_rows_for_citywide {
-    if posting.citywide is not none {
-      fail invalid("use_rows_for_citywide", "can't be true beside citywide")
-    }
-  } else if posting.citywide is none and previous is some(saved) and has_own_citywide(saved.value) {
-    fail invalid(
-      "citywide",
-      "is needed, since this release has the city's own figures. To use the rows' sums instead, send \"use_rows_for_citywide\": true",
-    )
-  }
 }
 
 fn post(
@@ -228,7 +138,7 @@ fn save(
     state.releases.row((table_id, year)) is some(saved)
       and saved.rows == rows
       and known(saved.citywide_rate) == known(match posting.citywide {
-        some(own) => published_rate(own)
+        some(own) => own.rate()
         none => reading_of(rows, areas, :rate)
       })
   }
@@ -245,7 +155,7 @@ fn save(
   }
 
   // No beat is set against a city that its own rows belie, unless the editor has confirmed it.
-  claim if succeeds and posting.citywide is some(own) and not own.confirmed {
+  claim if succeeds and posting.citywide is some(own) and own.confirmed != true {
     is_near_sum(own.estimate, posting.rows.map(row => row.figures.value.estimate))
       and is_near_sum(own.base, posting.rows.map(row => row.figures.value.base))
   }
@@ -265,33 +175,14 @@ fn save(
   if previous is none { check_new_year(year, tx.now) }
   city = areas_for(posting, previous, declared.value)
   rows = rows_of(posting.rows, city, declared.value)
-  check_choice_of_citywide(posting, previous)
-  if posting.citywide is some(own) and not own.confirmed {
-    check_sum(
-      own.estimate,
-      posting.rows.map(row => row.figures.value.estimate),
-      "citywide.estimate",
-    )
-    check_sum(own.base, posting.rows.map(row => row.figures.value.base), "citywide.base")
-  }
-
-  citywide_rate = match posting.citywide {
-    some(citywide) => published_rate(citywide)
-    none => reading_of(rows, city, :rate)
-  }
-
+  citywide.check(posting.citywide, posting.use_rows_for_citywide, posting.rows, previous)
+  citywide_rate = citywide.rate_for(posting.citywide, rows, city)
   if previous is some(same) and has_figures(same.value, rows, citywide_rate) { return same }
 
   issue = state.last_issue((table_id, year)) + 1
   release = Frozen.of(Release { issue, posted_at: tx.now, rows, citywide_rate })
   delivery.set_release(edit state, edit tx, table_id, year, release)
   release
-}
-
-// Whether a figure is from half to twice the sum of the parts that are given, or none is.
-spec fn is_near_sum(figure: Int, parts: [Count?]) -> Bool {
-  sum = parts.sum(part => part else 0)
-  (sum <= 2 * figure and figure <= 2 * sum) or every part in parts { part is none }
 }
 
 spec fn known(reading: Reading) -> Quantity? {
@@ -322,10 +213,6 @@ fn retract(editor: Staff<Text>, request: Request, table_id: TableId, year: Year)
   })
 }
 
-pub fn area_rows(rows: Rows, areas: [AreaId]) -> List<AreaRow> {
-  areas.map(area => AreaRow { area, figures: format.Flat { value: rows.get(area) else Row {} } })
-}
-
 fn show(_: SignedIn<Text>, request: Request, table_id: TableId, year: Year) -> ReleaseView {
   database.read(request, state => {
     release = error.found(state.releases.get((table_id, year)))
@@ -334,11 +221,7 @@ fn show(_: SignedIn<Text>, request: Request, table_id: TableId, year: Year) -> R
       issue: release.issue,
       posted_at: release.posted_at,
       citywide_rate: working.reading_view(release.citywide_rate),
-      citywide: if has_own_citywide(release.value) {
-        published_figures(release.citywide_rate)
-      } else {
-        none
-      },
+      citywide: citywide.own_figures(release.value),
       rows: area_rows(release.rows, release.rows.keys()),
     }
   })
