@@ -6,6 +6,7 @@ import ./corrections { Correction, kind_of }
 import ./figures { Areas, Rows }
 import ./findings { Finding, current_sources }
 import ./in_step { is_in_step }
+import ./limits
 import ./readings { Reading }
 import ./terms { Terms }
 import ./verdicts { Watch }
@@ -186,6 +187,15 @@ fn State.leads_are_current(self, table_id: Str, year: Int) -> Bool {
   )
 }
 
+// Whether this change added, edited or removed any of a table's rows. The store can only ask about
+// every changed row, so this asks what no row can pass.
+pub fn has_changed<K: store.SavedKey, V: Equal + Copy + Owned, In: store.Place<V>, By: store.Indexes<K, V>>(
+  table: store.Table<K, V, In, By>,
+  before: store.Table<K, V, In, By>,
+) -> Bool {
+  not table.all_changes(before, (_, _, _) => false)
+}
+
 pub const database = saved_state.Database<State>.new()
 
 pub State is saved_state.Stored {
@@ -224,7 +234,7 @@ pub State is saved_state.Stored {
       and interests.all_changes(before.interests, ((reporter, _), _, _) => reporter == tx.user_id)
     tx.guard_rule("reporters change only their own beats and interests", only_own)
 
-    own_inbox = not releases.all_changes(before.releases, (_, _, _) => false)
+    own_inbox = has_changed(releases, before.releases)
       or (leads.all_changes(before.leads, ((reporter, _, _), _, _) => reporter == tx.user_id)
         and corrections.all_changes(
           before.corrections,
@@ -261,69 +271,7 @@ pub State is saved_state.Stored {
     )
     tx.guard_rule("a correction stays as it is until its reporter dismisses it", corrections_stay)
 
-    tx.guard_rule(
-      "there are at most 1,000 tables",
-      tables.size() <= 1_000,
-      message: "There may be at most 1000 tables.",
-    )
-
-    tx.guard_rule(
-      "a table has at most 50 releases",
-      releases.all_changes(
-        before.releases,
-        ((table_id, _), _, _) => releases.count_under(table_id) <= 50,
-      ),
-      message: "A table may have at most 50 releases.",
-    )
-
-    tx.guard_rule(
-      "a reporter has at most 100 beats",
-      beats.count_under(tx.user_id) <= 100,
-      message: "You may have at most 100 beats.",
-    )
-
-    tx.guard_rule(
-      "a reporter has at most 500 interests",
-      interests.count_under(tx.user_id) <= 500,
-      message: "You may have at most 500 interests.",
-    )
-
-    // A release has to reach every inbox, however full, so these only stop a reporter's own edits.
-    waiting = corrections.count_under(tx.user_id)
-    has_room = waiting <= max(10_000, before.corrections.count_under(tx.user_id))
-    tx.guard_rule(
-      "a reporter can't pile up over 10,000 corrections by redrawing",
-      has_room or beats.all_changes(before.beats, (_, _, _) => false),
-      message: "Redrawing may leave at most 10000 corrections waiting. Dismiss some first.",
-    )
-
-    tx.guard_rule(
-      "a reporter can't pile up over 10,000 corrections by changing an interest",
-      has_room or interests.all_changes(before.interests, (_, _, _) => false),
-      message: "Changing an interest may leave at most 10000 corrections waiting. Dismiss some first.",
-    )
-
-    // These two bound the work of redrawing a beat, and what each reporter adds to that of posting
-    // a release. A limit that reporters shared would tell each how many interests the others have.
-    tx.guard_rule(
-      "a beat has at most 50 interests",
-      interests.all_new_values(
-        before.interests,
-        row => row.beat_id,
-        id => interests.count_by(it => it.beat, (tx.user_id, id)) <= 50,
-      ),
-      message: "A beat may have at most 50 interests.",
-    )
-
-    tx.guard_rule(
-      "a reporter has at most 100 interests in a table",
-      interests.all_new_values(
-        before.interests,
-        row => row.table_id,
-        id => interests.count_by(it => it.own_table, (tx.user_id, id)) <= 100,
-      ),
-      message: "You may have at most 100 interests in one table.",
-    )
+    limits.guard(before, after, edit tx)
 
     // Every saved lead is what the current figures give, and every lead that a newest release gives
     // is saved. Working that out again here would double a reissue's time, so it's proved instead.
