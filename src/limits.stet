@@ -1,7 +1,8 @@
 // The limits on how many rows may be stored. `State.rules` checks them after every change. None
 // counts a colleague's rows, since that would tell a reporter how many the others have.
 import server/saved_state { Tx }
-import ./state { State, has_changed }
+import ./rules { has_changed }
+import ./state { State }
 
 // The store takes only a literal as a rule's message, so a number can't be put into one. Each limit
 // is read out of its message instead, when the program is built.

@@ -1,13 +1,13 @@
-// The stored data, and the rules that every change to it follows.
-import time
+// The stored data. `State.rules`, at the end, holds every change to rules.stet and limits.stet.
 import server/saved_state { Tx }
 import server/store
-import ./corrections { Correction, kind_of }
+import ./corrections { Correction }
 import ./figures { Areas, Rows }
-import ./findings { Finding, current_sources }
+import ./findings { Finding }
 import ./in_step { is_in_step }
 import ./limits
 import ./readings { Reading }
+import ./rules
 import ./terms { Terms }
 import ./verdicts { Watch }
 
@@ -169,33 +169,6 @@ pub fn State.remove_some_rows(edit self, member: Str) -> Bool {
   not @corrections.remove_range(:under(member), limit: 1_000).is_empty()
 }
 
-// Whether the leads that could rest on this release all cite the issues that are now current. Those
-// are its own, the next one's, and any that look back just that far.
-fn State.leads_are_current(self, table_id: Str, year: Int) -> Bool {
-  next = @years(table_id).first_where(other => other > year) else year
-  var leads =
-    @leads.all_by(it => it.release).from((table_id, year)).through((table_id, next)).values()
-  for row in @interests.all_with_key(it => it.census_table, table_id) {
-    years_back = row.value().terms.years_back else continue
-    (reporter, id) = row.key()
-    if @leads.get((reporter, id, year + years_back)) is some(lead) { leads.push(lead) }
-  }
-
-  leads.all(
-    lead => lead.sources
-      == current_sources(self, table_id, lead.sources.year, lead.watch, lead.terms)
-  )
-}
-
-// Whether this change added, edited or removed any of a table's rows. The store can only ask about
-// every changed row, so this asks what no row can pass.
-pub fn has_changed<K: store.SavedKey, V: Equal + Copy + Owned, In: store.Place<V>, By: store.Indexes<K, V>>(
-  table: store.Table<K, V, In, By>,
-  before: store.Table<K, V, In, By>,
-) -> Bool {
-  not table.all_changes(before, (_, _, _) => false)
-}
-
 pub const database = saved_state.Database<State>.new()
 
 pub State is saved_state.Stored {
@@ -204,73 +177,19 @@ pub State is saved_state.Stored {
   // This runs after every change. If a rule is broken, nothing is saved.
   fn rules(before: State, after: State, edit tx: Tx) {
     // A new table won't compile until it's listed here.
-    State { tables, releases, retracted, beats, interests, leads, corrections } = after
+    State {
+      tables: _,
+      releases: _,
+      retracted: _,
+      beats: _,
+      interests: _,
+      leads: _,
+      corrections: _,
+    } = after
 
-    by_editor = tx.role >= editor_role
-    only_editors = tables.all_changes(before.tables, (_, _, _) => by_editor)
-      and releases.all_changes(before.releases, (_, _, _) => by_editor)
-      and retracted.all_changes(before.retracted, (_, _, _) => by_editor)
-    tx.guard_rule("only an editor changes the census tables", only_editors)
-
-    // New figures get a number above all that the year has had, and no number is forgotten.
-    issues_go_on = releases.all_changes(before.releases, (key, _, new) => match new {
-      some(release) => release.issue > before.last_issue(key)
-      none => after.last_issue(key) >= before.last_issue(key)
-    })
-      and retracted.all_changes(
-        before.retracted,
-        (key, _, _) => after.last_issue(key) >= before.last_issue(key),
-      )
-    tx.guard_rule("a year's issue number is never used twice", issues_go_on)
-
-    // An earlier build may have saved any year, and its release can still be reissued or retracted.
-    years_are_real = releases.all_changes(before.releases, ((_, year), old_release, _) => {
-      old_release is not none or first_census <= year <= time.date(tx.now).year
-    })
-
-    tx.guard_rule("a new release's year is from the first census to this one", years_are_real)
-
-    only_own = beats.all_changes(before.beats, ((reporter, _), _, _) => reporter == tx.user_id)
-      and interests.all_changes(before.interests, ((reporter, _), _, _) => reporter == tx.user_id)
-    tx.guard_rule("reporters change only their own beats and interests", only_own)
-
-    own_inbox = has_changed(releases, before.releases)
-      or (leads.all_changes(before.leads, ((reporter, _, _), _, _) => reporter == tx.user_id)
-        and corrections.all_changes(
-          before.corrections,
-          ((reporter, _), _, _) => reporter == tx.user_id,
-        ))
-    tx.guard_rule("only a release changes someone else's inbox", own_inbox)
-
-    all_checked = releases.all_changes(
-      before.releases,
-      ((table_id, year), _, _) => after.leads_are_current(table_id, year),
-    )
-    tx.guard_rule("no lead rests on figures that have been replaced", all_checked)
-
-    all_told = leads.all_changes(
-      before.leads,
-      (key, old_lead, new_lead) => match (old_lead, new_lead) {
-        (some(was), some(now)) => kind_of(was, now) is none
-          or corrections.count_by(it => it.lead, key)
-            > before.corrections.count_by(it => it.lead, key)
-        (some(_), none) => not interests.has((key.0, key.1))
-        (none, _) => true
-      },
-    )
-    tx.guard_rule(
-      "a lead changes only with a correction, and goes only with its interest",
-      all_told,
-    )
-
-    corrections_stay = corrections.all_changes(
-      before.corrections,
-      ((reporter, _), old_row, new_row) => {
-        old_row is none or (new_row is none and reporter == tx.user_id)
-      },
-    )
-    tx.guard_rule("a correction stays as it is until its reporter dismisses it", corrections_stay)
-
+    rules.guard_census_tables(before, after, edit tx)
+    rules.guard_desks(before, after, edit tx)
+    rules.guard_leads(before, after, edit tx)
     limits.guard(before, after, edit tx)
 
     // Every saved lead is what the current figures give, and every lead that a newest release gives

@@ -1,6 +1,8 @@
 // These tests break each rule in `State.rules` on purpose. The routes never do, so nothing else
 // would notice if a rule were weakened or removed.
+import time
 import ./figures { Row }
+import ./findings { current_sources }
 import ./significance { Quantity }
 import ./totals { Sum, Total }
 import ./verdicts { Verdict, judge }
