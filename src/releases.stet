@@ -50,7 +50,7 @@ fn post(
   year: Year,
   posting: Posting,
 ) -> Response {
-  turns.write(request, editor, is_alone: true, (state, tx) => {
+  turns.write(request, editor, is_release: true, (state, tx) => {
     status: u16 = if state.releases.has((table_id, year)) { 200 } else { 201 }
     receipt(status, year, postings.save(edit state, edit tx, table_id, year, posting).value)
   })
@@ -63,7 +63,7 @@ fn receipt(status: u16, year: Year, release: Release) -> Response {
 
 // This is for a release that was posted under the wrong table or year.
 fn retract(editor: Staff<Text>, request: Request, table_id: TableId, year: Year) -> Response {
-  turns.write(request, editor, is_alone: true, (state, tx) => {
+  turns.write(request, editor, is_release: true, (state, tx) => {
     release = error.found(state.releases.get((table_id, year)))
     state.retracted.put((table_id, year), release.issue)
     delivery.set_release(edit state, edit tx, table_id, year, none)

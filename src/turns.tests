@@ -28,16 +28,16 @@ fn check_password(takes: Duration) {
 fn act(writer: Writer) {
   if writer.kind is :login { return giving_way(() => check_password(1s * writer.takes)) }
 
-  is_alone = writer.kind is :release
-  _turn = wait(is_alone)
+  is_release = writer.kind is :release
+  _turn = wait_for_turn(is_release)
   Writers.add(1)
-  if is_alone { expect Writers.now() == 1 }
+  if is_release { expect Writers.now() == 1 }
   _ = tasks.sleep(1s * writer.takes)
-  if is_alone { expect Writers.now() == 1 }
+  if is_release { expect Writers.now() == 1 }
   Writers.add(-1)
 }
 
-test "a turn that's alone overlaps no other, and whoever waits gets one" (crowd: Crowd)
+test "a release overlaps no other turn, and whoever waits gets one" (crowd: Crowd)
     with Writers = Count {} {
   simulate(only: [], () => {
     _ = tasks.map(crowd, writer => {
@@ -55,7 +55,7 @@ test "other turns run together, and a stream of them doesn't keep a release wait
   began = Clock.monotonic()
   starts = tasks.map_index(4, number => {
     _ = tasks.sleep(1s * number)
-    _turn = wait(is_alone: number == 2)
+    _turn = wait_for_turn(is_release: number == 2)
     start = (Clock.monotonic() - began).seconds()
     _ = tasks.sleep(10s)
     start
@@ -70,7 +70,7 @@ fn ends_of_releases_and_logins(login_takes: Duration) -> List<Duration> {
   tasks.map_index(7, number => {
     _ = tasks.sleep(1s * number)
     if number % 2 == 0 {
-      _turn = wait(is_alone: true)
+      _turn = wait_for_turn(is_release: true)
       _ = tasks.sleep(10s)
     } else {
       giving_way(() => check_password(login_takes))
@@ -97,7 +97,7 @@ test "an interrupted call isn't made again if it may have been saved, or has its
     },
     () => {
       _ = tasks.sleep(1s)
-      _ = wait(is_alone: true)
+      _ = wait_for_turn(is_release: true)
     },
   )
 }
@@ -105,9 +105,9 @@ test "an interrupted call isn't made again if it may have been saved, or has its
 test "a request that panics gives up its turn" {
   sim.allow_panics(1)
   tasks.isolated(() => {
-    _turn = wait(is_alone: true)
+    _turn = wait_for_turn(is_release: true)
     panic("a bug")
   }) catch _ {}
 
-  _ = tasks.limit_waits(1s, () => wait(is_alone: true))
+  _ = tasks.limit_waits(1s, () => wait_for_turn(is_release: true))
 }
