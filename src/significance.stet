@@ -16,7 +16,7 @@ fn Quantity.divisor(self) -> Total { @base else Total { value: 1, squared_margin
 pub fn Quantity.value(self) -> Fraction { Fraction(@estimate.value, @divisor().value) }
 
 // What a value is multiplied by for a reporter, who thinks of a rate as a percentage.
-pub fn Quantity.scale(self) -> Fraction {
+fn Quantity.scale(self) -> Fraction {
   Fraction(if @base is none { 1 } else { 100 }, 1)
 }
 
@@ -45,6 +45,17 @@ pub fn Comparison.squared_margin(self) -> Fraction {
 
   @beat.squared_margin().plus(@reference.squared_margin())
 }
+
+// These four are in a reporter's units, which for a rate are percent and points.
+pub fn Quantity.scaled_value(self) -> Fraction { @value().times(@scale()) }
+
+pub fn Quantity.scaled_squared_margin(self) -> Fraction { @scale_square(@squared_margin()) }
+
+pub fn Comparison.scaled_difference(self) -> Fraction { @difference().times(@beat.scale()) }
+
+pub fn Comparison.scaled_squared_margin(self) -> Fraction { @beat.scale_square(@squared_margin()) }
+
+fn Quantity.scale_square(self, square: Fraction) -> Fraction { square.times(@scale().squared()) }
 
 // Returns which way the beat differs, or none if the difference is no larger than its margin.
 // Squares are compared, so no root is ever rounded.

@@ -27,27 +27,21 @@ fn total_view(total: Total) -> TotalView {
   TotalView { sum: total.value, squared_margin: total.squared_margin, margin }
 }
 
-fn scaled_root(square: Fraction, scale: Fraction) -> F64 {
-  square.times(scale).times(scale).to_float().sqrt()
-}
-
 fn quantity_view(quantity: Quantity) -> QuantityView {
-  scale = quantity.scale()
   QuantityView {
-    value: quantity.value().times(scale).to_float(),
-    margin: scaled_root(quantity.squared_margin(), scale),
+    value: quantity.scaled_value().to_float(),
+    margin: quantity.scaled_squared_margin().to_float().sqrt(),
     estimate: total_view(quantity.estimate),
     base: quantity.base.map(total_view),
   }
 }
 
 pub fn comparison_view(comparison: Comparison) -> ComparisonView {
-  scale = comparison.beat.scale()
   ComparisonView {
     beat: quantity_view(comparison.beat),
     reference: quantity_view(comparison.reference),
-    difference: comparison.difference().times(scale).to_float(),
-    combined_margin: scaled_root(comparison.squared_margin(), scale),
+    difference: comparison.scaled_difference().to_float(),
+    combined_margin: comparison.scaled_squared_margin().to_float().sqrt(),
   }
 }
 
@@ -106,13 +100,12 @@ pub fn printed(comparison: Comparison, terms: Terms) -> Printed {
 }
 
 fn printed_to(comparison: Comparison, terms: Terms, places: Size) -> Printed {
-  scale = comparison.beat.scale()
-  squared_margin = comparison.squared_margin().times(scale.squared())
+  squared_margin = comparison.scaled_squared_margin()
   Printed {
     places,
     beat: printed_value(comparison.beat, places),
     reference: printed_value(comparison.reference, places),
-    difference: round(comparison.difference().times(scale), places),
+    difference: round(comparison.scaled_difference(), places),
     combined_margin: round_root(squared_margin, places),
     widened_margin: terms.widening()
       .map(factor => round_root(squared_margin.times(factor.squared()), places)),
@@ -158,12 +151,11 @@ fn Printed.bears_out_size(self, comparison: Comparison, terms: Terms) -> Bool {
 }
 
 fn printed_value(quantity: Quantity, places: Size) -> Rounded {
-  round(quantity.value().times(quantity.scale()), places)
+  round(quantity.scaled_value(), places)
 }
 
 pub fn printed_margin(quantity: Quantity, places: Size) -> Rounded {
-  scale = quantity.scale()
-  round_root(quantity.squared_margin().times(scale).times(scale), places)
+  round_root(quantity.scaled_squared_margin(), places)
 }
 
 // Says how a quantity and its margin were worked out.
