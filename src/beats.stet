@@ -10,7 +10,7 @@ import ./readings { reading_of }
 import ./refusals
 import ./state { Beat, State, TableId, Title, Year, database }
 import ./turns
-import ./working { ReadingView }
+import ./views { ReadingView }
 
 pub fn add_routes(edit router: http.Router<Text>) {
   router.read("GET /beats", list)
@@ -112,8 +112,8 @@ pub fn totals_for(state: State, reporter: Str, id: Str, table_id: Str, year: Int
   release = try state.releases.get((table_id, year))
   Totals {
     issue: release.issue,
-    count: working.reading_view(reading_of(release.rows, areas.value, :count)),
-    rate: working.reading_view(reading_of(release.rows, areas.value, :rate)),
+    count: views.reading_view(reading_of(release.rows, areas.value, :count)),
+    rate: views.reading_view(reading_of(release.rows, areas.value, :rate)),
     rows: area_rows(release.rows, areas.keys()),
   }
 }

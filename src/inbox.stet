@@ -9,7 +9,7 @@ import ./in_step { has_lead, is_in_step, is_newest }
 import ./state { State, Year, database }
 import ./stories { FindingView }
 import ./turns
-import ./working
+import ./views
 
 pub fn add_routes(edit router: http.Router<Text>) {
   router.read("GET /inbox", show)
@@ -141,7 +141,7 @@ fn lead_for(state: State, reporter: Str, id: Str, wanted_year: Int?) -> LeadView
   LeadView {
     interest_id: id,
     beat_id: interest.beat_id,
-    strength: working.strength(evidence.comparison),
+    strength: views.strength(evidence.comparison),
     finding: format.Flat { value: stories.finding_view(state, finding) },
   }
 }

@@ -12,7 +12,7 @@ import ./postings { Posting }
 import ./refusals
 import ./state { Release, TableId, Year, database }
 import ./turns
-import ./working { ReadingView }
+import ./views { ReadingView }
 
 pub fn add_routes(edit router: http.Router<Text>) {
   router.read("GET /tables/:table_id/releases/:year", show)
@@ -57,7 +57,7 @@ fn post(
 }
 
 fn receipt(status: u16, year: Year, release: Release) -> Response {
-  citywide_rate = working.reading_view(release.citywide_rate)
+  citywide_rate = views.reading_view(release.citywide_rate)
   http.json_of(status, Receipt { year, issue: release.issue, citywide_rate })
 }
 
@@ -78,7 +78,7 @@ fn show(_: SignedIn<Text>, request: Request, table_id: TableId, year: Year) -> R
       year,
       issue: release.issue,
       posted_at: release.posted_at,
-      citywide_rate: working.reading_view(release.citywide_rate),
+      citywide_rate: views.reading_view(release.citywide_rate),
       citywide: citywide.own_figures(release.value),
       rows: area_rows(release.rows, release.rows.keys()),
     }

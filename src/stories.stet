@@ -4,13 +4,15 @@ import json { Json }
 import ./figures { AreaId }
 import ./findings { Edition, Finding }
 import ./fraction { Fraction }
-import ./rounding { Rounded, round }
-import ./significance { Comparison }
+import ./printing { printed_margin, printed_value }
+import ./rounding { Rounded, round, round_root }
+import ./significance { Comparison, Quantity }
 import ./starts { Start }
 import ./state { State }
 import ./terms { Confidence, TermsView, posted_confidence, z_score }
+import ./totals { Total }
 import ./verdicts { Evidence, Watch }
-import ./working { ComparisonView, describe, explain, printed_margin }
+import ./views { ComparisonView, explain }
 
 pub data FindingView is Json {
   status: Text,
@@ -46,7 +48,7 @@ pub fn finding_view(state: State, finding: Finding) -> FindingView {
     year: finding.sources.year,
     issue: finding.sources.issue,
     earlier: finding.sources.earlier,
-    figures: comparison.map(working.comparison_view),
+    figures: comparison.map(views.comparison_view),
     working: if comparison is some(compared) { steps(finding, compared) } else { [] },
   }
 }
@@ -59,7 +61,7 @@ pub fn start_views(finding: Finding, title: Str, starts: [Start]) -> List<StartV
 
   starts.map(start => StartView {
     area: start.area,
-    difference: working.comparison_view(start.evidence.comparison).difference,
+    difference: views.comparison_view(start.evidence.comparison).difference,
     summary: headline(finding, title, "area {start.area}", start.evidence),
   })
 }
@@ -112,7 +114,7 @@ fn percent_sign(comparison: Comparison) -> Str {
 
 fn headline(finding: Finding, title: Str, place: Str, evidence: Evidence) -> Text {
   (shown, sign) =
-    (working.printed(evidence.comparison, finding.terms), percent_sign(evidence.comparison))
+    (printing.printed(evidence.comparison, finding.terms), percent_sign(evidence.comparison))
   (ours, theirs) = ("{shown.beat}{sign}", "{shown.reference}{sign}")
   (year, is_higher) = (finding.sources.year, evidence.direction is :higher)
   subject = "{title} in {place}"
@@ -125,7 +127,7 @@ fn headline(finding: Finding, title: Str, place: Str, evidence: Evidence) -> Tex
 fn steps(finding: Finding, comparison: Comparison) -> List<Text> {
   Comparison { beat, reference } = comparison
   terms = finding.terms
-  shown = working.printed(comparison, terms)
+  shown = printing.printed(comparison, terms)
   (places, sign) = (shown.places, percent_sign(comparison))
   unit = if beat.base is none { "" } else { " points" }
   margins = "√({printed_margin(beat, places)}² + {printed_margin(reference, places)}²)"
@@ -147,6 +149,23 @@ fn steps(finding: Finding, comparison: Comparison) -> List<Text> {
   }
 
   lines
+}
+
+// Says how a quantity and its margin were worked out.
+fn describe(quantity: Quantity, places: Size) -> Text {
+  estimate = quantity.estimate
+  counted = "the estimate is {describe_total(estimate, places)}"
+  base = quantity.base else return counted
+
+  share = round(quantity.value(), places)
+  formula = "100 × √({estimate.squared_margin} + {share}² × {base.squared_margin}) / {base.value}"
+  rate = "{printed_value(quantity, places)}% ± {printed_margin(quantity, places)} ({formula})"
+  "{counted} and the base is {describe_total(base, places)}, so the rate is {rate}"
+}
+
+fn describe_total(total: Total, places: Size) -> Text {
+  margin = round_root(Fraction(total.squared_margin, 1), places)
+  "{total.value} ± {margin} (√{total.squared_margin})"
 }
 
 fn printed_z_score(confidence: Confidence) -> Rounded {

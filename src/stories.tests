@@ -147,7 +147,7 @@ fn expect_words_to_agree(watch: Watch, terms: Terms, verdict: Verdict) {
 
   (ours, theirs) = (printed_after(lines[2], " is "), printed_after(lines[2], " − "))
   (difference, margin) = (printed_after(lines[2], " = "), printed_after(lines[3], " = "))
-  figures = working.comparison_view(comparison)
+  figures = views.comparison_view(comparison)
   expect ours.is_rounding_of(figures.beat.value) and theirs.is_rounding_of(figures.reference.value)
   expect difference.is_rounding_of(figures.difference)
   expect margin.is_rounding_of(figures.combined_margin)

@@ -1,75 +1,8 @@
-// Shows totals as JSON and in words. Floats appear only here, after everything has been decided.
-import json { Json }
+// Chooses how many places to print, so that a reporter who checks the working reaches its verdict.
 import ./fraction { Fraction }
-import ./readings { Reading, Unknown }
 import ./rounding { Rounded, round, round_root }
 import ./significance { Comparison, Quantity }
 import ./terms { Terms }
-import ./totals { Total }
-
-pub data TotalView is Json { sum: Int, squared_margin: i128, margin: F64 }
-
-// For a rate, `value` is a percentage and `margin` is in points.
-pub data QuantityView is Json { value: F64, margin: F64, estimate: TotalView, base: TotalView? }
-
-pub data ComparisonView is Json {
-  beat: QuantityView,
-  reference: QuantityView,
-  difference: F64,
-  combined_margin: F64,
-}
-
-// Just one of these is set.
-pub data ReadingView is Json { total: QuantityView? = none, unavailable: Text? = none }
-
-fn total_view(total: Total) -> TotalView {
-  margin = Fraction(total.squared_margin, 1).to_float().sqrt()
-  TotalView { sum: total.value, squared_margin: total.squared_margin, margin }
-}
-
-fn quantity_view(quantity: Quantity) -> QuantityView {
-  QuantityView {
-    value: quantity.scaled_value().to_float(),
-    margin: quantity.scaled_squared_margin().to_float().sqrt(),
-    estimate: total_view(quantity.estimate),
-    base: quantity.base.map(total_view),
-  }
-}
-
-pub fn comparison_view(comparison: Comparison) -> ComparisonView {
-  ComparisonView {
-    beat: quantity_view(comparison.beat),
-    reference: quantity_view(comparison.reference),
-    difference: comparison.scaled_difference().to_float(),
-    combined_margin: comparison.scaled_squared_margin().to_float().sqrt(),
-  }
-}
-
-// How many times its combined margin the difference is, or none if there's no margin at all.
-pub fn strength(comparison: Comparison) -> F64? {
-  difference = comparison.difference()
-  difference.times(difference)
-    .over(comparison.squared_margin())
-    .map(square => square.to_float().sqrt())
-}
-
-pub fn reading_view(reading: Reading) -> ReadingView {
-  match reading {
-    :known(quantity) => ReadingView { total: quantity_view(quantity) }
-    :unknown(why) => ReadingView { unavailable: explain(why) }
-  }
-}
-
-pub fn explain(why: Unknown) -> Text {
-  match why {
-    :zero_base => "the base is zero, so there is no rate"
-    :missing(missing) => {
-      more = if missing.count > missing.examples.size { ", …" } else { "" }
-      areas = "{missing.count.with_noun("area", "areas")} ({missing.examples.join(", ")}{more})"
-      "the {missing.column.name} or its margin is missing for {areas}"
-    }
-  }
-}
 
 // A comparison's numbers as they're printed, each to `places` or more.
 pub data Printed {
@@ -150,27 +83,10 @@ fn Printed.bears_out_size(self, comparison: Comparison, terms: Terms) -> Bool {
   @differences().all(difference => least.exceeds(difference.abs()) == is_too_small)
 }
 
-fn printed_value(quantity: Quantity, places: Size) -> Rounded {
+pub fn printed_value(quantity: Quantity, places: Size) -> Rounded {
   round(quantity.scaled_value(), places)
 }
 
 pub fn printed_margin(quantity: Quantity, places: Size) -> Rounded {
   round_root(quantity.scaled_squared_margin(), places)
-}
-
-// Says how a quantity and its margin were worked out.
-pub fn describe(quantity: Quantity, places: Size) -> Text {
-  estimate = quantity.estimate
-  counted = "the estimate is {describe_total(estimate, places)}"
-  base = quantity.base else return counted
-
-  share = round(quantity.value(), places)
-  formula = "100 × √({estimate.squared_margin} + {share}² × {base.squared_margin}) / {base.value}"
-  rate = "{printed_value(quantity, places)}% ± {printed_margin(quantity, places)} ({formula})"
-  "{counted} and the base is {describe_total(base, places)}, so the rate is {rate}"
-}
-
-fn describe_total(total: Total, places: Size) -> Text {
-  margin = round_root(Fraction(total.squared_margin, 1), places)
-  "{total.value} ± {margin} (√{total.squared_margin})"
 }
