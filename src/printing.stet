@@ -14,22 +14,36 @@ pub data Printed {
   widened_margin: Rounded?,
 }
 
+// Where a difference falls beside a margin, exactly.
+type Side = within | tied | beyond
+
+fn side_of(comparison: Comparison, squared_margin: Fraction) -> Side {
+  square = comparison.difference().squared()
+  if square.exceeds(squared_margin) { return :beyond }
+  if squared_margin.exceeds(square) { :within } else { :tied }
+}
+
 // Rounds to two places, or to as many as it takes for a difference to look as it should beside its
 // margin, and a real one beside each term. Some number of places always does, since each of those
 // tests is of numbers that strictly differ, or says what it does with a tie.
 pub fn printed(comparison: Comparison, terms: Terms) -> Printed {
+  side = side_of(comparison, comparison.squared_margin())
   var shown = printed_to(comparison, terms, 2)
-  if comparison.direction() is not none {
-    while not (shown.is_beyond_margin()
-        and shown.bears_out_confidence(comparison, terms)
-        and shown.bears_out_size(comparison, terms)) {
-      shown = printed_to(comparison, terms, shown.places + 1)
-    }
-  } else if comparison.squared_margin().exceeds(comparison.difference().squared()) {
-    while not shown.is_within_margin() { shown = printed_to(comparison, terms, shown.places + 1) }
+  while not shown.bears_out(side, comparison, terms) {
+    shown = printed_to(comparison, terms, shown.places + 1)
   }
 
   shown
+}
+
+fn Printed.bears_out(self, side: Side, comparison: Comparison, terms: Terms) -> Bool {
+  match side {
+    :within => @is_within_margin()
+    // The difference is printed as equal to its margin. Its sides may round further apart than that
+    // at any number of places, so it gets no more.
+    :tied => true
+    :beyond => @is_beyond_margin() and @bears_out_confidence(comparison, terms) and @bears_out_size(comparison, terms)
+  }
 }
 
 fn printed_to(comparison: Comparison, terms: Terms, places: Size) -> Printed {
@@ -64,11 +78,10 @@ fn Printed.is_within_margin(self) -> Bool {
 // that's just equal to it is printed as equal, and more places wouldn't settle the other ways.
 fn Printed.bears_out_confidence(self, comparison: Comparison, terms: Terms) -> Bool {
   (some(factor), some(widened)) = (terms.widening(), @widened_margin) else return true
-  excess =
-    comparison.difference().squared().minus(comparison.squared_margin().times(factor.squared()))
-  if excess.top.sign() == 0 { return true }
+  side = side_of(comparison, comparison.squared_margin().times(factor.squared()))
+  if side is :tied { return true }
 
-  is_beyond = excess.top.sign() > 0
+  is_beyond = side is :beyond
   [widened.exact(), @combined_margin.exact().times(factor)].all(margin => {
     @differences().all(difference => difference.squared().exceeds(margin.squared()) == is_beyond)
   })
