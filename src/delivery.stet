@@ -140,18 +140,10 @@ pub fn redraw_beat(edit state: State, edit tx: Tx, reporter: Str, beat_id: Str, 
   }
 }
 
-// A new interest has no leads yet, so this sends no correction.
-pub fn add_interest(edit state: State, edit tx: Tx, reporter: Str, id: Str, interest: Interest) {
-  require state.beats.has((reporter, interest.beat_id))
-  claim if is_in_step(old state) { is_in_step(state) }
-  claim identical(state.interests.row((reporter, id)), some(interest))
-
-  state.interests.insert((reporter, id), interest)
-  check_interest(edit state, reporter, id, Occasion(edit tx, :redrawn_beat))
-}
-
-pub fn change_interest(edit state: State, edit tx: Tx, reporter: Str, id: Str, interest: Interest) {
-  require state.beats.has((reporter, interest.beat_id))
+// Saves a new interest, or one with new terms. Only the second can send a correction, since a new
+// one has no leads yet.
+pub fn set_interest(edit state: State, edit tx: Tx, reporter: Str, id: Str, interest: Interest) {
+  proved require if is_in_step(state) { state.beats.row((reporter, interest.beat_id)) is not none }
   claim if is_in_step(old state) { is_in_step(state) }
   claim identical(state.interests.row((reporter, id)), some(interest))
 

@@ -110,7 +110,7 @@ fn create(caller: SignedIn<Text>, request: Request, new: NewInterest) -> Respons
 
     id = tx.new_id()
     check_unique(state, tx.user_id, id, interest)
-    delivery.add_interest(edit state, edit tx, tx.user_id, id, interest)
+    delivery.set_interest(edit state, edit tx, tx.user_id, id, interest)
     http.json_of(201, full_view(state, tx.user_id, id, interest))
   })
 }
@@ -120,7 +120,7 @@ fn change_terms(caller: SignedIn<Text>, request: Request, id: Str, sent: SentTer
     saved = error.found(state.interests.get((tx.user_id, id)))
     interest = Interest { ..saved, terms: terms_for(saved.watch, sent) }
     check_unique(state, tx.user_id, id, interest)
-    delivery.change_interest(edit state, edit tx, tx.user_id, id, interest)
+    delivery.set_interest(edit state, edit tx, tx.user_id, id, interest)
     http.json_of(200, full_view(state, tx.user_id, id, interest))
   })
 }
