@@ -24,7 +24,7 @@ pub fn add_routes(edit router: http.Router<Text>) {
   })
 }
 
-// This is apart from the rest so that the two-worlds tests can leave it out.
+// This is apart from the rest so that privacy.tests can leave it out.
 pub fn add_totals_route(edit router: http.Router<Text>) {
   router.read("GET /beats/:id/totals/:table_id/:year", show_totals)
 }

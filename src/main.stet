@@ -24,6 +24,8 @@ fn add_routes(edit router: http.Router<Text>) {
   beats.add_totals_route(edit router)
 }
 
+// This is apart only for privacy.tests, which serves these routes with a simpler one for totals.
+// Add new routes here, so that it tries them too.
 pub fn add_all_but_totals(edit router: http.Router<Text>) {
   accounts.add_routes(edit router)
   tables.add_routes(edit router)
