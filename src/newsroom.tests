@@ -115,7 +115,8 @@ pub fn draw(reporter: TestClient, name: Str, areas: [Str]) -> Text {
   reporter.post("/beats", drawing(name, areas)).text_at("id")
 }
 
-// `terms` is a JSON object, as it is for `change_terms`. Its values are sent just as they're written.
+// `terms` is a JSON object, as it is for `change_terms`. Its values are sent just as they're
+// written.
 pub fn try_to_watch(
   reporter: TestClient,
   beat: Str,

@@ -42,7 +42,9 @@ fn Printed.bears_out(self, side: Side, comparison: Comparison, terms: Terms) -> 
     // The difference is printed as equal to its margin. Its sides may round further apart than that
     // at any number of places, so it gets no more.
     :tied => true
-    :beyond => @is_beyond_margin() and @bears_out_confidence(comparison, terms) and @bears_out_size(comparison, terms)
+    :beyond => @is_beyond_margin()
+      and @bears_out_confidence(comparison, terms)
+      and @bears_out_size(comparison, terms)
   }
 }
 

@@ -12,7 +12,10 @@ import server/verbs { Verbs }
 import ./accounts
 import ./beats
 import ./main as real
-import ./newsroom { Desk, abc_rows, change_terms, desk_with_a_lead, draw, drawing, hire, only_interest, publish, try_to_watch, watch }
+import ./newsroom {
+  Desk, abc_rows, change_terms, desk_with_a_lead, draw, drawing, hire, only_interest, publish,
+  try_to_watch, watch,
+}
 import ./refusals
 import ./state { database, editor_role }
 
